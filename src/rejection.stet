@@ -3,3 +3,7 @@ pub type Rejection =
   | unknown_command
   | bad_arguments  // There are too many or too few, or a keyword is wrong.
   | bad_watts
+  | bad_time  // It isn't RFC 3339, or a forecast starts partway through an interval.
+  | bad_step  // It isn't WATTSxMINUTES, for a whole number of intervals.
+  | too_long  // The steps add up to more time than is allowed.
+  | too_far   // The forecast reaches past the horizon.

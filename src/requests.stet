@@ -8,6 +8,10 @@ pub fn run(edit home: Household, command: Command) -> Text {
       home.set_limit(limit)
       "OK"
     }
+    :forecast(start, profile) => {
+      home.update_forecast(start, profile)
+      "OK"
+    }
   }
 }
 

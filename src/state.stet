@@ -17,11 +17,19 @@ pub State is saved_state.Stored {
 
 pub const database = saved_state.Database<State>.new()
 
-pub fn current() -> Household { database.state().household }
+// Returns the household as it stands now. This saves nothing, so it works when the disk is full.
+pub fn current() -> Household {
+  var home = database.state().household
+  home.advance(Clock.now())
+  home
+}
 
 // Returns once the edits are on disk. If `apply` fails, they're discarded.
 pub fn change<T: Copy + Owned>(
   apply: pure fn(edit Household) -> T fails Rejection uses nothing,
 ) -> T {
-  database.change(rules.no_caller(), (state, _) => apply(edit state.household))
+  database.change(rules.no_caller(), (state, tx) => {
+    state.household.advance(tx.now)
+    apply(edit state.household)
+  })
 }

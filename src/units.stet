@@ -1,3 +1,22 @@
 // The quantities that the server works in. Their ranges are checked where they're read.
 
 pub type Watts = Int where 0 <= it <= 1_000_000
+
+// Time is planned in five-minute intervals, which are numbered from the start of 1970.
+pub type Interval = Int
+
+// Power over time, with one item for each interval.
+pub type Profile = List<Watts>
+
+pub const interval_minutes = 5
+const interval_seconds = interval_minutes * 60
+
+// How many intervals the server looks ahead, after the current one. It's a week.
+pub const horizon = 7 * 24 * 60 / interval_minutes
+
+pub fn interval_at(moment: Moment) -> Interval { moment.seconds().floor_div(interval_seconds) }
+
+pub fn start_of(interval: Interval) -> Moment { Moment.from_seconds(interval * interval_seconds) }
+
+expect interval_at(start_of(7) + 299s) == 7 and interval_at(start_of(7) + 300s) == 8
+expect interval_at(Moment.epoch() - 1ms) == -1

@@ -1,0 +1,17 @@
+test "steps become a power for each interval" {
+  expect parse("FORECAST 1970-01-01T02:00:00+01:00 300x10 0x5 20x5")
+    == :command(:forecast(12, [300, 300, 0, 20]))
+}
+
+test "a step lasts a whole number of intervals" {
+  step = each("300", "300x", "300x0", "300x7", "300x-5", "300x5x5", "300x99999999999999999999")
+  expect parse("FORECAST 1970-01-01T01:00:00Z {step}") fails :bad_step
+}
+
+expect parse("FORECAST 1970-01-01T01:00:00Z") fails :bad_arguments
+expect parse("FORECAST 1970-01-01T01:00:01Z 300x5") fails :bad_time
+expect parse("FORECAST noon 300x5") fails :bad_time
+expect parse("FORECAST 1970-01-01T01:00:00Z 1000001x5") fails :bad_watts
+expect parse("FORECAST 1970-01-01T01:00:00Z 1x10080") is :command(_)
+expect parse("FORECAST 1970-01-01T01:00:00Z 1x10080 1x5") fails :too_long
+expect parse("FORECAST 1970-01-01T01:00:00Z 1x5 1x9223372036854775805") fails :too_long
