@@ -1,0 +1,93 @@
+// The board on which a plan is worked out. A search may propose any runs for a task, and the board
+// takes only those that do all of its work in time and stay within the power limit.
+import ./runs { load_of, Run, total_draw }
+import ./units { Interval, Profile, Watts }
+
+// The work that a job has left, which the planner is free to move.
+pub data Task {
+  parts: List<Profile>,  // Each is run without a pause, and they're run in order.
+  earliest: Interval,
+  deadline: Interval,
+}
+
+// Whether the plan runs each of the parts, one after another, and ends by the deadline.
+pub spec fn completes(plan: [Run], parts: [Profile], deadline: Int) -> Bool {
+  plan.size == parts.size
+    and every i in 0..plan.size {
+      plan[i].profile == parts[i] and plan[i].start + plan[i].profile.size <= deadline
+    }
+    and every i in 1..plan.size {
+      plan[i - 1].start + plan[i - 1].profile.size <= plan[i].start
+    }
+}
+
+pub spec fn planned_draw(plans: [List<Run>], at: Int) -> Int {
+  plans.sum(plan => total_draw(plan, at))
+}
+
+pub type Board {
+  pub readonly limit: Watts,
+  pub readonly first: Interval,        // The interval that the two loads begin with.
+  pub readonly fixed_load: List<Int>,  // The power of runs that can't be moved.
+  pub readonly load: List<Int>,        // The same, with all of the plans added.
+  pub readonly tasks: List<Task>,
+  pub readonly plans: List<List<Run>>,  // A task's plan is empty until it's booked.
+}
+  claim @load.size == @fixed_load.size and @plans.size == @tasks.size
+  claim every i in 0..@load.size {
+    @load[i] == @fixed_load[i] + planned_draw(@plans, @first + i)
+  }
+  claim every i in 0..@load.size { @load[i] <= max(@limit, @fixed_load[i]) }
+  claim every at: Int {
+    @first <= at < @first + @load.size or planned_draw(@plans, at) == 0
+  }
+  claim every i, plan in @plans {
+    plan.is_empty() or completes(plan, @tasks[i].parts, @tasks[i].deadline)
+  }
+
+pub fn Board.new(limit: Watts, first: Interval, fixed_load: [Int], tasks: [Task]) -> Board {
+  plans = List.filled(tasks.size, List<Run>())
+  Board { limit, first, fixed_load, load: fixed_load, tasks, plans }
+}
+
+// The first interval that's off the board.
+pub fn Board.end(self) -> Interval { @first + @load.size }
+
+pub fn Board.is_booked(self, index: Size) -> Bool { not @plans[index].is_empty() }
+
+// Gives a task this plan, or returns false if the plan would break a rule.
+pub fn Board.book(edit self, index: Size, take plan: List<Run>) -> Bool {
+  require index < @plans.size and @plans[index].is_empty()
+
+  task = @tasks[index]
+  if not is_valid(plan, task.parts, max(task.earliest, @first), min(task.deadline, @end())) {
+    return false
+  }
+
+  added = load_of(plan, @first, @load.size)
+  load = List.filled_by(@load.size, i => @load[i] + added[i])
+  if load.any(watts => watts > @limit) { return false }
+
+  @load = load
+  @plans[index] = plan
+  true
+}
+
+pub fn Board.unbook(edit self, index: Size) {
+  removed = load_of(@plans[index], @first, @load.size)
+  @load = List.filled_by(@load.size, i => @load[i] - removed[i])
+  @plans[index] = []
+}
+
+fn is_valid(plan: [Run], parts: [Profile], from: Interval, until: Interval) -> Bool {
+  claim if result { completes(plan, parts, until) }
+  claim if result {
+    every at: Int { from <= at < until or total_draw(plan, at) == 0 }
+  }
+
+  plan.size == parts.size
+    and every i, run in plan {
+      run.profile == parts[i] and from <= run.start and run.end() <= until
+    }
+    and every i in 1..plan.size { plan[i - 1].end() <= plan[i].start }
+}
