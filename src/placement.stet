@@ -1,0 +1,120 @@
+// Finds a place for one task on a board, leaving the other tasks where they are.
+//
+// A task's slack is how long it could wait and still finish in time. Each part is delayed by some
+// of that slack, and by no less than the part before it.
+import ./board { Board, Task }
+import ./runs { Run }
+import ./units { Interval, Watts }
+
+// How many intervals a job tries to leave before its deadline. It's time enough to try again after
+// a start that goes unconfirmed, which costs two.
+const margin = 3
+
+// What's wrong with a place. Costs are compared field by field, so the worst fault comes first.
+pub data Cost {
+  margin_used: Int = 0,
+  grid: Int = 0,  // The energy that's bought, in watt-intervals.
+  // Lowest if what the sun covers runs soon, and the rest is held for better news.
+  timing: Int = 0,
+}
+
+pub Cost is Ordered
+
+fn Cost.plus(self, other: Cost) -> Cost {
+  Cost {
+    margin_used: @margin_used + other.margin_used,
+    grid: @grid + other.grid,
+    timing: @timing + other.timing,
+  }
+}
+
+pub fn margin_used(end: Interval, deadline: Interval) -> Int { max(end + margin - deadline, 0) }
+
+fn slack_of(board: Board, task: Task) -> Int {
+  min(task.deadline, board.end()) - task.earliest - task.parts.sum(part => part.size)
+}
+
+fn fits(board: Board, part: [Watts], start: Interval) -> Bool {
+  load = board.load[start - board.first..]
+  every i, watts in part { load[i] + watts <= board.limit }
+}
+
+// Returns the plan that ends first, or none if the task doesn't fit.
+pub fn soonest(board: Board, task: Task) -> List<Run>? {
+  var plan = List<Run>(), start = task.earliest, slack = slack_of(board, task)
+  for part in task.parts {
+    while slack >= 0 and not fits(board, part, start) {
+      start += 1
+      slack -= 1
+    }
+
+    if slack < 0 { return none }
+    plan.push(Run { start, profile: part })
+    start += part.size
+  }
+
+  plan
+}
+
+// Returns the plan with the lowest cost, or none if the task doesn't fit. `sun` has an item for
+// each interval on the board.
+pub fn cheapest(board: Board, sun: [Watts], task: Task) -> List<Run>? {
+  slack = slack_of(board, task)
+  if slack < 0 { return none }
+
+  // best[delay] is the lowest cost of the parts so far, if none is delayed by more than that.
+  var best = List<Cost?>.filled(slack + 1, Cost {})
+
+  // For each part, the starts at which it did better than at any earlier one.
+  var better_starts = List<List<Interval>>(), undelayed = task.earliest
+  for part in task.parts {
+    var lowest: Cost? = none, starts = List<Interval>()
+    for delay in 0..=slack {
+      start = undelayed + delay
+      if best[delay] is some(before) and fits(board, part, start) {
+        cost = before.plus(cost_of(board, sun, part, start, task.deadline))
+        if lowest.map(other => cost < other) else true {
+          lowest = cost
+          starts.push(start)
+        }
+      }
+
+      best[delay] = lowest
+    }
+
+    if lowest is none { return none }
+    better_starts.push(starts)
+    undelayed += part.size
+  }
+
+  trace_back(task, better_starts)
+}
+
+// Gives each part, from the last to the first, its best start that leaves room for those after it.
+fn trace_back(task: Task, better_starts: [List<Interval>]) -> List<Run> {
+  var plan = List<Run>(), until = task.deadline
+  for i, part in reverse task.parts {
+    start = better_starts[i].last_where(start => start + part.size <= until)
+      else panic("a part's start is only recorded if the parts before it fit")
+    plan.push(Run { start, profile: part })
+    until = start
+  }
+
+  plan.reverse()
+  plan
+}
+
+fn cost_of(board: Board, sun: [Watts], part: [Watts], start: Interval, deadline: Interval) -> Cost {
+  offset = start - board.first
+  var grid = 0
+  for i, watts in part {
+    spare = max(sun[offset + i] - board.load[offset + i], 0)
+    grid += max(watts - spare, 0)
+  }
+
+  Cost {
+    margin_used: margin_used(start + part.size, deadline),
+    grid,
+    timing: if grid == 0 { offset } else { board.end() - start },
+  }
+}
