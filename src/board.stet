@@ -50,6 +50,8 @@ pub fn Board.new(limit: Watts, first: Interval, fixed_load: [Int], tasks: [Task]
   Board { limit, first, fixed_load, load: fixed_load, tasks, plans }
 }
 
+pub fn Board.emptied(self) -> Board { Board(@limit, @first, @fixed_load, @tasks) }
+
 // The first interval that's off the board.
 pub fn Board.end(self) -> Interval { @first + @load.size }
 

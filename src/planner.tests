@@ -1,0 +1,56 @@
+import random
+import ./board { Task }
+import ./units { Interval, Watts }
+
+const limit = 10
+
+// A task that draws the same power throughout, and can't be paused.
+fn steady(watts: Watts, length: Size, deadline: Interval) -> Task {
+  Task { parts: [List.filled(length, watts)], earliest: 0, deadline }
+}
+
+// Plans tasks of one part each, of which the first few had a start before.
+fn starts_of(tasks: [Task], previous: [Interval] = []) -> List<Interval?> {
+  old_plans = List.filled_by(tasks.size, i => {
+    start = previous.get(i) else return List<Run>()
+    [Run { start, profile: tasks[i].parts[0] }]
+  })
+
+  board = plan(Board(limit, 0, [0; 30], tasks), old_plans)
+  board.plans.map(runs => runs.first()?.start)
+}
+
+test "a task moves over for one with a tighter deadline" {
+  expect starts_of([steady(10, 2, 4), steady(10, 2, 2)], [0]) == [2, 0]
+}
+
+test "a new task can't take the only place of an older one" {
+  expect starts_of([steady(10, 3, 4), steady(10, 2, 2)], [0]) == [0, none]
+}
+
+test "a task that missed its start goes before one that never had a place" {
+  expect starts_of([steady(10, 3, 4), steady(10, 2, 2)], [-1]) == [0, none]
+}
+
+test "a task that can never fit doesn't hold up the others" {
+  expect starts_of([steady(11, 1, 1), steady(5, 9, 2), steady(10, 3, 3)]) == [none, none, 0]
+}
+
+// Tries every start for every task.
+fn can_all_fit(tasks: [Task], load: [Int]) -> Bool {
+  task = tasks.first() else return true
+  for start in task.earliest..=task.deadline - task.parts[0].size {
+    var trial = copy load
+    for i, watts in task.parts[0] { trial[start + i] += watts }
+
+    if trial.all(watts => watts <= limit) and can_all_fit(tasks[1..], trial) { return true }
+  }
+
+  false
+}
+
+test "five steady tasks all get a place whenever that's possible" {
+  var rng = random.new(each(0..400))
+  tasks = List.filled_by(5, _ => steady(2 + rng.below(7), 1 + rng.below(4), 4 + rng.below(6)))
+  expect starts_of(tasks).all(start => start is not none) == can_all_fit(tasks, [0; 10])
+}
