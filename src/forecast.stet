@@ -20,6 +20,20 @@ pub fn Forecast.update(edit self, now: Interval, start: Interval, profile: [Watt
   @watts.retain((interval, _) => now <= interval <= now + horizon)
 }
 
+// The energy that a load needs beyond the sun's, in watt-intervals. Sun that goes unused in one
+// interval is no help in another.
+pub fn grid_energy(load: [Int], sun: [Watts]) -> Int {
+  require load.size == sun.size
+  claim result == range_list(0, load.size).sum(i => max(load[i] - sun[i], 0))
+
+  var total = 0
+  for i, watts in load { total += max(watts - sun[i], 0) }
+
+  total
+}
+
+expect grid_energy([5, 5, 0], [2, 9, 9]) == 3
+
 test "an update keeps the intervals around it, and forgets the past" {
   var forecast = Forecast()
   forecast.update(10, 10, [100, 200, 300, 400])

@@ -1,18 +1,32 @@
 // Plans all of the tasks together. Finding the best plan is NP-hard, so this is a bounded search.
 import ./board { Board }
+import ./forecast
 import ./placement
 import ./runs { Run }
+import ./units { Watts }
 
 // How many placements one replan may try, to make room for the tasks that don't fit. They share it
 // equally. Trying every order of five tasks takes 325.
 const search_budget = 4_000
 
-// Books the tasks on an empty board. `previous` has each task's last plan, which is empty if it had
-// none, and may no longer be possible.
-pub fn plan(take board: Board, previous: [List<Run>]) -> Board {
+// Books the tasks on an empty board. `sun` has an item for each of its intervals. `previous` has
+// each task's last plan, which is empty if it had none, and may no longer be possible.
+pub fn plan(edit board: Board, sun: [Watts], previous: [List<Run>]) {
+  by_deadline = List
+    .filled_by(board.tasks.size, i => Size(i))
+    .filter(i => not board.tasks[i].parts.is_empty())
+    .sorted_by(i => board.tasks[i].deadline)
+
+  // Deadlines come first. Which tasks get a place is settled without looking at the sun.
+  find_places(edit board, by_deadline, previous)
+  placed = by_deadline.filter(i => board.is_booked(i))
+  follow_sun(edit board, sun, placed)
+}
+
+// ## Meeting deadlines
+
+fn find_places(edit board: Board, by_deadline: [Size], previous: [List<Run>]) {
   // The old plans go first, so that no task loses its place to another.
-  by_deadline =
-    List.filled_by(board.tasks.size, i => Size(i)).sorted_by(i => board.tasks[i].deadline)
   for index in by_deadline { _ = board.book(index, previous[index]) }
 
   // A task that has just missed its start goes before one that had no place.
@@ -21,11 +35,10 @@ pub fn plan(take board: Board, previous: [List<Run>]) -> Board {
     if book_soonest(edit board, index) { continue }
 
     var repacked = board.emptied(), budget = search_budget / unplaced.size
+    if placement.soonest(repacked, board.tasks[index]) is none { continue }
     wanted = by_deadline.filter(i => i == index or board.is_booked(i))
     if pack(edit repacked, wanted, edit budget) { board = repacked }
   }
-
-  board
 }
 
 // Books all of these tasks, each as soon as it fits, or else none of them. It tries their own order
@@ -47,4 +60,60 @@ fn pack(edit board: Board, indexes: [Size], edit budget: Int) -> Bool {
 fn book_soonest(edit board: Board, index: Size) -> Bool {
   found = placement.soonest(board, board.tasks[index]) else return false
   board.book(index, found)
+}
+
+// ## Buying less from the grid
+
+fn follow_sun(edit board: Board, sun: [Watts], by_deadline: [Size]) {
+  // The second pass lets the first tasks use the room that later ones left.
+  for _ in 0..2 { move_each_to_cheapest(edit board, sun, by_deadline) }
+
+  // Moving one task at a time can't make two trade places, so also try starting afresh.
+  largest_first = by_deadline.sorted_by(i => -board.tasks[i].parts.sum(part => part.sum()))
+  try_afresh(edit board, sun, by_deadline, :cheapest)
+  try_afresh(edit board, sun, largest_first, :cheapest)
+  try_afresh(edit board, sun, by_deadline, :soonest)
+}
+
+type FirstPlace = soonest | cheapest
+
+// Books the tasks again in this order, and keeps the result if they all fit and it's better.
+fn try_afresh(edit board: Board, sun: [Watts], order: [Size], first_place: FirstPlace) {
+  to_beat = score(board, sun)
+  if to_beat == (0, 0) { return }
+
+  var fresh = board.emptied()
+  for index in order {
+    is_booked = match first_place {
+      :soonest => book_soonest(edit fresh, index)
+      :cheapest => book_cheapest(edit fresh, sun, index)
+    }
+
+    if not is_booked { return }
+  }
+
+  move_each_to_cheapest(edit fresh, sun, order.reversed())
+  if score(fresh, sun) < to_beat { board = fresh }
+}
+
+fn move_each_to_cheapest(edit board: Board, sun: [Watts], indexes: [Size]) {
+  for index in indexes {
+    board.unbook(index)
+    if not book_cheapest(edit board, sun, index) { panic("a task fits where it just was") }
+  }
+}
+
+fn book_cheapest(edit board: Board, sun: [Watts], index: Size) -> Bool {
+  found = placement.cheapest(board, sun, board.tasks[index]) else return false
+  board.book(index, found)
+}
+
+// How much of their margins the tasks use, and then what's bought from the grid. Lower is better.
+fn score(board: Board, sun: [Watts]) -> (Int, Int) {
+  var margin_used = 0
+  for i, task in board.tasks {
+    margin_used += board.plans[i].sum(run => placement.margin_used(run.end(), task.deadline))
+  }
+
+  (margin_used, forecast.grid_energy(board.load, sun))
 }

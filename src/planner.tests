@@ -1,6 +1,6 @@
 import random
 import ./board { Task }
-import ./units { Interval, Watts }
+import ./units { Interval }
 
 const limit = 10
 
@@ -10,13 +10,14 @@ fn steady(watts: Watts, length: Size, deadline: Interval) -> Task {
 }
 
 // Plans tasks of one part each, of which the first few had a start before.
-fn starts_of(tasks: [Task], previous: [Interval] = []) -> List<Interval?> {
+fn starts_of(tasks: [Task], previous: [Interval] = [], sun: [Watts] = []) -> List<Interval?> {
   old_plans = List.filled_by(tasks.size, i => {
     start = previous.get(i) else return List<Run>()
     [Run { start, profile: tasks[i].parts[0] }]
   })
 
-  board = plan(Board(limit, 0, [0; 30], tasks), old_plans)
+  var board = Board(limit, 0, [0; 30], tasks)
+  plan(edit board, List.filled_by(30, i => sun.get(i) else 0), old_plans)
   board.plans.map(runs => runs.first()?.start)
 }
 
@@ -34,6 +35,23 @@ test "a task that missed its start goes before one that never had a place" {
 
 test "a task that can never fit doesn't hold up the others" {
   expect starts_of([steady(11, 1, 1), steady(5, 9, 2), steady(10, 3, 3)]) == [none, none, 0]
+}
+
+test "two tasks take turns in sun that covers only one" {
+  expect starts_of([steady(4, 2, 20), steady(4, 2, 20)], sun: [0, 0, 5, 5, 5, 5]) == [2, 4]
+}
+
+test "a task gives up the morning's sun to one that can't wait for the afternoon's" {
+  sun: List<Watts> = [0, 0, 9, 9, 0, 0, 0, 0, 0, 0, 9, 9]
+  expect starts_of([steady(9, 2, 20), steady(9, 2, 8)], [2], sun) == [10, 2]
+}
+
+test "a small task leaves the strongest sun to a large one" {
+  expect starts_of([steady(3, 1, 19), steady(9, 1, 20)], [1], [0, 9, 0, 3]) == [3, 1]
+}
+
+test "a task that's held for its deadline doesn't push another into its margin" {
+  expect starts_of([steady(9, 6, 14), steady(9, 6, 18)], [5]) == [3, 9]
 }
 
 // Tries every start for every task.
