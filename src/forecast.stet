@@ -1,7 +1,7 @@
 // The solar power that's expected to be spare in each interval.
 import server/store
 import ./rejection { Rejection }
-import ./units { horizon, Interval, Watts }
+import ./units { horizon, Interval, Profile, Watts }
 
 pub type Forecast { watts: Map<Interval, Watts> = Map() }
 
@@ -10,7 +10,9 @@ pub Forecast is store.Row
 pub fn Forecast.new() -> Forecast { Forecast {} }
 
 // No sun is counted on where nothing has been forecast.
-pub fn Forecast.watts_at(self, interval: Interval) -> Watts { @watts.get(interval) else 0 }
+pub fn Forecast.window(self, first: Interval, size: Size) -> Profile {
+  List.filled_by(size, i => @watts.get(first + i) else 0)
+}
 
 // Replaces just the intervals that `profile` covers, so that a passing cloud can be sent by itself.
 pub fn Forecast.update(edit self, now: Interval, start: Interval, profile: [Watts]) {
@@ -38,12 +40,12 @@ test "an update keeps the intervals around it, and forgets the past" {
   var forecast = Forecast()
   forecast.update(10, 10, [100, 200, 300, 400])
   forecast.update(11, 12, [5])
-  expect List.filled_by(5, i => forecast.watts_at(10 + i)) == [0, 200, 5, 400, 0]
+  expect forecast.window(10, 5) == [0, 200, 5, 400, 0]
 }
 
 test "a forecast may reach to the horizon and no further" {
   var forecast = Forecast()
   forecast.update(10, 10 + horizon, [100])
   expect forecast.update(10, 10 + horizon, [7, 7]) fails :too_far
-  expect forecast.watts_at(10 + horizon) == 100
+  expect forecast.window(10 + horizon, 2) == [100, 0]
 }

@@ -1,23 +1,70 @@
 // Everything that the server knows about the household, and each way in which that can change.
 import server/store
 import ./forecast { Forecast }
-import ./units { Interval, Watts }
+import ./jobs { Job, Mode, Status }
+import ./rejection { Rejection }
+import ./schedule { Now }
+import ./units { Interval, Name, Profile, Watts }
+
+const max_jobs = 100
 
 pub type Household {
   pub readonly limit: Watts = 0,  // Nothing may draw power until the controller sets this.
   pub readonly forecast: Forecast = Forecast(),
-  pub readonly now: Interval = 0,
+  pub readonly now: Now = Now(Moment.epoch()),
+  pub readonly jobs: List<Job> = [],  // They're in the order in which they were queued.
 }
 
 pub Household is store.Row
 
 pub fn Household.new() -> Household { Household {} }
 
-// Brings the household up to this moment. Call it before anything else.
-pub fn Household.advance(edit self, moment: Moment) { @now = units.interval_at(moment) }
+fn Household.index_of(self, name: Name) -> Size {
+  @jobs.find_where(job => job.name == name) else fail Rejection.no_such_job
+}
 
-pub fn Household.set_limit(edit self, limit: Watts) { @limit = limit }
+pub fn Household.job(self, name: Name) -> Job { @jobs[@index_of(name)] }
+
+pub fn Household.status(self, job: Job) -> Status { job.status(@limit, @now.earliest_start) }
+
+// Brings the household up to this moment. Call it before anything else.
+pub fn Household.advance(edit self, moment: Moment) {
+  before = replace(edit @now, Now(moment))
+  if @now.interval == before.interval { return }
+
+  schedule.replan(edit @jobs, @limit, @forecast, @now)
+}
+
+// ## What the controller sets
+
+pub fn Household.set_limit(edit self, limit: Watts) {
+  @limit = limit
+  schedule.replan(edit @jobs, @limit, @forecast, @now)
+}
 
 pub fn Household.update_forecast(edit self, start: Interval, profile: [Watts]) {
-  @forecast.update(@now, start, profile)
+  @forecast.update(@now.interval, start, profile)
+  schedule.replan(edit @jobs, @limit, @forecast, @now)
+}
+
+// ## The queue
+
+pub fn Household.queue(edit self, name: Name, deadline: Interval, mode: Mode, profile: Profile) {
+  if @jobs.any(job => job.name == name) { fail Rejection.already_queued }
+  if @jobs.size >= max_jobs { fail Rejection.queue_full }
+
+  @jobs.push(Job(name, deadline, mode, profile))
+  schedule.replan(edit @jobs, @limit, @forecast, @now)
+}
+
+pub fn Household.set_deadline(edit self, name: Name, deadline: Interval) {
+  index = @index_of(name)
+  @jobs[index].deadline = deadline
+  schedule.replan(edit @jobs, @limit, @forecast, @now)
+}
+
+pub fn Household.cancel(edit self, name: Name) {
+  index = @index_of(name)
+  _ = @jobs.remove(index)
+  schedule.replan(edit @jobs, @limit, @forecast, @now)
 }

@@ -1,13 +1,19 @@
 // Parses a line into a request. README.md lists the commands.
 import time
+import ./jobs { Mode }
 import ./rejection { Rejection }
-import ./units { horizon, Interval, interval_minutes, Profile, Watts }
+import ./units { horizon, Interval, interval_minutes, Name, Profile, Watts }
 
 pub type Request = query(Query) | command(Command)
 
-pub type Query = | limit
+pub type Query = limit | jobs | plan(Name)
 
-pub type Command = set_limit(Watts) | forecast(start: Interval, profile: Profile)
+pub type Command =
+  | set_limit(Watts)
+  | forecast(start: Interval, profile: Profile)
+  | queue(name: Name, deadline: Interval, mode: Mode, profile: Profile)
+  | set_deadline(name: Name, deadline: Interval)
+  | cancel(Name)
 
 pub fn parse(line: [u8]) -> Request {
   text = line.utf8() else fail Rejection.unknown_command
@@ -17,12 +23,31 @@ pub fn parse(line: [u8]) -> Request {
     ["LIMIT", watts] => :command(:set_limit(parse_watts(watts)))
     ["FORECAST", start, ..] =>
       :command(:forecast(parse_interval_start(start), parse_profile(words[2..], horizon)))
+    ["QUEUE", name, deadline, mode, ..] => :command(
+      :queue(
+        parse_name(name),
+        parse_deadline(deadline),
+        parse_mode(mode),
+        parse_profile(words[4..], jobs.max_length),
+      )
+    )
+    ["DEADLINE", name, deadline] =>
+      :command(:set_deadline(parse_name(name), parse_deadline(deadline)))
+    ["CANCEL", name] => :command(:cancel(parse_name(name)))
+    ["JOBS"] => :query(:jobs)
+    ["PLAN", name] => :query(:plan(parse_name(name)))
     [word, ..] if is_command(word) => fail Rejection.bad_arguments
     else => fail Rejection.unknown_command
   }
 }
 
-fn is_command(word: Str) -> Bool { word is "LIMIT" | "FORECAST" }
+fn is_command(word: Str) -> Bool {
+  word is "LIMIT" | "FORECAST" | "QUEUE" | "DEADLINE" | "CANCEL" | "JOBS" | "PLAN"
+}
+
+fn parse_name(word: Str) -> Name { Name.of(word) else fail Rejection.bad_name }
+
+fn parse_mode(word: Str) -> Mode { Mode.from_name(word) else fail Rejection.bad_arguments }
 
 fn parse_watts(word: Str) -> Watts {
   number = word.parse_digits(10) else fail Rejection.bad_watts
@@ -30,6 +55,9 @@ fn parse_watts(word: Str) -> Watts {
 }
 
 fn parse_time(word: Str) -> Moment { time.parse(word) else fail Rejection.bad_time }
+
+// This rounds down, so that a job is never planned to end after the time that was given.
+fn parse_deadline(word: Str) -> Interval { units.interval_at(parse_time(word)) }
 
 fn parse_interval_start(word: Str) -> Interval {
   moment = parse_time(word)

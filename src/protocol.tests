@@ -15,3 +15,12 @@ expect parse("FORECAST 1970-01-01T01:00:00Z 1000001x5") fails :bad_watts
 expect parse("FORECAST 1970-01-01T01:00:00Z 1x10080") is :command(_)
 expect parse("FORECAST 1970-01-01T01:00:00Z 1x10080 1x5") fails :too_long
 expect parse("FORECAST 1970-01-01T01:00:00Z 1x5 1x9223372036854775805") fails :too_long
+
+expect parse("QUEUE car 1970-01-01T01:04:59Z pausable 7x5")
+  == :command(:queue("car", 12, :pausable, [7]))
+
+expect parse("QUEUE Car 1970-01-01T01:00:00Z pausable 7x5") fails :bad_name
+expect parse("QUEUE car 1970-01-01T01:00:00Z sometimes 7x5") fails :bad_arguments
+expect parse("QUEUE car 1970-01-01T01:00:00Z pausable") fails :bad_arguments
+expect parse("QUEUE car 1970-01-01T01:00:00Z pausable 7x2885") fails :too_long
+expect parse("CANCEL") fails :bad_arguments

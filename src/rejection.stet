@@ -7,3 +7,7 @@ pub type Rejection =
   | bad_step  // It isn't WATTSxMINUTES, for a whole number of intervals.
   | too_long  // The steps add up to more time than is allowed.
   | too_far   // The forecast reaches past the horizon.
+  | bad_name
+  | no_such_job
+  | already_queued  // That appliance already has a job.
+  | queue_full

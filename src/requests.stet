@@ -1,6 +1,10 @@
 // Carries out requests, and words their replies. Nothing here waits or reads the clock.
+import time
 import ./household { Household }
+import ./jobs { Job }
 import ./protocol { Command, Query }
+import ./runs { Run }
+import ./units { Interval }
 
 pub fn run(edit home: Household, command: Command) -> Text {
   match command {
@@ -12,11 +16,49 @@ pub fn run(edit home: Household, command: Command) -> Text {
       home.update_forecast(start, profile)
       "OK"
     }
+    :queue(name, deadline, mode, profile) => {
+      home.queue(name, deadline, mode, profile)
+      "OK {status_text(home, home.job(name))}"
+    }
+    :set_deadline(name, deadline) => {
+      home.set_deadline(name, deadline)
+      "OK {status_text(home, home.job(name))}"
+    }
+    :cancel(name) => {
+      home.cancel(name)
+      "OK"
+    }
   }
 }
 
 pub fn answer(home: Household, query: Query) -> Text {
   match query {
     :limit => "OK {home.limit}"
+    :jobs => listing(home.jobs.map(job => job_text(home, job)))
+    :plan(name) => listing(plan_lines(home.job(name)))
   }
 }
+
+fn listing(lines: [Text]) -> Text {
+  var reply = "OK {lines.size}"
+  for line in lines { reply.add("\n{line}") }
+
+  reply
+}
+
+fn job_text(home: Household, job: Job) -> Text {
+  "{job.name} {time_text(job.deadline)} {status_text(home, job)}"
+}
+
+fn plan_lines(job: Job) -> List<Text> { job.plan.map(run => "planned {run_text(run)}") }
+
+fn status_text(home: Household, job: Job) -> Text {
+  match home.status(job) {
+    :waiting(start) => "waiting {time_text(start)}"
+    :unfit(obstacle) => "unfit {obstacle.name}"
+  }
+}
+
+fn run_text(run: Run) -> Text { "{time_text(run.start)} {time_text(run.end())}" }
+
+fn time_text(interval: Interval) -> Text { time.Timestamp.of(units.start_of(interval)).text() }

@@ -8,6 +8,13 @@ pub type Interval = Int
 // Power over time, with one item for each interval.
 pub type Profile = List<Watts>
 
+// An appliance's name, which its job goes by too.
+pub type Name = Text where is_name(it)
+
+fn is_name(text: Str) -> Bool {
+  1 <= text.size <= 64 and text.bytes.all(c => c is 'a'..='z' | '0'..='9' | '-' | '_')
+}
+
 pub const interval_minutes = 5
 const interval_seconds = interval_minutes * 60
 
