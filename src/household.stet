@@ -3,6 +3,7 @@ import server/store
 import ./forecast { Forecast }
 import ./jobs { Job, Mode, Status }
 import ./rejection { Rejection }
+import ./runs { Run }
 import ./schedule { Now }
 import ./units { Interval, Name, Profile, Watts }
 
@@ -32,12 +33,16 @@ pub fn Household.advance(edit self, moment: Moment) {
   before = replace(edit @now, Now(moment))
   if @now.interval == before.interval { return }
 
+  for edit job in @jobs { job.advance(@now.interval) }
+
   schedule.replan(edit @jobs, @limit, @forecast, @now)
 }
 
 // ## What the controller sets
 
 pub fn Household.set_limit(edit self, limit: Watts) {
+  if not runs.are_within(schedule.released_runs(@jobs), limit) { fail Rejection.already_released }
+
   @limit = limit
   schedule.replan(edit @jobs, @limit, @forecast, @now)
 }
@@ -59,12 +64,39 @@ pub fn Household.queue(edit self, name: Name, deadline: Interval, mode: Mode, pr
 
 pub fn Household.set_deadline(edit self, name: Name, deadline: Interval) {
   index = @index_of(name)
+  if @jobs[index].released().any(run => run.end() > deadline) { fail Rejection.already_released }
+
   @jobs[index].deadline = deadline
   schedule.replan(edit @jobs, @limit, @forecast, @now)
 }
 
 pub fn Household.cancel(edit self, name: Name) {
   index = @index_of(name)
+
+  // The appliance may be drawing that power, so it can't be given to another job.
+  if not @jobs[index].released().is_empty() { fail Rejection.already_released }
+
+  _ = @jobs.remove(index)
+  schedule.replan(edit @jobs, @limit, @forecast, @now)
+}
+
+// ## Calls from appliances
+
+pub fn Household.ask(edit self, name: Name) -> Run? {
+  index = @index_of(name)
+  @jobs[index].ask(@now.interval)
+}
+
+pub fn Household.confirm_start(edit self, name: Name, start: Interval) {
+  index = @index_of(name)
+  @jobs[index].confirm_start(start)
+}
+
+// The appliance has switched off. If that's early, the rest of its power goes to other jobs.
+pub fn Household.complete(edit self, name: Name) {
+  index = @index_of(name)
+  if not @jobs[index].has_started and @jobs[index].offer is none { fail Rejection.not_started }
+
   _ = @jobs.remove(index)
   schedule.replan(edit @jobs, @limit, @forecast, @now)
 }

@@ -1,4 +1,6 @@
-// One appliance's job.
+// One appliance's job. Each of its runs is first planned, then offered to the appliance when that
+// calls in, and then confirmed as started. An offered or started run is said to be released.
+import ./rejection { Rejection }
 import ./runs { Run }
 import ./units { Interval, interval_minutes, Name, Profile, Watts }
 
@@ -12,9 +14,12 @@ pub type Mode = continuous | pausable
 
 pub data Job {
   name: Name,
-  deadline: Interval,    // The job has to end by the start of this interval.
-  parts: List<Profile>,  // The work that hasn't been released yet, cut wherever it may pause.
-  plan: List<Run> = [],  // A run for each part, or none at all if they don't fit.
+  deadline: Interval,       // The job has to end by the start of this interval.
+  parts: List<Profile>,     // The work that hasn't been released yet, cut wherever it may pause.
+  plan: List<Run> = [],     // A run for each part, or none at all if they don't fit.
+  offer: Run? = none,       // The appliance has permission for this, and hasn't confirmed it yet.
+  started: List<Run> = [],  // The confirmed runs that haven't ended.
+  has_started: Bool = false,
 }
 
 pub fn Job.new(name: Name, deadline: Interval, mode: Mode, profile: Profile) -> Job {
@@ -31,21 +36,78 @@ pub fn Job.new(name: Name, deadline: Interval, mode: Mode, profile: Profile) -> 
 
 pub fn Job.is_unfit(self) -> Bool { @plan.is_empty() and not @parts.is_empty() }
 
+pub fn Job.is_due(self, now: Interval) -> Bool { @plan.first()?.start == now + 1 }
+
+pub fn Job.released(self) -> List<Run> {
+  if @offer is some(run) { @started + [run] } else { @started }
+}
+
+// The first interval from `earliest` on that's after all of the job's released runs.
+pub fn Job.free_from(self, earliest: Interval) -> Interval {
+  if @released().last() is some(run) { max(run.end(), earliest) } else { earliest }
+}
+
+// Returns the run that the appliance may start in the next interval, if there is one. Asking again
+// gives the same run, but only before its start, since a late start would shift its whole draw.
+pub fn Job.ask(edit self, now: Interval) -> Run? {
+  if @offer is none and @is_due(now) {
+    @offer = @plan.remove(0)
+    _ = @parts.remove(0)
+  }
+
+  run = try @offer
+  if run.start == now + 1 { run } else { none }
+}
+
+// `start` says which permission is meant, so that a delayed message can't confirm a later one.
+pub fn Job.confirm_start(edit self, start: Interval) {
+  if @offer is some(run) and run.start == start {
+    @started.push(run)
+    @offer = none
+    @has_started = true
+  } else if not @started.any(run => run.start == start) {
+    fail Rejection.no_permission
+  }
+}
+
+// Forgets the runs that have ended, and takes back an offer whose first interval has passed.
+pub fn Job.advance(edit self, now: Interval) {
+  @started.retain(run => run.end() > now)
+  if @offer is some(run) and run.start < now {
+    // The run goes back in the plan, so that the next replan sees that this job had a place.
+    @parts.insert(0, run.profile)
+    @plan.insert(0, run)
+    @offer = none
+  }
+}
+
+// ## Status
+
 pub type Obstacle =
   | too_much_power   // By itself, it draws more than the limit.
   | too_little_time  // It would be late even if it started as soon as it could.
   | no_room          // The planner found no way to fit it beside the other jobs.
 
-pub type Status = waiting(start: Interval) | unfit(Obstacle)
+pub type Status =
+  | waiting(start: Interval)
+  | offered(start: Interval)
+  | running(end: Interval)
+  | paused(resume: Interval)
+  | finishing  // Its last run has ended, but the appliance hasn't confirmed that it's done.
+  | unfit(Obstacle)
 
 pub fn Job.status(self, limit: Watts, earliest_start: Interval) -> Status {
-  if @plan.first() is some(run) { return :waiting(run.start) }
-  :unfit(@obstacle(limit, earliest_start))
+  if @is_unfit() { return :unfit(@obstacle(limit, earliest_start)) }
+  if @offer is some(run) { return :offered(run.start) }
+  if @started.last() is some(run) { return :running(run.end()) }
+
+  next = @plan.first() else return :finishing
+  if @has_started { :paused(next.start) } else { :waiting(next.start) }
 }
 
 fn Job.obstacle(self, limit: Watts, earliest_start: Interval) -> Obstacle {
   if @parts.any(part => part.any(watts => watts > limit)) { return :too_much_power }
 
-  soonest_end = earliest_start + @parts.sum(part => part.size)
+  soonest_end = @free_from(earliest_start) + @parts.sum(part => part.size)
   if soonest_end > @deadline { :too_little_time } else { :no_room }
 }

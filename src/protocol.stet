@@ -14,6 +14,9 @@ pub type Command =
   | queue(name: Name, deadline: Interval, mode: Mode, profile: Profile)
   | set_deadline(name: Name, deadline: Interval)
   | cancel(Name)
+  | ask(Name)
+  | confirm_start(name: Name, start: Interval)
+  | complete(Name)
 
 pub fn parse(line: [u8]) -> Request {
   text = line.utf8() else fail Rejection.unknown_command
@@ -34,6 +37,10 @@ pub fn parse(line: [u8]) -> Request {
     ["DEADLINE", name, deadline] =>
       :command(:set_deadline(parse_name(name), parse_deadline(deadline)))
     ["CANCEL", name] => :command(:cancel(parse_name(name)))
+    ["ASK", name] => :command(:ask(parse_name(name)))
+    ["STARTED", name, start] =>
+      :command(:confirm_start(parse_name(name), parse_interval_start(start)))
+    ["DONE", name] => :command(:complete(parse_name(name)))
     ["JOBS"] => :query(:jobs)
     ["PLAN", name] => :query(:plan(parse_name(name)))
     [word, ..] if is_command(word) => fail Rejection.bad_arguments
@@ -42,7 +49,8 @@ pub fn parse(line: [u8]) -> Request {
 }
 
 fn is_command(word: Str) -> Bool {
-  word is "LIMIT" | "FORECAST" | "QUEUE" | "DEADLINE" | "CANCEL" | "JOBS" | "PLAN"
+  word is "LIMIT" | "FORECAST" | "QUEUE" | "DEADLINE" | "CANCEL" | "JOBS" | "PLAN" | "ASK"
+    | "STARTED" | "DONE"
 }
 
 fn parse_name(word: Str) -> Name { Name.of(word) else fail Rejection.bad_name }

@@ -3,7 +3,7 @@ pub type Rejection =
   | unknown_command
   | bad_arguments  // There are too many or too few, or a keyword is wrong.
   | bad_watts
-  | bad_time  // It isn't RFC 3339, or a forecast starts partway through an interval.
+  | bad_time  // It isn't RFC 3339, or it's a start that falls partway through an interval.
   | bad_step  // It isn't WATTSxMINUTES, for a whole number of intervals.
   | too_long  // The steps add up to more time than is allowed.
   | too_far   // The forecast reaches past the horizon.
@@ -11,3 +11,6 @@ pub type Rejection =
   | no_such_job
   | already_queued  // That appliance already has a job.
   | queue_full
+  | already_released  // It conflicts with a run that an appliance has been given permission for.
+  | no_permission     // That start was never offered, or its offer has lapsed.
+  | not_started

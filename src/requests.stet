@@ -28,6 +28,18 @@ pub fn run(edit home: Household, command: Command) -> Text {
       home.cancel(name)
       "OK"
     }
+    :ask(name) => {
+      offer = home.ask(name) else return "OK {status_text(home, home.job(name))}"
+      "OK go {run_text(offer)}"
+    }
+    :confirm_start(name, start) => {
+      home.confirm_start(name, start)
+      "OK"
+    }
+    :complete(name) => {
+      home.complete(name)
+      "OK"
+    }
   }
 }
 
@@ -50,11 +62,19 @@ fn job_text(home: Household, job: Job) -> Text {
   "{job.name} {time_text(job.deadline)} {status_text(home, job)}"
 }
 
-fn plan_lines(job: Job) -> List<Text> { job.plan.map(run => "planned {run_text(run)}") }
+fn plan_lines(job: Job) -> List<Text> {
+  var lines = job.started.map(run => "started {run_text(run)}")
+  if job.offer is some(run) { lines.push("offered {run_text(run)}") }
+  lines + job.plan.map(run => "planned {run_text(run)}")
+}
 
 fn status_text(home: Household, job: Job) -> Text {
   match home.status(job) {
     :waiting(start) => "waiting {time_text(start)}"
+    :offered(start) => "offered {time_text(start)}"
+    :running(end) => "running {time_text(end)}"
+    :paused(resume) => "paused {time_text(resume)}"
+    :finishing => "finishing"
     :unfit(obstacle) => "unfit {obstacle.name}"
   }
 }

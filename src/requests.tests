@@ -85,3 +85,91 @@ test "an appliance has one job at a time, and a household has a hundred" {
   expect home.at("08:00", "QUEUE dishes 18:00 continuous 1x5") fails :queue_full
   expect home.at("08:00", "CANCEL dishes") fails :no_such_job
 }
+
+// ## Permissions
+
+// The dishwasher has permission to run from 11:00 to 12:00, and the heater is planned after it.
+fn home_with_offer() -> Household {
+  var home = sunny_home()
+  expect home.at("08:00", "QUEUE dishes 18:00 continuous 3000x60") == "OK waiting 11:00"
+  expect home.at("08:00", "QUEUE heater 19:00 continuous 3000x60") == "OK waiting 12:00"
+  expect home.at("10:54:59", "ASK dishes") == "OK waiting 11:00"
+  expect home.at("10:55", "ASK dishes") == "OK go 11:00 12:00"
+  home
+}
+
+test "an appliance asks, starts and finishes, and may repeat a call whose reply was lost" {
+  var home = home_with_offer()
+  expect home.at("10:59:59", "ASK dishes") == "OK go 11:00 12:00"
+  expect home.at("11:04:59", "STARTED dishes 11:00") == "OK"
+  expect home.at("11:06", "STARTED dishes 11:00") == "OK"
+  expect home.at("11:59", "ASK dishes") == "OK running 12:00"
+  expect home.at("12:00", "ASK dishes") == "OK finishing"
+  expect home.at("12:01", "DONE dishes") == "OK"
+  expect home.at("12:01", "DONE dishes") fails :no_such_job
+}
+
+test "a job can't start or finish without permission" {
+  var home = home_with_offer()
+  expect home.at("10:56", "STARTED heater 12:00") fails :no_permission
+  expect home.at("10:56", "DONE heater") fails :not_started
+}
+
+test "an unconfirmed start lapses, and the waiting jobs are replanned" {
+  var home = home_with_offer()
+  expect home.at("11:00", "ASK dishes") == "OK offered 11:00"
+  expect home.at("11:05", "STARTED dishes 11:00") fails :no_permission
+  expect home.at("11:05", "JOBS") == "OK 2\ndishes 18:00 waiting 12:10\nheater 19:00 waiting 11:10"
+}
+
+test "a job that's held to the last can lose one start and still meet its deadline" {
+  var home = sunny_home()
+  expect home.at("08:00", "QUEUE dishes 10:30 continuous 2000x60") == "OK waiting 09:15"
+  expect home.at("09:10", "ASK dishes") == "OK go 09:15 10:15"
+  expect home.at("09:20", "ASK dishes") == "OK go 09:25 10:25"
+  expect home.at("09:20", "STARTED dishes 09:15") fails :no_permission
+  expect home.at("09:30", "ASK dishes") == "OK unfit too_little_time"
+}
+
+test "a released job stays put through clouds, an urgent job and the controller's changes" {
+  var home = home_with_offer()
+  stage = each("offered", "started")
+  if stage == "started" { expect home.at("11:00", "STARTED dishes 11:00") == "OK" }
+
+  expect home.at("11:01", "FORECAST 11:00 0x120") == "OK"
+  expect home.at("11:01", "QUEUE car 11:45 pausable 2001x15") == "OK unfit no_room"
+  expect home.at("11:01", "LIMIT 2999") fails :already_released
+  expect home.at("11:01", "LIMIT 3000") == "OK"
+  expect home.at("11:01", "DEADLINE dishes 11:55") fails :already_released
+  expect home.at("11:01", "CANCEL dishes") fails :already_released
+  expect home.at("11:01", "PLAN dishes") == "OK 1\n{stage} 11:00 12:00"
+}
+
+test "finishing early frees the power for the next job" {
+  var home = home_with_offer()
+  expect home.at("11:00", "STARTED dishes 11:00") == "OK"
+  expect home.at("11:30", "DONE dishes") == "OK"
+  expect home.at("11:30", "ASK heater") == "OK go 11:35 12:35"
+}
+
+test "a pausable job runs on without a gap, and pauses when clouds arrive" {
+  var home = sunny_home()
+  expect home.at("10:55", "QUEUE car 18:00 pausable 3000x40") == "OK waiting 11:00"
+  expect home.at("10:55", "ASK car") == "OK go 11:00 11:15"
+  expect home.at("10:55", "STARTED car 11:00") == "OK"
+  expect home.at("11:10", "ASK car") == "OK go 11:15 11:30"
+  expect home.at("11:10", "STARTED car 11:15") == "OK"
+
+  expect home.at("11:20", "FORECAST 11:20 0x100") == "OK"
+  expect home.at("11:25", "ASK car") == "OK running 11:30"
+  expect home.at("11:30", "ASK car") == "OK paused 13:00"
+  expect home.at("12:55", "ASK car") == "OK go 13:00 13:10"
+}
+
+test "a clock that's wrongly set far back loses nothing and releases nothing" {
+  var home = home_with_offer()
+  expect home.at("11:00", "STARTED dishes 11:00") == "OK"
+  home.advance(Moment.epoch())
+  expect home.ask("heater") is none
+  expect home.at("11:10", "JOBS") == "OK 2\ndishes 18:00 running 12:00\nheater 19:00 waiting 12:00"
+}

@@ -1,5 +1,5 @@
 // A run is a stretch of time in which an appliance draws power without a pause.
-import ./units { Interval, Profile }
+import ./units { Interval, Profile, Watts }
 
 pub data Run { start: Interval, profile: Profile }
 
@@ -43,6 +43,11 @@ fn add_run(edit load: [Int], first: Interval, run: Run) {
 
     load[at] += run.profile[at - offset]
   }
+}
+
+// Whether the runs together stay within the limit, at all times.
+pub fn are_within(runs: [Run], limit: Watts) -> Bool {
+  runs.all(run => load_of(runs, run.start, run.profile.size).all(watts => watts <= limit))
 }
 
 test "runs add up, and what's outside the window is left out" {

@@ -3,6 +3,7 @@ import ./board { Board, Task }
 import ./forecast { Forecast }
 import ./jobs { Job }
 import ./planner
+import ./runs { Run }
 import ./units { horizon, Interval, Watts }
 
 // An appliance calls in every minute, so it needs this long to hear of a new start time.
@@ -26,14 +27,16 @@ pub fn replan(edit queue: List<Job>, limit: Watts, forecast: Forecast, now: Now)
   size = (last_deadline - now.interval).clamp(0, horizon + 1)
 
   tasks = queue.map(job => task_for(job, now))
-  var board = Board(limit, now.interval, List.filled(size, 0), tasks)
+  fixed_load = runs.load_of(released_runs(queue), now.interval, size)
+  var board = Board(limit, now.interval, fixed_load, tasks)
   planner.plan(edit board, forecast.window(now.interval, size), queue.map(job => job.plan))
   for i in 0..queue.size { queue[i].plan = board.plans[i] }
 }
 
 fn task_for(job: Job, now: Now) -> Task {
   // A job that's already due in the next interval has had its notice.
-  is_due = job.plan.first()?.start == now.interval + 1
-  earliest = if is_due { now.interval + 1 } else { now.earliest_start }
-  Task { parts: job.parts, earliest, deadline: job.deadline }
+  earliest = if job.is_due(now.interval) { now.interval + 1 } else { now.earliest_start }
+  Task { parts: job.parts, earliest: job.free_from(earliest), deadline: job.deadline }
 }
+
+pub fn released_runs(queue: [Job]) -> List<Run> { queue.flat_map(job => job.released()) }
