@@ -6,7 +6,7 @@ import ./units { horizon, Interval, interval_minutes, Name, Profile, Watts }
 
 pub type Request = query(Query) | command(Command)
 
-pub type Query = limit | jobs | plan(Name)
+pub type Query = limit | jobs | plan(Name) | report
 
 pub type Command =
   | set_limit(Watts)
@@ -43,6 +43,7 @@ pub fn parse(line: [u8]) -> Request {
     ["DONE", name] => :command(:complete(parse_name(name)))
     ["JOBS"] => :query(:jobs)
     ["PLAN", name] => :query(:plan(parse_name(name)))
+    ["REPORT"] => :query(:report)
     [word, ..] if is_command(word) => fail Rejection.bad_arguments
     else => fail Rejection.unknown_command
   }
@@ -50,7 +51,7 @@ pub fn parse(line: [u8]) -> Request {
 
 fn is_command(word: Str) -> Bool {
   word is "LIMIT" | "FORECAST" | "QUEUE" | "DEADLINE" | "CANCEL" | "JOBS" | "PLAN" | "ASK"
-    | "STARTED" | "DONE"
+    | "STARTED" | "DONE" | "REPORT"
 }
 
 fn parse_name(word: Str) -> Name { Name.of(word) else fail Rejection.bad_name }

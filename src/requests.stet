@@ -1,5 +1,6 @@
 // Carries out requests, and words their replies. Nothing here waits or reads the clock.
 import time
+import ./energy
 import ./household { Household }
 import ./jobs { Job }
 import ./protocol { Command, Query }
@@ -48,6 +49,10 @@ pub fn answer(home: Household, query: Query) -> Text {
     :limit => "OK {home.limit}"
     :jobs => listing(home.jobs.map(job => job_text(home, job)))
     :plan(name) => listing(plan_lines(home.job(name)))
+    :report => {
+      report = energy.report(home)
+      "OK grid_wh={report.grid_wh} solar_wh={report.solar_wh} unfit={report.unfit_jobs}"
+    }
   }
 }
 

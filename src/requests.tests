@@ -173,3 +173,22 @@ test "a clock that's wrongly set far back loses nothing and releases nothing" {
   expect home.ask("heater") is none
   expect home.at("11:10", "JOBS") == "OK 2\ndishes 18:00 running 12:00\nheater 19:00 waiting 12:00"
 }
+
+// ## Energy
+
+test "the report follows the forecast, counts what's left to run, and leaves out unfit jobs" {
+  var home = home_with_offer()
+  expect home.at("10:55", "REPORT") == "OK grid_wh=0 solar_wh=6000 unfit=0"
+  expect home.at("11:00", "STARTED dishes 11:00") == "OK"
+  expect home.at("11:00", "FORECAST 11:00 1000x240") == "OK"
+  expect home.at("11:00", "REPORT") == "OK grid_wh=4000 solar_wh=2000 unfit=0"
+  expect home.at("11:30", "QUEUE car 18:00 pausable 9000x60") == "OK unfit too_much_power"
+  expect home.at("11:30", "REPORT") == "OK grid_wh=3000 solar_wh=1500 unfit=1"
+}
+
+test "jobs that run together don't count the same sun twice" {
+  var home = sunny_home()
+  expect home.at("10:55", "QUEUE dishes 12:00 continuous 2000x60") == "OK waiting 11:00"
+  expect home.at("10:55", "QUEUE heater 12:00 continuous 2000x60") == "OK waiting 11:00"
+  expect home.at("10:55", "REPORT") == "OK grid_wh=1000 solar_wh=3000 unfit=0"
+}
