@@ -1,16 +1,32 @@
 // These tests run the real main on a simulated network, disk and clock.
-import server/scenarios { checkpoint, power_loss, send_sigterm, start, write_bytes }
+import tasks
+import server/scenarios {
+  checkpoint, move_clock, power_loss, send_sigterm, set_disk_fault, start, wait, write_bytes,
+}
+import ./times
 
 with scenarios
 
+// The server starts at 10:55.
 fn with_server(scenario: fn()) {
-  scenarios.run(main, settings: ["--listen", "127.0.0.1:8090"], scenario)
+  scenarios.run(main, autostart: false, settings: ["--listen", "127.0.0.1:8090"], () => {
+    move_clock(times.moment_at("10:55") - Moment.from_ms(checkpoint().at))
+    start([])
+    scenario()
+  })
 }
 
 // Sends a request on the named connection, which stays open. Returns the reply, which is empty if
 // there wasn't one.
 fn send(connection: Str, request: Str) -> Text {
-  write_bytes(connection, "{request}\n", 10s).bytes().utf8_lossy().trim_end()
+  reply = write_bytes(connection, "{times.lengthen(request)}\n", 10s)
+  times.shorten(reply.bytes().utf8_lossy().trim_end())
+}
+
+fn queue_dishes_for_eleven() {
+  expect send("controller", "LIMIT 5000") == "OK"
+  expect send("controller", "FORECAST 11:00 3000x240") == "OK"
+  expect send("controller", "QUEUE dishes 12:15 continuous 3000x60") == "OK waiting 11:00"
 }
 
 test "the limit survives a power cut" {
@@ -47,5 +63,77 @@ test "a shutdown doesn't wait for an idle client" {
     send_sigterm()
     expect since.exit_codes() == [0]
     expect checkpoint().at - since.at < 1000
+  })
+}
+
+test "a job that stops fitting is logged once, though nobody calls" {
+  with_server(() => {
+    queue_dishes_for_eleven()
+    since = checkpoint()
+    wait(40m)
+    expect since.log_lines().count(line => line.contains("doesn't fit before its deadline")) == 1
+  })
+}
+
+test "an offer lapses while the server is down" {
+  with_server(() => {
+    queue_dishes_for_eleven()
+    expect send("dishes", "ASK dishes") == "OK go 11:00 12:00"
+    power_loss()
+    move_clock(10m)
+    start([])
+    expect send("after", "ASK dishes") == "OK go 11:10 12:10"
+  })
+}
+
+test "a permission that can't be saved isn't given, and reads go on" {
+  with_server(() => {
+    queue_dishes_for_eleven()
+    set_disk_fault(:full)
+    expect send("dishes", "ASK dishes") == "ERR down"
+    expect send("dishes", "PLAN dishes") == "OK 1\nplanned 11:00 12:00"
+
+    set_disk_fault(:ok)
+    expect send("dishes", "ASK dishes") == "OK go 11:00 12:00"
+  })
+}
+
+test "of jobs that are queued at once for the last place, just one is released" {
+  with_server(() => {
+    expect send("controller", "LIMIT 5000") == "OK"
+    replies = simulate(only: [], () => tasks.map(["dishes", "heater", "car"], name => {
+      _ = send(name, "QUEUE {name} 12:00 continuous 3000x60")
+      send(name, "ASK {name}")
+    }))
+
+    expect replies.sorted() == ["OK go 11:00 12:00", "OK unfit no_room", "OK unfit no_room"]
+  })
+}
+
+test "when the limit is lowered as an appliance asks, only one of them succeeds" {
+  with_server(() => {
+    queue_dishes_for_eleven()
+    replies = simulate(only: [], () => {
+      tasks.all(() => send("controller", "LIMIT 1000"), () => send("dishes", "ASK dishes"))
+    })
+
+    expect replies is ("OK", "OK unfit too_much_power")
+      | ("ERR already_released", "OK go 11:00 12:00")
+  })
+}
+
+// This runs many times, with a crash, a power cut or a bad disk at each write and sync in turn.
+test "whatever fails, the job is kept, and so is each step that was confirmed" {
+  with_server(() => {
+    queue_dishes_for_eleven()
+    (asked, confirmed) = simulate(() => {
+      (send("dishes", "ASK dishes"), send("dishes", "STARTED dishes 11:00"))
+    })
+
+    plan = send("after", "PLAN dishes")
+    steps_saved =
+      ["planned", "offered", "started"].find_where(stage => plan == "OK 1\n{stage} 11:00 12:00")
+    steps_confirmed = if confirmed == "OK" { 2 } else if asked.starts_with("OK go") { 1 } else { 0 }
+    expect steps_saved is some(saved) and saved >= steps_confirmed
   })
 }

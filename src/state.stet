@@ -1,9 +1,11 @@
 // The saved household, and the only ways to read and change it.
+import tasks
 import server/rules
 import server/saved_state
 import server/store
 import ./household { Household }
 import ./rejection { Rejection }
+import ./units
 
 // The household is one value and not a table of jobs, since a replan reads and may move them all.
 pub type State { household: Household = Household() }
@@ -29,7 +31,33 @@ pub fn change<T: Copy + Owned>(
   apply: pure fn(edit Household) -> T fails Rejection uses nothing,
 ) -> T {
   database.change(rules.no_caller(), (state, tx) => {
-    state.household.advance(tx.now)
-    apply(edit state.household)
+    var home = copy state.household
+    home.advance(tx.now)
+    value = apply(edit home)
+    log_newly_unfit(state.household, home, edit tx)
+
+    // Most calls are from appliances that are told to wait, and those needn't wear out the disk.
+    if home == state.household { tx.rollback() } else { state.household = home }
+    value
   })
+}
+
+fn log_newly_unfit(before: Household, after: Household, edit tx: saved_state.Tx) {
+  for job in after.jobs {
+    if job.is_unfit() and not before.jobs.any(was => was.name == job.name and was.is_unfit()) {
+      tx.log_after_commit("the job {job.name} doesn't fit before its deadline, and is being kept")
+    }
+  }
+}
+
+// Saves a replan as each interval begins, so that a job's trouble is logged even if nobody calls.
+pub fn keep_up_to_date() {
+  while tasks.sleep(time_to_next_interval(Clock.now())) is :woke {
+    if database.state().household.jobs.is_empty() { continue }
+    change(_ => {}) catch e { Log.line("can't save the new plan: {e}") }
+  }
+}
+
+fn time_to_next_interval(now: Moment) -> Duration {
+  units.start_of(units.interval_at(now) + 1) - now
 }
