@@ -1,25 +1,42 @@
 // These tests run the real main on a simulated network, disk and clock.
 import tasks
 import server/scenarios {
-  checkpoint, move_clock, power_loss, send_sigterm, set_disk_fault, start, wait, write_bytes,
+  checkpoint, close, move_clock, power_loss, send_sigterm, set_disk_fault, start, wait, write_bytes,
 }
 import ./times
 
 with scenarios
 
+fn token_of(caller: Str) -> Text { "the-test-token-of-{caller}" }
+
 // The server starts at 10:55.
 fn with_server(scenario: fn()) {
-  scenarios.run(main, autostart: false, settings: ["--listen", "127.0.0.1:8090"], () => {
-    move_clock(times.moment_at("10:55") - Moment.from_ms(checkpoint().at))
-    start([])
-    scenario()
-  })
+  tokens = ["controller", "dishes", "heater", "car"].map(name => "{name}:{token_of(name)}")
+  tokens_setting = "TOKENS={tokens.join(",")}"
+  scenarios.run(
+    main,
+    autostart: false,
+    settings: [tokens_setting, "--listen=127.0.0.1:8090"],
+    () => {
+      move_clock(times.moment_at("10:55") - Moment.from_ms(checkpoint().at))
+      start([])
+      scenario()
+    },
+  )
 }
 
-// Sends a request on the named connection, which stays open. Returns the reply, which is empty if
+// Sends a request on a new connection, signed in as `caller`. Returns the reply, which is empty if
 // there wasn't one.
-fn send(connection: Str, request: Str) -> Text {
-  reply = write_bytes(connection, "{times.lengthen(request)}\n", 10s)
+fn send(caller: Str, request: Str) -> Text {
+  is_signed_in = send_line(caller, "AUTH {token_of(caller)}") == "OK"
+  reply = if is_signed_in { send_line(caller, request) } else { "" }
+  close(caller)
+  reply
+}
+
+// This leaves the named connection open.
+fn send_line(connection: Str, line: Str) -> Text {
+  reply = write_bytes(connection, "{times.lengthen(line)}\n", 10s)
   times.shorten(reply.bytes().utf8_lossy().trim_end())
 }
 
@@ -31,20 +48,20 @@ fn queue_dishes_for_eleven() {
 
 test "the limit survives a power cut" {
   with_server(() => {
-    expect send("before", "LIMIT") == "OK 0"
-    expect send("before", "LIMIT 7000") == "OK"
-    expect send("before", "LIMIT -1") == "ERR bad_watts"
+    expect send("controller", "LIMIT") == "OK 0"
+    expect send("controller", "LIMIT 7000") == "OK"
+    expect send("controller", "LIMIT -1") == "ERR bad_watts"
 
     power_loss()
     start([])
-    expect send("after", "LIMIT") == "OK 7000"
+    expect send("controller", "LIMIT") == "OK 7000"
   })
 }
 
 test "a line that isn't a command closes the connection, and the lines after it aren't run" {
   with_server(() => {
-    reply = write_bytes("confused", "HELLO\nLIMIT 5\n", 1s)
-    expect reply.bytes() == "ERR unknown_command\n"
+    reply = write_bytes("confused", "AUTH {token_of("controller")}\r\nHELLO\nLIMIT 5\n", 1s)
+    expect reply.bytes() == "OK\nERR unknown_command\n"
     expect reply.is_closed()
     expect send("controller", "LIMIT") == "OK 0"
   })
@@ -58,7 +75,7 @@ test "a line that's too long is refused" {
 
 test "a shutdown doesn't wait for an idle client" {
   with_server(() => {
-    expect send("controller", "LIMIT 1") == "OK"
+    expect send_line("idle", "AUTH {token_of("car")}") == "OK"
     since = checkpoint()
     send_sigterm()
     expect since.exit_codes() == [0]
@@ -82,7 +99,7 @@ test "an offer lapses while the server is down" {
     power_loss()
     move_clock(10m)
     start([])
-    expect send("after", "ASK dishes") == "OK go 11:10 12:10"
+    expect send("controller", "ASK dishes") == "OK go 11:10 12:10"
   })
 }
 
@@ -130,10 +147,40 @@ test "whatever fails, the job is kept, and so is each step that was confirmed" {
       (send("dishes", "ASK dishes"), send("dishes", "STARTED dishes 11:00"))
     })
 
-    plan = send("after", "PLAN dishes")
+    plan = send("controller", "PLAN dishes")
     steps_saved =
       ["planned", "offered", "started"].find_where(stage => plan == "OK 1\n{stage} 11:00 12:00")
     steps_confirmed = if confirmed == "OK" { 2 } else if asked.starts_with("OK go") { 1 } else { 0 }
     expect steps_saved is some(saved) and saved >= steps_confirmed
+  })
+}
+
+test "a stranger is turned away before anything is run" {
+  with_server(() => {
+    for first_line in ["LIMIT 5", "AUTH", "AUTH controller", "AUTH {token_of("stranger")}"] {
+      reply = write_bytes(first_line, "{first_line}\nLIMIT 5\n", 5s)
+      expect reply.bytes() == "ERR denied\n"
+      expect reply.is_closed()
+    }
+
+    expect send("controller", "LIMIT") == "OK 0"
+  })
+}
+
+test "an appliance can act only on its own job" {
+  with_server(() => {
+    queue_dishes_for_eleven()
+    for request in ["LIMIT", "LIMIT 1", "FORECAST 11:00 0x60", "JOBS", "REPORT"] {
+      expect send("heater", request) == "ERR forbidden"
+    }
+
+    for command in ["ASK", "PLAN", "DONE", "CANCEL"] {
+      expect send("heater", "{command} dishes") == "ERR forbidden"
+    }
+
+    expect send("heater", "STARTED dishes 11:00") == "ERR forbidden"
+    expect send("heater", "DEADLINE dishes 23:00") == "ERR forbidden"
+    expect send("heater", "QUEUE car 18:00 pausable 1x5") == "ERR forbidden"
+    expect send("controller", "JOBS") == "OK 1\ndishes 12:15 waiting 11:00"
   })
 }

@@ -1,6 +1,7 @@
 // Why a request was rejected. The client gets "ERR" and the case's name.
 pub type Rejection =
   | unknown_command
+  | forbidden      // An appliance may act only on its own job.
   | bad_arguments  // There are too many or too few, or a keyword is wrong.
   | bad_watts
   | bad_time  // It isn't RFC 3339, or it's a start that falls partway through an interval.

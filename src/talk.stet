@@ -1,13 +1,17 @@
 // Handles one connection. A command gets its reply only once its change is on disk.
 import error
 import net
+import server/auth_throttle
+import server/config
 import server/listener
+import ./access
 import ./protocol
 import ./rejection { Rejection }
 import ./requests
 import ./state
 
-const max_line_size = 32_768
+const max_line_size = 32_768  // This holds a week's forecast with a step for every interval.
+const max_sign_in_size = 1_024
 
 pub const options: listener.Options = listener.Options {
   idle_timeout: 10m,
@@ -15,11 +19,12 @@ pub const options: listener.Options = listener.Options {
   shutdown_timeout: 4s,
 }
 
-pub fn handle_connection(edit connection: listener.Connection) {
+pub fn handle_connection(edit connection: listener.Connection, tokens: config.Tokens) {
+  caller = sign_in(edit connection, tokens) else return
   loop {
     connection.mark_idle()  // A shutdown doesn't wait for a connection that is between requests.
     line = connection.read_line(max_line_size)
-    reply = respond(line) catch e {
+    reply = respond(caller, line) catch e {
       match e {
         // The client may be speaking another protocol, so its later lines mustn't run as commands.
         Rejection(:unknown_command) => return connection.send("ERR unknown_command\n")
@@ -35,8 +40,29 @@ pub fn handle_connection(edit connection: listener.Connection) {
   }
 }
 
-fn respond(line: [u8]) -> Text {
-  match protocol.parse(line) {
+// Reads the first line, and returns the name that its token has.
+fn sign_in(edit connection: listener.Connection, tokens: config.Tokens) -> Text? {
+  connection.mark_idle()
+  line = connection.read_line(max_sign_in_size).utf8_lossy()
+  outcome: auth_throttle.Outcome<Text> = match line.words().list() {
+    ["AUTH", token] => auth_throttle.verify_token_text(connection.socket, token, tokens)
+    else => :invalid
+  }
+
+  connection.send(match outcome {
+    :valid(_) => "OK\n"
+    :invalid => "ERR denied\n"
+    :try_later => "ERR busy\n"
+  })
+
+  if outcome is :valid(name) { name } else { none }
+}
+
+fn respond(caller: Str, line: [u8]) -> Text {
+  request = protocol.parse(line)
+  if not access.allows(caller, request) { fail Rejection.forbidden }
+
+  match request {
     :query(query) => requests.answer(state.current(), query)
     :command(command) => state.change(home => requests.run(edit home, command))
   }

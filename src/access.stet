@@ -1,0 +1,20 @@
+// Who may make which request.
+import ./protocol { Request }
+import ./units { Name }
+
+const controller = "controller"
+
+// `caller` is the name that the client's token has. The controller may do anything, and any other
+// name is an appliance, which may act only on its own job.
+pub fn allows(caller: Str, request: Request) -> Bool {
+  caller == controller or (job_named_in(request) is some(name) and name == caller)
+}
+
+fn job_named_in(request: Request) -> Name? {
+  match request {
+    :query(:limit | :jobs | :report) | :command(:set_limit(_) | :forecast(_, _)) => none
+    :query(:plan(name)) => name
+    :command(:queue(name, _, _, _) | :set_deadline(name, _) | :cancel(name)) => name
+    :command(:ask(name) | :confirm_start(name, _) | :complete(name)) => name
+  }
+}
