@@ -1,6 +1,7 @@
 // Handles one connection. A command gets its reply only once its change is on disk.
 import error
 import net
+import tasks
 import server/auth_throttle
 import server/config
 import server/listener
@@ -17,6 +18,9 @@ pub const options: listener.Options = listener.Options {
   idle_timeout: 10m,
   request_read_timeout: 30s,
   shutdown_timeout: 4s,
+
+  // The largest replan takes about 3 s on a fast machine, and a home server may be far slower.
+  limits: tasks.Limits { cpu: :per_slice(60s) },
 }
 
 pub fn handle_connection(edit connection: listener.Connection, tokens: config.Tokens) {
