@@ -45,6 +45,11 @@ pub type Board {
     plan.is_empty() or completes(plan, @tasks[i].parts, @tasks[i].deadline)
   }
 
+// Whether two boards differ in nothing but what's booked on them.
+pub spec fn same_problem(a: Board, b: Board) -> Bool {
+  a.limit == b.limit and a.first == b.first and a.fixed_load == b.fixed_load and a.tasks == b.tasks
+}
+
 pub fn Board.new(limit: Watts, first: Interval, fixed_load: [Int], tasks: [Task]) -> Board {
   plans = List.filled(tasks.size, List<Run>())
   Board { limit, first, fixed_load, load: fixed_load, tasks, plans }

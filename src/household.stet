@@ -4,7 +4,7 @@ import ./forecast { Forecast }
 import ./jobs { Job, Mode, Status }
 import ./rejection { Rejection }
 import ./runs { Run }
-import ./schedule { Now }
+import ./schedule { is_within, Now, total_released }
 import ./units { Interval, Name, Profile, Watts }
 
 const max_jobs = 100
@@ -15,10 +15,18 @@ pub type Household {
   pub readonly now: Now = Now(Moment.epoch()),
   pub readonly jobs: List<Job> = [],  // They're in the order in which they were queued.
 }
+  // **Power limit.** A new household is within its limit, and nothing can take it over.
+  claim every method {
+    if is_within(old @jobs, old @limit) { is_within(@jobs, @limit) }
+  }
 
 pub Household is store.Row
 
-pub fn Household.new() -> Household { Household {} }
+pub fn Household.new() -> Household {
+  claim is_within(result.jobs, result.limit)
+
+  Household {}
+}
 
 fn Household.index_of(self, name: Name) -> Size {
   @jobs.find_where(job => job.name == name) else fail Rejection.no_such_job
@@ -33,7 +41,11 @@ pub fn Household.advance(edit self, moment: Moment) {
   before = replace(edit @now, Now(moment))
   if @now.interval == before.interval { return }
 
-  for edit job in @jobs { job.advance(@now.interval) }
+  for edit job in @jobs {
+    invariant every at: Int { total_released(@jobs, at) <= total_released(old @jobs, at) }
+
+    job.advance(@now.interval)
+  }
 
   schedule.replan(edit @jobs, @limit, @forecast, @now)
 }
@@ -67,6 +79,7 @@ pub fn Household.set_deadline(edit self, name: Name, deadline: Interval) {
   if @jobs[index].released().any(run => run.end() > deadline) { fail Rejection.already_released }
 
   @jobs[index].deadline = deadline
+  prove every at: Int { total_released(@jobs, at) == total_released(old @jobs, at) }
   schedule.replan(edit @jobs, @limit, @forecast, @now)
 }
 

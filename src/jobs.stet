@@ -1,7 +1,7 @@
 // One appliance's job. Each of its runs is first planned, then offered to the appliance when that
 // calls in, and then confirmed as started. An offered or started run is said to be released.
 import ./rejection { Rejection }
-import ./runs { Run }
+import ./runs { Run, total_draw }
 import ./units { Interval, interval_minutes, Name, Profile, Watts }
 
 // The longest job, in intervals. It's two days, which is a slow charge of a large car.
@@ -38,7 +38,15 @@ pub fn Job.is_unfit(self) -> Bool { @plan.is_empty() and not @parts.is_empty() }
 
 pub fn Job.is_due(self, now: Interval) -> Bool { @plan.first()?.start == now + 1 }
 
+pub spec fn released_draw(job: Job, at: Int) -> Int {
+  total_draw(job.started, at) + if job.offer is some(run) { runs.draw(run, at) } else { 0 }
+}
+
+pub spec fn job_draw(job: Job, at: Int) -> Int { released_draw(job, at) + total_draw(job.plan, at) }
+
 pub fn Job.released(self) -> List<Run> {
+  claim every at: Int { total_draw(result, at) == released_draw(self, at) }
+
   if @offer is some(run) { @started + [run] } else { @started }
 }
 
@@ -50,6 +58,8 @@ pub fn Job.free_from(self, earliest: Interval) -> Interval {
 // Returns the run that the appliance may start in the next interval, if there is one. Asking again
 // gives the same run, but only before its start, since a late start would shift its whole draw.
 pub fn Job.ask(edit self, now: Interval) -> Run? {
+  claim every at: Int { job_draw(self, at) == job_draw(old self, at) }
+
   if @offer is none and @is_due(now) {
     @offer = @plan.remove(0)
     _ = @parts.remove(0)
@@ -61,6 +71,8 @@ pub fn Job.ask(edit self, now: Interval) -> Run? {
 
 // `start` says which permission is meant, so that a delayed message can't confirm a later one.
 pub fn Job.confirm_start(edit self, start: Interval) {
+  claim every at: Int { job_draw(self, at) == job_draw(old self, at) }
+
   if @offer is some(run) and run.start == start {
     @started.push(run)
     @offer = none
@@ -72,6 +84,8 @@ pub fn Job.confirm_start(edit self, start: Interval) {
 
 // Forgets the runs that have ended, and takes back an offer whose first interval has passed.
 pub fn Job.advance(edit self, now: Interval) {
+  claim every at: Int { released_draw(self, at) <= released_draw(old self, at) }
+
   @started.retain(run => run.end() > now)
   if @offer is some(run) and run.start < now {
     // The run goes back in the plan, so that the next replan sees that this job had a place.

@@ -1,5 +1,5 @@
 // Plans all of the tasks together. Finding the best plan is NP-hard, so this is a bounded search.
-import ./board { Board }
+import ./board { Board, same_problem }
 import ./forecast
 import ./placement
 import ./runs { Run }
@@ -12,6 +12,8 @@ const search_budget = 4_000
 // Books the tasks on an empty board. `sun` has an item for each of its intervals. `previous` has
 // each task's last plan, which is empty if it had none, and may no longer be possible.
 pub fn plan(edit board: Board, sun: [Watts], previous: [List<Run>]) {
+  claim same_problem(board, old board)
+
   by_deadline = List
     .filled_by(board.tasks.size, i => Size(i))
     .filter(i => not board.tasks[i].parts.is_empty())
@@ -26,6 +28,8 @@ pub fn plan(edit board: Board, sun: [Watts], previous: [List<Run>]) {
 // ## Meeting deadlines
 
 fn find_places(edit board: Board, by_deadline: [Size], previous: [List<Run>]) {
+  claim same_problem(board, old board)
+
   // The old plans go first, so that no task loses its place to another.
   for index in by_deadline { _ = board.book(index, previous[index]) }
 
@@ -44,13 +48,16 @@ fn find_places(edit board: Board, by_deadline: [Size], previous: [List<Run>]) {
 // Books all of these tasks, each as soon as it fits, or else none of them. It tries their own order
 // first, and then others until the budget is spent.
 fn pack(edit board: Board, indexes: [Size], edit budget: Int) -> Bool {
-  for next in indexes {
+  decreases indexes.size
+  claim same_problem(board, old board)
+
+  for at, next in indexes {
     if budget <= 0 { return false }
     budget -= 1
 
     // If it doesn't fit now, it won't once others have been booked.
     if not book_soonest(edit board, next) { return false }
-    if pack(edit board, indexes.filter(index => index != next), edit budget) { return true }
+    if pack(edit board, indexes[..at] + indexes[at + 1..], edit budget) { return true }
     board.unbook(next)
   }
 
@@ -79,6 +86,8 @@ type FirstPlace = soonest | cheapest
 
 // Books the tasks again in this order, and keeps the result if they all fit and it's better.
 fn try_afresh(edit board: Board, sun: [Watts], order: [Size], first_place: FirstPlace) {
+  claim same_problem(board, old board)
+
   to_beat = score(board, sun)
   if to_beat == (0, 0) { return }
 

@@ -47,7 +47,23 @@ fn add_run(edit load: [Int], first: Interval, run: Run) {
 
 // Whether the runs together stay within the limit, at all times.
 pub fn are_within(runs: [Run], limit: Watts) -> Bool {
-  runs.all(run => load_of(runs, run.start, run.profile.size).all(watts => watts <= limit))
+  claim if result {
+    every at: Int { total_draw(runs, at) <= limit }
+  }
+
+  for done, run in runs {
+    invariant every at: Int {
+      total_draw(runs[..done], at) == 0 or total_draw(runs, at) <= limit
+    }
+
+    load = load_of(runs, run.start, run.profile.size)
+    if load.any(watts => watts > limit) { return false }
+    prove every at in run.start..run.start + load.size {
+      total_draw(runs, at) == load[at - run.start]
+    }
+  }
+
+  true
 }
 
 test "runs add up, and what's outside the window is left out" {

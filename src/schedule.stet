@@ -1,9 +1,9 @@
 // Turns the jobs into tasks for the planner, and gives them their new plans.
-import ./board { Board, Task }
+import ./board { Board, planned_draw, Task }
 import ./forecast { Forecast }
-import ./jobs { Job }
+import ./jobs { Job, job_draw, released_draw }
 import ./planner
-import ./runs { Run }
+import ./runs { Run, total_draw }
 import ./units { horizon, Interval, Watts }
 
 // An appliance calls in every minute, so it needs this long to hear of a new start time.
@@ -21,7 +21,18 @@ pub fn Now.new(moment: Moment) -> Now {
   }
 }
 
+// Whether all of the started, offered and planned runs stay within the limit, in every interval.
+pub spec fn is_within(queue: [Job], limit: Int) -> Bool {
+  every at: Int { queue.sum(job => job_draw(job, at)) <= limit }
+}
+
+pub spec fn total_released(queue: [Job], at: Int) -> Int {
+  queue.sum(job => released_draw(job, at))
+}
+
 pub fn replan(edit queue: List<Job>, limit: Watts, forecast: Forecast, now: Now) {
+  claim if (every at: Int { total_released(old queue, at) <= limit }) { is_within(queue, limit) }
+
   // A job that's due after the horizon is planned within it, and can move later as time passes.
   last_deadline = queue.map(job => job.deadline).max() else return
   size = (last_deadline - now.interval).clamp(0, horizon + 1)
@@ -30,7 +41,34 @@ pub fn replan(edit queue: List<Job>, limit: Watts, forecast: Forecast, now: Now)
   fixed_load = runs.load_of(released_runs(queue), now.interval, size)
   var board = Board(limit, now.interval, fixed_load, tasks)
   planner.plan(edit board, forecast.window(now.interval, size), queue.map(job => job.plan))
-  for i in 0..queue.size { queue[i].plan = board.plans[i] }
+  set_plans(edit queue, board.plans)
+  prove every at in now.interval..now.interval + size {
+    total_released(old queue, at) + planned_draw(board.plans, at) == board.load[at - now.interval]
+  }
+}
+
+fn set_plans(edit queue: List<Job>, plans: [List<Run>]) {
+  require plans.size == queue.size
+  claim queue.size == plans.size
+  claim every i in 0..queue.size { queue[i] == Job { ..(old queue)[i], plan: plans[i] } }
+  claim every at: Int {
+    queue.sum(job => job_draw(job, at)) == total_released(old queue, at) + planned_draw(plans, at)
+  } by {
+    draws_add_up(old queue, plans, queue, at)
+  }
+
+  for i, plan in plans { queue[i].plan = plan }
+}
+
+proof fn draws_add_up(before: [Job], plans: [List<Run>], after: [Job], at: Int) {
+  require before.size == plans.size == after.size
+  require every i in 0..after.size {
+    job_draw(after[i], at) == released_draw(before[i], at) + total_draw(plans[i], at)
+  }
+
+  claim after.sum(job => job_draw(job, at)) == total_released(before, at) + planned_draw(plans, at)
+
+  if after.size > 0 { draws_add_up(before[1..], plans[1..], after[1..], at) }
 }
 
 fn task_for(job: Job, now: Now) -> Task {
@@ -39,4 +77,17 @@ fn task_for(job: Job, now: Now) -> Task {
   Task { parts: job.parts, earliest: job.free_from(earliest), deadline: job.deadline }
 }
 
-pub fn released_runs(queue: [Job]) -> List<Run> { queue.flat_map(job => job.released()) }
+pub fn released_runs(queue: [Job]) -> List<Run> {
+  claim every at: Int { total_draw(result, at) == total_released(queue, at) }
+
+  var released = List<Run>()
+  for done, job in queue {
+    invariant every at: Int {
+      total_draw(released, at) == total_released(queue[..done], at)
+    }
+
+    released.append(job.released())
+  }
+
+  released
+}
