@@ -1,7 +1,7 @@
 // Everything that the server knows about the household, and each way in which that can change.
 import server/store
 import ./forecast { Forecast }
-import ./jobs { Job, Mode, Status }
+import ./jobs { carries_on, is_in_time, Job, Mode, released_in_time, Status }
 import ./rejection { Rejection }
 import ./runs { Run }
 import ./schedule { is_within, Now, total_released }
@@ -19,11 +19,32 @@ pub type Household {
   claim every method {
     if is_within(old @jobs, old @limit) { is_within(@jobs, @limit) }
   }
+  // **Deadlines.** No run is ever planned or released so that it ends late.
+  claim every method {
+    if all_in_time(old @jobs) { all_in_time(@jobs) }
+  }
+  // **Jobs are kept, and started ones stay put.** The two exceptions claim this of the other jobs.
+  claim every method except [cancel, complete] {
+    if all_in_time(old @jobs) { all_carry_on(old @jobs, @jobs, @now.interval) }
+  }
 
 pub Household is store.Row
 
+spec fn all_in_time(queue: [Job]) -> Bool {
+  every job in queue { is_in_time(job) }
+}
+
+spec fn all_carry_on(before: [Job], after: [Job], now: Int) -> Bool {
+  before.size <= after.size and every i in 0..before.size { carries_on(before[i], after[i], now) }
+}
+
+spec fn all_but(name: Name, queue: [Job]) -> [Job] {
+  index = queue.find_where(job => job.name == name) else return queue
+  queue.without(index)
+}
+
 pub fn Household.new() -> Household {
-  claim is_within(result.jobs, result.limit)
+  claim is_within(result.jobs, result.limit) and all_in_time(result.jobs)
 
   Household {}
 }
@@ -43,6 +64,9 @@ pub fn Household.advance(edit self, moment: Moment) {
 
   for edit job in @jobs {
     invariant every at: Int { total_released(@jobs, at) <= total_released(old @jobs, at) }
+    invariant if all_in_time(old @jobs) {
+      every other in @jobs { released_in_time(other) }
+    }
 
     job.advance(@now.interval)
   }
@@ -67,6 +91,12 @@ pub fn Household.update_forecast(edit self, start: Interval, profile: [Watts]) {
 // ## The queue
 
 pub fn Household.queue(edit self, name: Name, deadline: Interval, mode: Mode, profile: Profile) {
+  // A job is taken whether or not it fits.
+  claim succeeds == (old @jobs.size < max_jobs and not (old @jobs).any(job => job.name == name))
+  claim if succeeds {
+    @jobs.last() is some(job) and job.name == name and job.deadline == deadline
+  }
+
   if @jobs.any(job => job.name == name) { fail Rejection.already_queued }
   if @jobs.size >= max_jobs { fail Rejection.queue_full }
 
@@ -84,6 +114,14 @@ pub fn Household.set_deadline(edit self, name: Name, deadline: Interval) {
 }
 
 pub fn Household.cancel(edit self, name: Name) {
+  claim if fails {
+    @jobs == old @jobs
+  } else {
+    all_carry_on(all_but(name, old @jobs), @jobs, @now.interval)
+  }
+
+  claim if succeeds { (old self).job(name).started.is_empty() }
+
   index = @index_of(name)
 
   // The appliance may be drawing that power, so it can't be given to another job.
@@ -96,6 +134,16 @@ pub fn Household.cancel(edit self, name: Name) {
 // ## Calls from appliances
 
 pub fn Household.ask(edit self, name: Name) -> Run? {
+  // **Release.** An appliance that calls in when its next run is due always gets that run.
+  claim if (old self).job(name) returns job
+      and job.offer is none
+      and job.plan.first() is some(next) {
+    succeeds and result == if next.start == @now.interval + 1 { some(next) } else { none }
+  }
+
+  // What it's told to run is held for it, and so counts toward the limit.
+  claim if succeeds and result is not none { @job(name).offer == result }
+
   index = @index_of(name)
   @jobs[index].ask(@now.interval)
 }
@@ -107,6 +155,12 @@ pub fn Household.confirm_start(edit self, name: Name, start: Interval) {
 
 // The appliance has switched off. If that's early, the rest of its power goes to other jobs.
 pub fn Household.complete(edit self, name: Name) {
+  claim if fails {
+    @jobs == old @jobs
+  } else {
+    all_carry_on(all_but(name, old @jobs), @jobs, @now.interval)
+  }
+
   index = @index_of(name)
   if not @jobs[index].has_started and @jobs[index].offer is none { fail Rejection.not_started }
 

@@ -1,5 +1,6 @@
 // One appliance's job. Each of its runs is first planned, then offered to the appliance when that
 // calls in, and then confirmed as started. An offered or started run is said to be released.
+import ./board { completes }
 import ./rejection { Rejection }
 import ./runs { Run, total_draw }
 import ./units { Interval, interval_minutes, Name, Profile, Watts }
@@ -44,6 +45,28 @@ pub spec fn released_draw(job: Job, at: Int) -> Int {
 
 pub spec fn job_draw(job: Job, at: Int) -> Int { released_draw(job, at) + total_draw(job.plan, at) }
 
+// Whether the job's plan, if it has one, does all of its remaining work, and no run of it is late.
+pub spec fn is_in_time(job: Job) -> Bool {
+  (job.plan.is_empty() or completes(job.plan, job.parts, job.deadline)) and released_in_time(job)
+}
+
+pub spec fn released_in_time(job: Job) -> Bool {
+  (every run in job.started { run.start + run.profile.size <= job.deadline })
+    and if job.offer is some(run) { run.start + run.profile.size <= job.deadline } else { true }
+}
+
+// Whether `after` is the same job, and nothing of it that had started has been moved. Its started
+// runs stay until they end, and if they were all of its work, none of that is planned again.
+pub spec fn carries_on(before: Job, after: Job, now: Int) -> Bool {
+  after.name == before.name
+    and (every run in before.started {
+      run.start + run.profile.size <= now or after.started.has(run)
+    })
+    and (not is_fully_started(before) or is_fully_started(after))
+}
+
+spec fn is_fully_started(job: Job) -> Bool { job.parts.is_empty() and job.offer is none }
+
 pub fn Job.released(self) -> List<Run> {
   claim every at: Int { total_draw(result, at) == released_draw(self, at) }
 
@@ -58,6 +81,7 @@ pub fn Job.free_from(self, earliest: Interval) -> Interval {
 // Returns the run that the appliance may start in the next interval, if there is one. Asking again
 // gives the same run, but only before its start, since a late start would shift its whole draw.
 pub fn Job.ask(edit self, now: Interval) -> Run? {
+  claim if is_in_time(old self) { is_in_time(self) and carries_on(old self, self, now) }
   claim every at: Int { job_draw(self, at) == job_draw(old self, at) }
 
   if @offer is none and @is_due(now) {
@@ -85,6 +109,7 @@ pub fn Job.confirm_start(edit self, start: Interval) {
 // Forgets the runs that have ended, and takes back an offer whose first interval has passed.
 pub fn Job.advance(edit self, now: Interval) {
   claim every at: Int { released_draw(self, at) <= released_draw(old self, at) }
+  claim if released_in_time(old self) { released_in_time(self) }
 
   @started.retain(run => run.end() > now)
   if @offer is some(run) and run.start < now {
@@ -111,6 +136,9 @@ pub type Status =
   | unfit(Obstacle)
 
 pub fn Job.status(self, limit: Watts, earliest_start: Interval) -> Status {
+  // Work that has no place is always reported.
+  claim (result is :unfit(_)) == (@plan.size == 0 and @parts.size > 0)
+
   if @is_unfit() { return :unfit(@obstacle(limit, earliest_start)) }
   if @offer is some(run) { return :offered(run.start) }
   if @started.last() is some(run) { return :running(run.end()) }

@@ -57,6 +57,8 @@ fn pack(edit board: Board, indexes: [Size], edit budget: Int) -> Bool {
 
     // If it doesn't fit now, it won't once others have been booked.
     if not book_soonest(edit board, next) { return false }
+
+    // allow(deep-input): There's one level for each task, and the size of the queue is limited.
     if pack(edit board, indexes[..at] + indexes[at + 1..], edit budget) { return true }
     board.unbook(next)
   }

@@ -1,7 +1,7 @@
 // Turns the jobs into tasks for the planner, and gives them their new plans.
 import ./board { Board, planned_draw, Task }
 import ./forecast { Forecast }
-import ./jobs { Job, job_draw, released_draw }
+import ./jobs { is_in_time, Job, job_draw, released_draw, released_in_time }
 import ./planner
 import ./runs { Run, total_draw }
 import ./units { horizon, Interval, Watts }
@@ -32,6 +32,13 @@ pub spec fn total_released(queue: [Job], at: Int) -> Int {
 
 pub fn replan(edit queue: List<Job>, limit: Watts, forecast: Forecast, now: Now) {
   claim if (every at: Int { total_released(old queue, at) <= limit }) { is_within(queue, limit) }
+  claim every job in queue {
+    if released_in_time(job) { is_in_time(job) }
+  }
+
+  // Only the plans change.
+  claim queue.size == (old queue).size
+  claim every i in 0..queue.size { queue[i] == Job { ..(old queue)[i], plan: queue[i].plan } }
 
   // A job that's due after the horizon is planned within it, and can move later as time passes.
   last_deadline = queue.map(job => job.deadline).max() else return
