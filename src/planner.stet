@@ -9,6 +9,9 @@ import ./units { Watts }
 // equally. Trying every order of five tasks takes 325.
 const search_budget = 4_000
 
+// How many single moves one replan may try at its end, to buy less. Ten tasks get 50 rounds.
+const settle_budget = 500
+
 // Books the tasks on an empty board. `sun` has an item for each of its intervals. `previous` has
 // each task's last plan, which is empty if it had none, and may no longer be possible.
 pub fn plan(edit board: Board, sun: [Watts], previous: [List<Run>]) {
@@ -82,6 +85,29 @@ fn follow_sun(edit board: Board, sun: [Watts], by_deadline: [Size]) {
   try_afresh(edit board, sun, by_deadline, :cheapest)
   try_afresh(edit board, sun, largest_first, :cheapest)
   try_afresh(edit board, sun, by_deadline, :soonest)
+  settle(edit board, sun, by_deadline)
+}
+
+// Goes round the tasks until none can lower the score by moving. A move that only ties is undone,
+// since those could go on forever.
+fn settle(edit board: Board, sun: [Watts], indexes: [Size]) {
+  var lowest = score(board, sun), settled = 0
+  for turn in 0..settle_budget {
+    if settled == indexes.size { return }
+
+    index = indexes[turn % indexes.size]
+    before = copy board.plans[index]
+    move_each_to_cheapest(edit board, sun, [index])
+    after = score(board, sun)
+    if after < lowest {
+      lowest = after
+      settled = 1
+    } else {
+      board.unbook(index)
+      if not board.book(index, before) { panic("a task fits where it just was") }
+      settled += 1
+    }
+  }
 }
 
 type FirstPlace = soonest | cheapest

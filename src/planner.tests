@@ -72,3 +72,25 @@ test "five steady tasks all get a place whenever that's possible" {
   tasks = List.filled_by(5, _ => steady(2 + rng.below(7), 1 + rng.below(4), 4 + rng.below(6)))
   expect starts_of(tasks).all(start => start is not none) == can_all_fit(tasks, [0; 10])
 }
+
+fn bought(board: Board, sun: [Watts]) -> Int {
+  List.filled_by(sun.size, i => max(board.load[i] - sun[i], 0)).sum()
+}
+
+test "no task could buy less from the grid by moving, and still keep its margin" {
+  var rng = random.new(each(0..500))
+  tasks = List.filled_by(6, _ => steady(2 + rng.below(7), 1 + rng.below(4), 10 + rng.below(20)))
+  sun = List.filled_by(30, _ => Watts(rng.below(10)))
+  var board = Board(limit, 0, [0; 30], tasks)
+  plan(edit board, sun, List.filled(6, List<Run>()))
+
+  for i, task in tasks {
+    for start in 0..=task.deadline - 3 - task.parts[0].size {
+      var moved = copy board
+      moved.unbook(i)
+      if moved.book(i, [Run { start, profile: task.parts[0] }]) {
+        expect bought(moved, sun) >= bought(board, sun)
+      }
+    }
+  }
+}
