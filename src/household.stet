@@ -53,7 +53,13 @@ fn Household.index_of(self, name: Name) -> Size {
   @jobs.find_where(job => job.name == name) else fail Rejection.no_such_job
 }
 
-pub fn Household.job(self, name: Name) -> Job { @jobs[@index_of(name)] }
+pub fn Household.job(self, name: Name) -> Job {
+  // The claims below find jobs with this, so it has to find the right one.
+  claim succeeds == @jobs.any(job => job.name == name)
+  claim if succeeds { result.name == name and @jobs.has(result) }
+
+  @jobs[@index_of(name)]
+}
 
 pub fn Household.status(self, job: Job) -> Status { job.status(@limit, @now.earliest_start) }
 
