@@ -13,3 +13,15 @@
 5. A job doesn't buy from the grid when moving it would let spare sun cover it in good time.
 6. What the server has confirmed survives a crash or a power cut.
 7. An appliance can't change another's job, the forecast or the limit, and a stranger can't do anything.
+
+A job can still lose its place, and is then reported, if it misses its start, its deadline is brought forward or the limit is lowered. Rule 5 is kept by a search of up to 500 moves at each replan, which a nearly full queue could use up.
+
+## Other rules
+- When not every job fits, those with a place keep it, those that have just lost theirs come next, and then those that had none. Within each group, the earlier deadline wins.
+- Among equally cheap places, a run that the sun covers takes the first, and any other takes the last, in case the forecast improves.
+- A job isn't given a new start that's less than two minutes away.
+- A pausable job that stops fitting partway through finishes its released runs, and is then kept as unfit.
+- A deadline in the past is taken, and its job is unfit. A job that's due after the coming week is planned within that week, and moves later as time passes.
+- A finished job is forgotten, so a repeated `DONE` gets `ERR no_such_job`.
+- The report counts the whole of the current interval, and rounds grid energy up to a watt-hour.
+- The server follows the machine's clock, backward as well as forward. Runs that a forward jump has ended stay ended.

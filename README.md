@@ -1,3 +1,82 @@
 # Sunshine Chore Queue
 
 A TCP server that holds household appliance jobs until forecast solar power can cover them, and releases each in time for its deadline regardless.
+
+## Running it
+    stet build
+    export TOKEN=$(openssl rand -hex 16)
+    TOKENS=controller:$TOKEN tmp/main --listen 127.0.0.1:7070 --data data
+
+`TOKENS` is a list of `name:token` pairs, separated by commas. The name `controller` may do anything. Any other name is an appliance, which may act only on its own job. Connections aren't encrypted, so keep the server on a home network that you trust.
+
+With the same `TOKEN` set, this bash script forecasts four hours of sun that begin in about three hours, and queues the dishwasher:
+
+    hours_ahead() { date -u -d "+$1 hours" +%Y-%m-%dT%H:00:00Z; }
+    exec 3<>/dev/tcp/127.0.0.1/7070
+    printf '%s\n' "AUTH $TOKEN" "LIMIT 7000" "FORECAST $(hours_ahead 3) 1500x240" \
+      "QUEUE dishes $(hours_ahead 12) continuous 2000x30 200x60" REPORT >&3
+    head -n 5 <&3
+
+The last two replies are `OK waiting` with the planned start, and `OK grid_wh=250 solar_wh=950 unfit=0`.
+
+## The protocol
+A request is one line of words, and its reply is `OK …` or `ERR word`. A listing is `OK n` and then n lines. Times are RFC 3339, and are planned in five-minute intervals. A *step* such as `2000x30` is 2,000 W for 30 minutes, and its minutes are a multiple of five. A job goes by its appliance's name, so an appliance has one job at a time.
+
+| Request | What it does | Reply |
+|-|-|-|
+| `AUTH token` | Signs in. It has to be the first line. | `OK` |
+| `QUEUE name deadline mode step…` | Adds a job. The mode is `continuous` or `pausable`. The deadline is rounded down to five minutes. | `OK status` |
+| `DEADLINE name deadline` | Moves a job's deadline. | `OK status` |
+| `CANCEL name` | Removes a job that isn't running or offered. | `OK` |
+| `ASK name` | Asks for permission to run. | `OK go start end`, or `OK status` |
+| `STARTED name start` | Confirms the permission with that start. | `OK` |
+| `DONE name` | Confirms completion, even if it's early, and removes the job. | `OK` |
+| `PLAN name` | Lists a job's runs. | lines of `started`, `offered` or `planned`, then `start end` |
+
+These are for the controller alone:
+
+| Request | What it does | Reply |
+|-|-|-|
+| `LIMIT watts` | Sets the power that the jobs may share. It's 0 until it's set. | `OK` |
+| `LIMIT` | Shows it. | `OK watts` |
+| `FORECAST start step…` | Sets the spare solar power from the start of an interval on. Other times keep their forecast, which is no sun at first. | `OK` |
+| `JOBS` | Lists the jobs. | lines of `name deadline status` |
+| `REPORT` | Shows the energy that the plan has yet to use, and how many jobs it leaves out. | `OK grid_wh=n solar_wh=n unfit=n` |
+
+| Status | Meaning |
+|-|-|
+| `waiting start`, `paused start` | Its first or next run is planned for then, but may move. |
+| `offered start` | It has permission, and hasn't confirmed its start. |
+| `running end` | It has confirmed a run that lasts until then. |
+| `finishing` | Its time is up, and it hasn't sent `DONE`. |
+| `unfit reason` | It doesn't fit before its deadline, because of `too_much_power`, `too_little_time` or `no_room`. It's logged, kept, and tried again at each replan. |
+
+src/rejection.stet lists the errors for a rejected request, which changes nothing. After `ERR down` or no reply, a change may or may not have been saved, and it's safe to send it again. The connection is closed after `denied`, `busy`, `unknown_command` and `line_too_long`, and after ten idle minutes.
+
+### What an appliance does
+1. Send `ASK` at least once a minute. The reply is `go` during the five minutes before the start.
+2. Send `STARTED`, and run from that start to that end. A permission lapses if it isn't confirmed within five minutes after its start, and its power goes to other jobs. So an appliance that can't stop should get its `OK` before it switches on.
+3. If it's pausable, each permission is for at most 15 minutes. Keep asking while it runs, and pause when there's no next one.
+4. Send `DONE`.
+
+### How it plans
+Waiting jobs are replanned as each interval begins, and whenever the forecast, the limit or the queue changes. The planner first fits the jobs before their deadlines. Then it tries to leave each 15 minutes to spare, which is enough to retry a lost start, and then to buy as little as it can from the grid. Its search is bounded, so it can miss the best plan, and `no_room` means only that it found none.
+
+It takes up to 100 jobs of up to 48 hours, and looks a week ahead. A replan takes a few milliseconds for ten jobs in a day, and about 5 seconds and 35 MB at those limits.
+
+## What's proved
+These hold for the household's state (src/household.stet), through any sequence of changes:
+- Started, offered and planned runs together never exceed the limit, in any interval.
+- A started run stays where it is until it ends or its job is confirmed done. A job that can't be paused is queued as one run, and a job with all of its runs started is never planned again.
+- A job is taken whether or not it fits, and only canceling or completing that job removes it. Its status is unfit exactly when it has work left and no plan.
+- A job's plan covers all of its remaining work in order, and no run ends after the deadline. An appliance that asks when its next run is due, with no unconfirmed permission, gets that run.
+
+The planner's search isn't proved. Each place that it proposes is checked at run time against the limit and the deadline, and the proofs rest on that check.
+
+The rest is only tested: that the planner finds a place, that clouds and newer jobs can't take it away, that it follows the sun, that a job draws just the work it was queued with, that unconfirmed starts lapse, the report's numbers, parsing and wording, who may do what, and that confirmed changes survive a crash.
+
+## The code
+- **main, talk, state** start the server, handle connections and save the household.
+- **protocol, access, requests** parse a line, decide who may send it, and word its reply.
+- **household, jobs, forecast, energy** hold the state and its rules. Nothing in them waits.
+- **schedule, planner, placement, board, runs** make the plan.
