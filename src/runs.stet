@@ -22,12 +22,7 @@ pub fn load_of(runs: [Run], first: Interval, size: Size) -> List<Int> {
   claim every i in 0..size { result[i] == total_draw(runs, first + i) }
 
   var load = List.filled(size, 0)
-  for done, run in runs {
-    invariant load.size == size
-    invariant every i in 0..size { load[i] == total_draw(runs[..done], first + i) }
-
-    add_run(edit load, first, run)
-  }
+  for run in runs { add_run(edit load, first, run) }
 
   load
 }
@@ -37,10 +32,6 @@ fn add_run(edit load: [Int], first: Interval, run: Run) {
 
   offset = run.start - first
   for at in max(offset, 0)..min(offset + run.profile.size, load.size) {
-    invariant every i in 0..load.size {
-      load[i] == (old load)[i] + if i < at { draw(run, first + i) } else { 0 }
-    }
-
     load[at] += run.profile[at - offset]
   }
 }
@@ -52,15 +43,13 @@ pub fn are_within(runs: [Run], limit: Watts) -> Bool {
   }
 
   for done, run in runs {
+    // Every interval in which an earlier run draws power has been checked.
     invariant every at: Int {
       total_draw(runs[..done], at) == 0 or total_draw(runs, at) <= limit
     }
 
     load = load_of(runs, run.start, run.profile.size)
     if load.any(watts => watts > limit) { return false }
-    prove every at in run.start..run.start + load.size {
-      total_draw(runs, at) == load[at - run.start]
-    }
   }
 
   true

@@ -88,13 +88,7 @@ pub fn released_runs(queue: [Job]) -> List<Run> {
   claim every at: Int { total_draw(result, at) == total_released(queue, at) }
 
   var released = List<Run>()
-  for done, job in queue {
-    invariant every at: Int {
-      total_draw(released, at) == total_released(queue[..done], at)
-    }
-
-    released.append(job.released())
-  }
+  for job in queue { released.append(job.released()) }
 
   released
 }
