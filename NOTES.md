@@ -1,14 +1,12 @@
 # Notes
 
 ## Open questions for the owner
-- **Should a job that can't meet its deadline run late anyway?** The spec says that it's "reported and kept", so it gets no permission until there's room or its deadline is moved. A car that's five minutes short of time therefore doesn't charge at all.
-- **What about an appliance that draws power outside its permission?** The plan trusts the draw that a job declared. Its power is planned for others once that draw has ended, even with no confirmed completion, and once a start has gone unconfirmed. Holding it for longer would let one lost message make other jobs late.
-- **Does the rest of the house count?** The server sees only its jobs. So the limit is taken as the power that they may share, and a forecast as the solar power that's spare for them.
+None.
 
 ## Rules that must always hold
 1. My planned loads never add up to more than the household's power limit, in any interval.
 2. Once a job has started and can't be paused, it's never moved.
-3. A job that can't fit before its deadline is reported and kept. Only finishing or canceling a job removes it.
+3. A job that can't fit before its deadline is reported and kept. It's never given a run that ends after its deadline. Only finishing or canceling a job removes it.
 4. A job that has a place in the plan is released in time to finish by its deadline, sun or no sun. Neither clouds nor a newer job can leave it without a place.
 5. A job doesn't buy from the grid when moving it would let spare sun cover it in good time.
 6. What the server has confirmed survives a crash or a power cut.
@@ -17,6 +15,8 @@
 A job can still lose its place, and is then reported, if it misses its start, its deadline is brought forward or the limit is lowered. Rule 5 is kept by a search of up to 500 moves at each replan, which a nearly full queue could use up.
 
 ## Other rules
+- The limit and the forecast are what's left for the queued jobs. The controller allows for the rest of the house.
+- The plan trusts a job's declared draw, and reuses its power once that draw has ended or its permission has lapsed.
 - When not every job fits, those with a place keep it, those that have just lost theirs come next, and then those that had none. Within each group, the earlier deadline wins.
 - Among equally cheap places, a run that the sun covers takes the first, and any other takes the last, in case the forecast improves.
 - A job isn't given a new start that's less than two minutes away.
