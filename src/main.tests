@@ -9,6 +9,10 @@ with scenarios
 
 fn token_of(caller: Str) -> Text { "the-test-token-of-{caller}" }
 
+fn set_clock(time_of_day: Str) {
+  move_clock(times.moment_at(time_of_day) - Moment.from_ms(checkpoint().at))
+}
+
 // The server starts at 10:55.
 fn with_server(scenario: fn()) {
   tokens = ["controller", "dishes", "heater", "car"].map(name => "{name}:{token_of(name)}")
@@ -18,7 +22,7 @@ fn with_server(scenario: fn()) {
     autostart: false,
     settings: [tokens_setting, "--listen=127.0.0.1:8090"],
     () => {
-      move_clock(times.moment_at("10:55") - Moment.from_ms(checkpoint().at))
+      set_clock("10:55")
       start([])
       scenario()
     },
@@ -55,6 +59,57 @@ test "the limit survives a power cut" {
     power_loss()
     start([])
     expect send("controller", "LIMIT") == "OK 7000"
+  })
+}
+
+test "a new limit has to cover just what the released runs have yet to draw together" {
+  with_server(() => {
+    set_clock("12:00")
+    expect send("controller", "LIMIT 7000") == "OK"
+    expect send("controller", "QUEUE dishes 13:35 continuous 2000x30 200x60") == "OK waiting 12:05"
+    expect send("controller", "QUEUE heater 18:00 continuous 3000x60") == "OK waiting 16:45"
+    expect send("controller", "ASK dishes") == "OK go 12:05 13:35"
+    expect send("controller", "LIMIT 1500") == "ERR already_released"
+    expect send("controller", "STARTED dishes 12:05") == "OK"
+
+    set_clock("12:34:59")
+    expect send("controller", "LIMIT 1500") == "ERR already_released"
+    expect send("controller", "LIMIT") == "OK 7000"
+
+    set_clock("12:35")
+    expect send("controller", "LIMIT 1500") == "OK"
+    expect send("controller", "PLAN dishes") == "OK 1\nstarted 12:05 13:35"
+    expect send("controller", "JOBS")
+      == "OK 2\ndishes 13:35 running 13:35\nheater 18:00 unfit too_much_power"
+    expect send("controller", "REPORT") == "OK grid_wh=200 solar_wh=0 unfit=1"
+
+    set_clock("13:00")
+    expect send("controller", "LIMIT 199") == "ERR already_released"
+    expect send("controller", "LIMIT 200") == "OK"
+
+    power_loss()
+    start([])
+    expect send("controller", "LIMIT") == "OK 200"
+    expect send("controller", "STARTED dishes 12:05") == "OK"
+    expect send("controller", "PLAN dishes") == "OK 1\nstarted 12:05 13:35"
+    expect send("controller", "LIMIT 7000") == "OK"
+    expect send("controller", "JOBS")
+      == "OK 2\ndishes 13:35 running 13:35\nheater 18:00 waiting 16:45"
+
+    set_clock("14:00")
+    expect send("controller", "DONE dishes") == "OK"
+    expect send("controller", "QUEUE dishes 15:05 continuous 2000x15 200x30 1800x15")
+      == "OK waiting 14:05"
+    expect send("controller", "QUEUE washer 15:05 continuous 2100x15 250x45") == "OK waiting 14:05"
+    for name in ["dishes", "washer"] {
+      expect send("controller", "ASK {name}") == "OK go 14:05 15:05"
+      expect send("controller", "STARTED {name} 14:05") == "OK"
+    }
+
+    // They draw 450 W now, but will draw 2,050 W from 14:50.
+    set_clock("14:20")
+    expect send("controller", "LIMIT 2049") == "ERR already_released"
+    expect send("controller", "LIMIT 2050") == "OK"
   })
 }
 

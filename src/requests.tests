@@ -145,6 +145,21 @@ test "a released job stays put through clouds, an urgent job and the controller'
   expect home.at("11:01", "PLAN dishes") == "OK 1\n{stage} 11:00 12:00"
 }
 
+// The dishwasher has started. It heats from 12:05 to 12:35, and then draws 200 W until 13:35.
+fn home_with_dishes_started() -> Household {
+  var home = Household()
+  expect home.at("12:00", "LIMIT 7000") == "OK"
+  expect home.at("12:00", "QUEUE dishes 13:35 continuous 2000x30 200x60") == "OK waiting 12:05"
+  expect home.at("12:00", "ASK dishes") == "OK go 12:05 13:35"
+  expect home.at("12:00", "STARTED dishes 12:05") == "OK"
+  home
+}
+
+test "power that has already been drawn doesn't count against a new limit" {
+  var home = home_with_dishes_started()
+  expect home.at("13:00", "LIMIT 1500") == "OK"
+}
+
 test "finishing early frees the power for the next job" {
   var home = home_with_offer()
   expect home.at("11:00", "STARTED dishes 11:00") == "OK"
