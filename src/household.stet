@@ -83,6 +83,13 @@ pub fn Household.advance(edit self, moment: Moment) {
 // ## What the controller sets
 
 pub fn Household.set_limit(edit self, limit: Watts) {
+  // **New limits.** One is taken exactly when it covers all that released runs still have to draw.
+  claim succeeds == every at: Int {
+    if at >= old @now.interval { total_released(old @jobs, at) <= limit }
+  }
+
+  claim if succeeds { @limit == limit } else { identical(self, old self) }
+
   if not runs.are_within(schedule.released_runs(@jobs), limit) { fail Rejection.already_released }
 
   @limit = limit

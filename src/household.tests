@@ -2,6 +2,8 @@
 // told to draw, and the rules are checked against that record, and not against the server's plan.
 import random
 
+const deadline_range = 24  // A job is due less than this many intervals after it's queued.
+
 // The test's own view of one job.
 type Appliance {
   name: Name,
@@ -11,13 +13,14 @@ type Appliance {
   is_reliable: Bool,              // It calls in every minute, and confirms every start.
   was_promised: Bool = false,     // The server has said that its job has a place.
   drawn_at: List<Interval> = [],  // When it has agreed to draw each item of its profile so far.
+  unconfirmed: Run? = none,       // Its last permission, unless it confirmed that.
 }
 
 fn random_appliance(edit rng: random.Rng, name: Name, now: Interval) -> Appliance {
   length = 1 + rng.below(9)
   Appliance {
     name,
-    deadline: now + rng.below(24),
+    deadline: now + rng.below(deadline_range),
     mode: if rng.below(2) == 0 { :continuous } else { :pausable },
     profile: random_profile(edit rng, length),
     is_reliable: rng.below(4) > 0,
@@ -36,12 +39,33 @@ fn Appliance.watts_at(self, at: Interval) -> Int {
   if @drawn_at.find(at) is some(i) { @profile[i] } else { 0 }
 }
 
+// What it may draw at that time, counting a permission that it can still confirm.
+fn Appliance.permitted_at(self, at: Interval, now: Interval) -> Int {
+  if @unconfirmed is some(run) and now <= run.start <= at < run.end() {
+    run.profile[at - run.start]
+  } else {
+    @watts_at(at)
+  }
+}
+
+// The most that the appliances may draw together, in this interval or a later one.
+fn peak_to_come(appliances: [Appliance], now: Interval) -> Int {
+  var peak = 0
+  for at in now..now + deadline_range {
+    peak = max(peak, appliances.sum(appliance => appliance.permitted_at(at, now)))
+  }
+
+  peak
+}
+
 fn Appliance.call_in(edit self, edit home: Household, edit rng: random.Rng) {
   if not @is_reliable and rng.below(3) > 0 { return }
   run = home.ask(@name) else return
+  @unconfirmed = run
   if not @is_reliable and rng.below(2) > 0 { return }
 
   home.confirm_start(@name, run.start)
+  @unconfirmed = none
   for at in run.start..run.end() {
     expect @drawn_at.all(earlier => earlier < at) and home.now.interval < at < @deadline
     @drawn_at.push(at)
@@ -86,7 +110,12 @@ fn play_morning(seed: Int) -> Int {
       }
       11 => {
         before = home.limit
-        home.set_limit(6 + rng.below(10)) catch :already_released {}
+        limit = 6 + rng.below(10)
+        if limit >= peak_to_come(appliances, now) {
+          home.set_limit(limit)
+        } else {
+          expect home.set_limit(limit) fails :already_released
+        }
 
         // A lower limit is the one thing that may cost a reliable appliance its place.
         if home.limit < before {
