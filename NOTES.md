@@ -4,13 +4,15 @@
 None.
 
 ## Rules that must always hold
-1. My planned loads never add up to more than the household's power limit, in any interval.
+1. From the current interval on, my started, offered and planned runs together never exceed the household's power limit.
 2. Once a job has started and can't be paused, it's never moved.
 3. A job that can't fit before its deadline is reported and kept. It's never given a run that ends after its deadline. Only finishing or canceling a job removes it.
 4. A job that has a place in the plan is released in time to finish by its deadline, sun or no sun. Neither clouds nor a newer job can leave it without a place.
 5. A job doesn't buy from the grid when moving it would let spare sun cover it in good time.
 6. What the server has confirmed survives a crash or a power cut.
 7. An appliance can't change another's job, the forecast or the limit, and a stranger can't do anything.
+8. A limit that covers all that released runs still have to draw is always accepted.
+9. Changing the limit never moves a started run or removes a job.
 
 A job can still lose its place, and is then reported, if it misses its start, its deadline is brought forward or the limit is lowered. Rule 5 is kept by a search of up to 500 moves at each replan, which a nearly full queue could use up.
 

@@ -37,7 +37,7 @@ These are for the controller alone:
 
 | Request | What it does | Reply |
 |-|-|-|
-| `LIMIT watts` | Sets the power that the jobs may share. It's 0 until it's set. | `OK` |
+| `LIMIT watts` | Sets the power that the jobs may share. It's 0 until it's set. It gets `ERR already_released` only if the started and offered runs together draw more than that, in the current interval or a later one. | `OK` |
 | `LIMIT` | Shows it. | `OK watts` |
 | `FORECAST start step…` | Sets the spare solar power from the start of an interval on. Other times keep their forecast, which is no sun at first. | `OK` |
 | `JOBS` | Lists the jobs. | lines of `name deadline status` |
@@ -66,7 +66,8 @@ It takes up to 100 jobs of up to 48 hours, and looks a week ahead. A replan take
 
 ## What's proved
 These hold for the household's state (src/household.stet), through any sequence of changes:
-- Started, offered and planned runs together never exceed the limit, in any interval.
+- Started, offered and planned runs together never exceed the limit, from the interval in which that limit was set on. No load is added to an earlier interval that's over it.
+- A new limit is accepted exactly when it covers the started and offered runs from the current interval on. A refusal changes nothing.
 - A started run stays where it is until it ends or its job is confirmed done. A job that can't be paused is queued as one run, and a job with all of its runs started is never planned again.
 - A job is taken whether or not it fits, and only canceling or completing that job removes it. Its status is unfit exactly when it has work left and no plan.
 - A job's plan covers all of its remaining work in order, and no run ends after the deadline. An appliance that asks when its next run is due, with no unconfirmed permission, gets that run.

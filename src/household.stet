@@ -4,7 +4,7 @@ import ./forecast { Forecast }
 import ./jobs { carries_on, is_in_time, Job, Mode, released_in_time, Status }
 import ./rejection { Rejection }
 import ./runs { Run }
-import ./schedule { is_within, Now, total_released }
+import ./schedule { is_within, Now, total_load, total_released }
 import ./units { Interval, Name, Profile, Watts }
 
 const max_jobs = 100
@@ -15,9 +15,15 @@ pub type Household {
   pub readonly now: Now = Now(Moment.epoch()),
   pub readonly jobs: List<Job> = [],  // They're in the order in which they were queued.
 }
-  // **Power limit.** A new household is within its limit, and nothing can take it over.
+  // **Power limit.** A new limit holds from the current interval on. Nothing then takes an interval
+  // over it, or adds to an earlier one that's over it.
   claim every method {
-    if is_within(old @jobs, old @limit) { is_within(@jobs, @limit) }
+    @limit == old @limit or is_within(@jobs, @limit, @now.interval)
+  }
+  claim every method {
+    every at: Int {
+      total_load(@jobs, at) <= max(@limit, total_load(old @jobs, at))
+    }
   }
   // **Deadlines.** No run is ever planned or released so that it ends late.
   claim every method {
@@ -44,7 +50,8 @@ spec fn all_but(name: Name, queue: [Job]) -> [Job] {
 }
 
 pub fn Household.new() -> Household {
-  claim is_within(result.jobs, result.limit) and all_in_time(result.jobs)
+  claim every at: Int { total_load(result.jobs, at) <= result.limit }
+  claim all_in_time(result.jobs)
 
   Household {}
 }
@@ -90,7 +97,9 @@ pub fn Household.set_limit(edit self, limit: Watts) {
 
   claim if succeeds { @limit == limit } else { identical(self, old self) }
 
-  if not runs.are_within(schedule.released_runs(@jobs), limit) { fail Rejection.already_released }
+  if not runs.are_within(schedule.released_runs(@jobs), limit, @now.interval) {
+    fail Rejection.already_released
+  }
 
   @limit = limit
   schedule.replan(edit @jobs, @limit, @forecast, @now)

@@ -36,19 +36,21 @@ fn add_run(edit load: [Int], first: Interval, run: Run) {
   }
 }
 
-// Whether the runs together stay within the limit, at all times.
-pub fn are_within(runs: [Run], limit: Watts) -> Bool {
-  claim if result {
-    every at: Int { total_draw(runs, at) <= limit }
+// Whether the runs together stay within the limit, in every interval from `from` on.
+pub fn are_within(runs: [Run], limit: Watts, from: Interval) -> Bool {
+  claim result == every at: Int {
+    if at >= from { total_draw(runs, at) <= limit }
   }
 
   for done, run in runs {
-    // Every interval in which an earlier run draws power has been checked.
+    // Every interval that counts, and in which an earlier run draws power, has been checked.
     invariant every at: Int {
-      total_draw(runs[..done], at) == 0 or total_draw(runs, at) <= limit
+      at < from or total_draw(runs[..done], at) == 0 or total_draw(runs, at) <= limit
     }
 
-    load = load_of(runs, run.start, run.profile.size)
+    if run.end() <= from { continue }
+    first = max(run.start, from)
+    load = load_of(runs, first, run.end() - first)
     if load.any(watts => watts > limit) { return false }
   }
 

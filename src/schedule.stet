@@ -21,9 +21,13 @@ pub fn Now.new(moment: Moment) -> Now {
   }
 }
 
-// Whether all of the started, offered and planned runs stay within the limit, in every interval.
-pub spec fn is_within(queue: [Job], limit: Int) -> Bool {
-  every at: Int { queue.sum(job => job_draw(job, at)) <= limit }
+// What all of the started, offered and planned runs draw together in one interval.
+pub spec fn total_load(queue: [Job], at: Int) -> Int { queue.sum(job => job_draw(job, at)) }
+
+pub spec fn is_within(queue: [Job], limit: Int, from: Int) -> Bool {
+  every at: Int {
+    if at >= from { total_load(queue, at) <= limit }
+  }
 }
 
 pub spec fn total_released(queue: [Job], at: Int) -> Int {
@@ -31,7 +35,10 @@ pub spec fn total_released(queue: [Job], at: Int) -> Int {
 }
 
 pub fn replan(edit queue: List<Job>, limit: Watts, forecast: Forecast, now: Now) {
-  claim if (every at: Int { total_released(old queue, at) <= limit }) { is_within(queue, limit) }
+  claim every at: Int {
+    total_load(queue, at) <= max(limit, total_released(old queue, at))
+  }
+
   claim every job in queue {
     if released_in_time(job) { is_in_time(job) }
   }
@@ -59,7 +66,7 @@ fn set_plans(edit queue: List<Job>, plans: [List<Run>]) {
   claim queue.size == plans.size
   claim every i in 0..queue.size { queue[i] == Job { ..(old queue)[i], plan: plans[i] } }
   claim every at: Int {
-    queue.sum(job => job_draw(job, at)) == total_released(old queue, at) + planned_draw(plans, at)
+    total_load(queue, at) == total_released(old queue, at) + planned_draw(plans, at)
   } by {
     draws_add_up(old queue, plans, queue, at)
   }
@@ -73,7 +80,7 @@ proof fn draws_add_up(before: [Job], plans: [List<Run>], after: [Job], at: Int) 
     job_draw(after[i], at) == released_draw(before[i], at) + total_draw(plans[i], at)
   }
 
-  claim after.sum(job => job_draw(job, at)) == total_released(before, at) + planned_draw(plans, at)
+  claim total_load(after, at) == total_released(before, at) + planned_draw(plans, at)
 
   if after.size > 0 { draws_add_up(before[1..], plans[1..], after[1..], at) }
 }
