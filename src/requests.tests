@@ -160,6 +160,19 @@ test "power that has already been drawn doesn't count against a new limit" {
   expect home.at("13:00", "LIMIT 1500") == "OK"
 }
 
+test "a clock that's set back to before a lowered limit costs no job its place" {
+  var home = home_with_dishes_started()
+  expect home.at("12:00", "QUEUE heater 18:00 continuous 1000x60") == "OK waiting 16:45"
+  expect home.at("12:35", "LIMIT 1500") == "OK"
+  expect home.at("12:34:59", "ASK heater") == "OK waiting 16:45"
+
+  // The dishwasher is over the limit until 12:35, so nothing joins it, however sunny that time is.
+  expect home.at("12:10", "FORECAST 12:10 9000x60") == "OK"
+  expect home.at("12:10", "QUEUE lamp 18:00 continuous 1x5") == "OK waiting 12:35"
+  expect home.at("12:10", "PLAN dishes") == "OK 1\nstarted 12:05 13:35"
+  expect home.at("12:10", "LIMIT") == "OK 1500"
+}
+
 test "finishing early frees the power for the next job" {
   var home = home_with_offer()
   expect home.at("11:00", "STARTED dishes 11:00") == "OK"
