@@ -57,7 +57,8 @@ test "the searches agree with trying every plan" {
   })
 
   task = Task { parts, earliest: 20 + rng.below(3), deadline: 25 + rng.below(10) }
-  board = Board(4, 20, List.filled_by(12, _ => rng.below(4)), [task])
+  most_fixed = each(3, 5)  // A fixed load can be over the limit, once the clock has been set back.
+  board = Board(4, 20, List.filled_by(12, _ => rng.below(most_fixed + 1)), [task])
   sun = List.filled_by(12, _ => Watts(rng.below(6)))
 
   plans = all_plans(board)
