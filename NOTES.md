@@ -1,7 +1,7 @@
 # Notes
 
 ## Open questions for the owner
-None.
+- **What if the clock is set back to before the limit was lowered?** An interval that was over then counts again, and released runs alone may exceed the limit in it. Rule 1 can't be kept there without changing a released run or the limit. So both stand, no load is added to that interval, and waiting jobs are planned around it.
 
 ## Rules that must always hold
 1. From the current interval on, my started, offered and planned runs together never exceed the household's power limit.

@@ -73,7 +73,9 @@ pub fn Board.book(edit self, index: Size, take plan: List<Run>) -> Bool {
 
   added = load_of(plan, @first, @load.size)
   load = List.filled_by(@load.size, i => @load[i] + added[i])
-  if load.any(watts => watts > @limit) { return false }
+
+  // The fixed load alone can be over the limit, if the clock was set back to before it was lowered.
+  if any i, watts in added { watts > 0 and load[i] > @limit } { return false }
 
   @load = load
   @plans[index] = plan

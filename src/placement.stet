@@ -36,7 +36,7 @@ fn slack_of(board: Board, task: Task) -> Int {
 
 fn fits(board: Board, part: [Watts], start: Interval) -> Bool {
   load = board.load[start - board.first..]
-  every i, watts in part { load[i] + watts <= board.limit }
+  every i, watts in part { load[i] + watts <= board.limit or watts == 0 }
 }
 
 // Returns the plan that ends first, or none if the task doesn't fit.
