@@ -67,22 +67,9 @@ fn set_plans(edit queue: List<Job>, plans: [List<Run>]) {
   claim every i in 0..queue.size { queue[i] == Job { ..(old queue)[i], plan: plans[i] } }
   claim every at: Int {
     total_load(queue, at) == total_released(old queue, at) + planned_draw(plans, at)
-  } by {
-    draws_add_up(old queue, plans, queue, at)
   }
 
   for i, plan in plans { queue[i].plan = plan }
-}
-
-proof fn draws_add_up(before: [Job], plans: [List<Run>], after: [Job], at: Int) {
-  require before.size == plans.size == after.size
-  require every i in 0..after.size {
-    job_draw(after[i], at) == released_draw(before[i], at) + total_draw(plans[i], at)
-  }
-
-  claim total_load(after, at) == total_released(before, at) + planned_draw(plans, at)
-
-  if after.size > 0 { draws_add_up(before[1..], plans[1..], after[1..], at) }
 }
 
 fn task_for(job: Job, now: Now) -> Task {
