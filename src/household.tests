@@ -2,7 +2,9 @@
 // told to draw, and the rules are checked against that record, and not against the server's plan.
 import random
 
-const deadline_range = 24  // A job is due less than this many intervals after it's queued.
+const deadline_range = 24  // A job is due less than this many intervals after that's decided.
+
+// ## Appliances
 
 // The test's own view of one job.
 type Appliance {
@@ -10,10 +12,11 @@ type Appliance {
   deadline: Interval,
   mode: Mode,
   profile: Profile,
-  is_reliable: Bool,              // It calls in every minute, and confirms every start.
-  was_promised: Bool = false,     // The server has said that its job has a place.
-  drawn_at: List<Interval> = [],  // When it has agreed to draw each item of its profile so far.
-  unconfirmed: Run? = none,       // Its last permission, unless it confirmed that.
+  is_reliable: Bool,           // It calls in every minute, and confirms every start.
+  was_promised: Bool = false,  // The server has said that its job has a place.
+  confirmed: Size = 0,         // How many items of its profile it has agreed to draw so far.
+  running: List<Run> = [],     // The runs that it has confirmed, until they end.
+  unconfirmed: Run? = none,    // Its permission, until that's confirmed or lapses.
 }
 
 fn random_appliance(edit rng: random.Rng, name: Name, now: Interval) -> Appliance {
@@ -31,47 +34,40 @@ fn random_profile(edit rng: random.Rng, size: Size) -> Profile {
   List.filled_by(size, _ => Watts(rng.below(9)))
 }
 
-fn Appliance.is_done(self, now: Interval) -> Bool {
-  @drawn_at.size == @profile.size and @drawn_at.all(at => at < now)
+fn watts_at(some_runs: [Run], at: Interval) -> Int {
+  some_runs.sum(run => run.profile.get(at - run.start) else 0)
 }
 
-fn Appliance.watts_at(self, at: Interval) -> Int {
-  if @drawn_at.find(at) is some(i) { @profile[i] } else { 0 }
+fn Appliance.is_done(self) -> Bool { @confirmed == @profile.size and @running.is_empty() }
+
+// What it may draw, counting a permission that it can still confirm.
+fn Appliance.permitted(self) -> List<Run> {
+  if @unconfirmed is some(run) { @running + [run] } else { @running }
 }
 
-// What it may draw at that time, counting a permission that it can still confirm.
-fn Appliance.permitted_at(self, at: Interval, now: Interval) -> Int {
-  if @unconfirmed is some(run) and now <= run.start <= at < run.end() {
-    run.profile[at - run.start]
-  } else {
-    @watts_at(at)
-  }
-}
-
-// The most that the appliances may draw together, in this interval or a later one.
-fn peak_to_come(appliances: [Appliance], now: Interval) -> Int {
-  var peak = 0
-  for at in now..now + deadline_range {
-    peak = max(peak, appliances.sum(appliance => appliance.permitted_at(at, now)))
-  }
-
-  peak
+fn Appliance.see_time(edit self, now: Interval) {
+  @running.retain(run => run.start + run.profile.size > now)
+  if @unconfirmed is some(run) and run.start < now { @unconfirmed = none }
 }
 
 fn Appliance.call_in(edit self, edit home: Household, edit rng: random.Rng) {
   if not @is_reliable and rng.below(3) > 0 { return }
   run = home.ask(@name) else return
+
+  // It's given the next piece of its work, in time, and after what it's already running.
+  length = if @mode is :continuous { @profile.size } else { min(3, @profile.size - @confirmed) }
+  expect run.profile == @profile[@confirmed..@confirmed + length]
+  expect home.now.interval < run.start and run.end() <= @deadline
+  expect @running.all(earlier => earlier.end() <= run.start)
+  expect @unconfirmed is none or @unconfirmed == run
+
   @unconfirmed = run
   if not @is_reliable and rng.below(2) > 0 { return }
 
   home.confirm_start(@name, run.start)
   @unconfirmed = none
-  for at in run.start..run.end() {
-    expect @drawn_at.all(earlier => earlier < at) and home.now.interval < at < @deadline
-    @drawn_at.push(at)
-  }
-
-  expect @drawn_at.size <= @profile.size
+  @running.push(run)
+  @confirmed += length
 }
 
 fn Appliance.check(edit self, home: Household) {
@@ -81,65 +77,128 @@ fn Appliance.check(edit self, home: Household) {
   @was_promised = has_place
 
   // A job that's late has to be reported.
-  if home.now.interval >= @deadline and not @is_done(@deadline) { expect not has_place }
+  if home.now.interval >= @deadline and not @is_done() { expect not has_place }
 
-  if @mode is :continuous and @drawn_at.first() is some(start) and not @is_done(home.now.interval) {
-    expect job.started == [Run { start, profile: @profile }] and job.plan.is_empty()
+  expect job.deadline == @deadline and job.started == @running and job.offer == @unconfirmed
+  to_come = @profile[@confirmed + (@unconfirmed?.profile.size else 0)..]
+  expect job.plan.flat_map(run => run.profile) == if has_place { to_come } else { [] }
+}
+
+// ## What happens in a morning
+
+type Morning {
+  rng: random.Rng,
+  home: Household = Household(),
+  now: Interval = 0,
+  appliances: List<Appliance> = [],
+  finished: Size = 0,
+}
+
+fn Morning.queue_job(edit self, name: Name) {
+  added = random_appliance(edit @rng, name, @now)
+  @home.queue(added.name, added.deadline, added.mode, added.profile)
+  @appliances.push(added)
+}
+
+fn Morning.change_forecast(edit self) {
+  start = @now + @rng.below(6)
+  @home.update_forecast(start, random_profile(edit @rng, 12))
+}
+
+fn Morning.change_limit(edit self) {
+  before = @home.limit
+  limit = 6 + @rng.below(10)
+  permitted = @appliances.flat_map(appliance => appliance.permitted())
+  if any at in @now..@now + deadline_range { watts_at(permitted, at) > limit } {
+    expect @home.set_limit(limit) fails :already_released
+    return
+  }
+
+  @home.set_limit(limit)
+
+  // A lower limit may cost a reliable appliance its place.
+  if limit < before {
+    for edit appliance in @appliances { appliance.was_promised = false }
   }
 }
 
-// Returns how many jobs were finished.
-fn play_morning(seed: Int) -> Int {
-  var rng = random.new(seed), home = Household(), appliances = List<Appliance>(), finished = 0
-  home.set_limit(10)
-  for minute in 0..240 {
-    home.advance(Moment.from_seconds(minute * 60))
-    now = minute / 5
-    for edit appliance in appliances { appliance.call_in(edit home, edit rng) }
-
-    // These come after the calls, so that an appliance hears of them as late as it could.
-    match rng.below(40) {
-      0..=4 => {
-        added = random_appliance(edit rng, "job-{minute}", now)
-        home.queue(added.name, added.deadline, added.mode, added.profile)
-        appliances.push(added)
-      }
-      5..=10 => {
-        start = now + rng.below(6)
-        home.update_forecast(start, random_profile(edit rng, 12))
-      }
-      11 => {
-        before = home.limit
-        limit = 6 + rng.below(10)
-        if limit >= peak_to_come(appliances, now) {
-          home.set_limit(limit)
-        } else {
-          expect home.set_limit(limit) fails :already_released
-        }
-
-        // A lower limit is the one thing that may cost a reliable appliance its place.
-        if home.limit < before {
-          for edit appliance in appliances { appliance.was_promised = false }
-        }
-      }
-      else => {}
-    }
-
-    expect appliances.sum(appliance => appliance.watts_at(now)) <= home.limit
-    for edit appliance in appliances {
-      appliance.check(home)
-      if appliance.is_done(now) {
-        home.complete(appliance.name)
-        finished += 1
-      }
-    }
-
-    appliances.retain(appliance => not appliance.is_done(now))
+fn Morning.move_deadline(edit self, index: Size) {
+  edit appliance = @appliances[index]
+  deadline = @now - 2 + @rng.below(deadline_range)
+  if appliance.permitted().any(run => run.end() > deadline) {
+    expect @home.set_deadline(appliance.name, deadline) fails :already_released
+    return
   }
 
-  finished
+  // Only this job can lose its place, and only if that place is now too late.
+  if @home.job(appliance.name).plan.any(run => run.end() > deadline) {
+    appliance.was_promised = false
+  }
+
+  @home.set_deadline(appliance.name, deadline)
+  appliance.deadline = deadline
+}
+
+fn Morning.cancel_job(edit self, index: Size) {
+  appliance = @appliances[index]
+  if appliance.permitted().is_empty() {
+    @home.cancel(appliance.name)
+    _ = @appliances.remove(index)
+  } else {
+    expect @home.cancel(appliance.name) fails :already_released
+  }
+}
+
+fn Morning.finish_early(edit self, index: Size) {
+  appliance = @appliances[index]
+  if appliance.confirmed > 0 or appliance.unconfirmed is not none {
+    @home.complete(appliance.name)
+    _ = @appliances.remove(index)
+  } else {
+    expect @home.complete(appliance.name) fails :not_started
+  }
+}
+
+fn Morning.check(edit self) {
+  expect @home.jobs.map(job => job.name) == @appliances.map(appliance => appliance.name)
+  for edit appliance in @appliances { appliance.check(@home) }
+
+  expect @appliances.sum(appliance => watts_at(appliance.permitted(), @now)) <= @home.limit
+}
+
+fn Morning.play_minute(edit self, minute: Int) {
+  @home.advance(Moment.from_seconds(minute * 60))
+  @now = minute / 5
+  for edit appliance in @appliances {
+    appliance.see_time(@now)
+    appliance.call_in(edit @home, edit @rng)
+  }
+
+  // These come after the calls, so that an appliance hears of them as late as it could.
+  has_jobs = not @appliances.is_empty()
+  match @rng.below(80) {
+    0..=9 => @queue_job("job-{minute}")
+    10..=21 => @change_forecast()
+    22..=23 => @change_limit()
+    24..=27 if has_jobs => @move_deadline(@rng.below(@appliances.size))
+    28 if has_jobs => @cancel_job(@rng.below(@appliances.size))
+    29..=30 if has_jobs => @finish_early(@rng.below(@appliances.size))
+    else => {}
+  }
+
+  @check()
+  for appliance in @appliances.filter(appliance => appliance.is_done()) {
+    @home.complete(appliance.name)
+    @finished += 1
+  }
+
+  @appliances.retain(appliance => not appliance.is_done())
 }
 
 test "appliances that do as they're told stay within the limit and meet their deadlines" {
-  expect play_morning(each(0..300)) > 0
+  var morning = Morning { rng: random.new(each(0..300)) }
+  morning.home.set_limit(10)
+  for minute in 0..240 { morning.play_minute(minute) }
+
+  expect morning.finished > 0
 }
