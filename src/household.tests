@@ -1,6 +1,7 @@
 // Plays random mornings minute by minute. The appliances keep their own record of what they were
 // told to draw, and the rules are checked against that record, and not against the server's plan.
 import random
+import ./energy
 
 const deadline_range = 24  // A job is due less than this many intervals after that's decided.
 
@@ -89,42 +90,62 @@ fn Appliance.check(edit self, home: Household) {
 type Morning {
   rng: random.Rng,
   home: Household = Household(),
-  now: Interval = 0,
+  minute: Int = 0,           // What the clock says.
+  limit_from: Interval = 0,  // When the limit was last set.
+  sun: Map<Interval, Watts> = Map(),
   appliances: List<Appliance> = [],
   finished: Size = 0,
 }
 
+fn Morning.now(self) -> Interval { @minute.floor_div(5) }
+
+fn Morning.last_deadline(self) -> Interval {
+  @appliances.map(appliance => appliance.deadline).max() else @now()
+}
+
+// What the appliances have permission for, and what's planned for them, in each interval from now.
+fn Morning.expected_load(self) -> List<Int> {
+  all = @appliances.flat_map(appliance => appliance.permitted() + @home.job(appliance.name).plan)
+  List.filled_by(max(@last_deadline() - @now(), 0), i => watts_at(all, @now() + i))
+}
+
+fn Morning.forget_promises(edit self) {
+  for edit appliance in @appliances { appliance.was_promised = false }
+}
+
 fn Morning.queue_job(edit self, name: Name) {
-  added = random_appliance(edit @rng, name, @now)
+  added = random_appliance(edit @rng, name, @now())
   @home.queue(added.name, added.deadline, added.mode, added.profile)
   @appliances.push(added)
 }
 
 fn Morning.change_forecast(edit self) {
-  start = @now + @rng.below(6)
-  @home.update_forecast(start, random_profile(edit @rng, 12))
+  (now, profile) = (@now(), random_profile(edit @rng, 12))
+  start = now + @rng.below(6)
+  @home.update_forecast(start, profile)
+  for i, watts in profile { @sun[start + i] = watts }
+
+  @sun.retain((at, _) => at >= now)
 }
 
 fn Morning.change_limit(edit self) {
-  before = @home.limit
   limit = 6 + @rng.below(10)
   permitted = @appliances.flat_map(appliance => appliance.permitted())
-  if any at in @now..@now + deadline_range { watts_at(permitted, at) > limit } {
+  if any at in @now()..@last_deadline() { watts_at(permitted, at) > limit } {
     expect @home.set_limit(limit) fails :already_released
     return
   }
 
-  @home.set_limit(limit)
+  // A limit that's too low for the plan may cost a reliable appliance its place.
+  if @expected_load().any(watts => watts > limit) { @forget_promises() }
 
-  // A lower limit may cost a reliable appliance its place.
-  if limit < before {
-    for edit appliance in @appliances { appliance.was_promised = false }
-  }
+  @home.set_limit(limit)
+  @limit_from = @now()
 }
 
 fn Morning.move_deadline(edit self, index: Size) {
+  deadline = @now() - 2 + @rng.below(deadline_range)
   edit appliance = @appliances[index]
-  deadline = @now - 2 + @rng.below(deadline_range)
   if appliance.permitted().any(run => run.end() > deadline) {
     expect @home.set_deadline(appliance.name, deadline) fails :already_released
     return
@@ -159,25 +180,44 @@ fn Morning.finish_early(edit self, index: Size) {
   }
 }
 
+// Anyone may miss a start that's jumped over, but setting the clock back costs nobody a place.
+fn Morning.move_clock(edit self, minutes: Int) {
+  @minute += minutes
+  if minutes > 1 { @forget_promises() }
+
+  @home.advance(Moment.from_seconds(@minute * 60))
+  now = @now()
+  for edit appliance in @appliances { appliance.see_time(now) }
+}
+
 fn Morning.check(edit self) {
   expect @home.jobs.map(job => job.name) == @appliances.map(appliance => appliance.name)
   for edit appliance in @appliances { appliance.check(@home) }
 
-  expect @appliances.sum(appliance => watts_at(appliance.permitted(), @now)) <= @home.limit
+  // Only released runs can be over the limit, and only at a time before it was set.
+  permitted = @appliances.flat_map(appliance => appliance.permitted())
+  var used = 0, bought = 0
+  for i, watts in @expected_load() {
+    at = @now() + i
+    expect watts <= @home.limit or (at < @limit_from and watts == watts_at(permitted, at))
+    used += watts
+    bought += max(watts - (@sun.get(at) else 0), 0)
+  }
+
+  // A watt-hour is twelve watt-intervals.
+  report = energy.report(@home)
+  expect report.grid_wh == (bought + 11) / 12
+  expect report.grid_wh + report.solar_wh == (used + 11) / 12
+  expect report.unfit_jobs == @appliances.count(appliance => not appliance.was_promised)
 }
 
-fn Morning.play_minute(edit self, minute: Int) {
-  @home.advance(Moment.from_seconds(minute * 60))
-  @now = minute / 5
-  for edit appliance in @appliances {
-    appliance.see_time(@now)
-    appliance.call_in(edit @home, edit @rng)
-  }
+fn Morning.play_minute(edit self, new_name: Name) {
+  for edit appliance in @appliances { appliance.call_in(edit @home, edit @rng) }
 
   // These come after the calls, so that an appliance hears of them as late as it could.
   has_jobs = not @appliances.is_empty()
   match @rng.below(80) {
-    0..=9 => @queue_job("job-{minute}")
+    0..=9 => @queue_job(new_name)
     10..=21 => @change_forecast()
     22..=23 => @change_limit()
     24..=27 if has_jobs => @move_deadline(@rng.below(@appliances.size))
@@ -197,8 +237,16 @@ fn Morning.play_minute(edit self, minute: Int) {
 
 test "appliances that do as they're told stay within the limit and meet their deadlines" {
   var morning = Morning { rng: random.new(each(0..300)) }
+  is_clock_steady = each(true, false)
   morning.home.set_limit(10)
-  for minute in 0..240 { morning.play_minute(minute) }
+  for turn in 0..240 {
+    morning.play_minute("job-{turn}")
+    morning.move_clock(match morning.rng.below(60) {
+      0..=2 if not is_clock_steady => -1 - morning.rng.below(12)
+      3 if not is_clock_steady => 2 + morning.rng.below(30)
+      else => 1
+    })
+  }
 
   expect morning.finished > 0
 }

@@ -202,6 +202,16 @@ test "a clock that's wrongly set far back loses nothing and releases nothing" {
   expect home.at("11:10", "JOBS") == "OK 2\ndishes 18:00 running 12:00\nheater 19:00 waiting 12:00"
 }
 
+test "a job whose place is over a week ahead of a wrong clock is reported until that's put right" {
+  var home = sunny_home()
+  expect home.at("10:55", "QUEUE car 18:00 pausable 3000x30") == "OK waiting 11:00"
+  expect home.at("10:55", "ASK car") == "OK go 11:00 11:15"
+  expect home.at("10:55", "STARTED car 11:00") == "OK"
+  home.advance(Moment.epoch())
+  expect home.status(home.job("car")) == :unfit(:no_room)
+  expect home.at("11:05", "PLAN car") == "OK 2\nstarted 11:00 11:15\nplanned 11:15 11:30"
+}
+
 // ## Energy
 
 test "the report follows the forecast, counts what's left to run, and leaves out unfit jobs" {
