@@ -10,12 +10,42 @@ pub Forecast is store.Row
 pub fn Forecast.new() -> Forecast { Forecast {} }
 
 // No sun is counted on where nothing has been forecast.
+pub spec fn sun_at(forecast: Forecast, at: Interval) -> Int { forecast.watts.get(at) else 0 }
+
+// Whether `after` has the profile from `start` on, and is otherwise as before, for the coming week.
+pub spec fn is_updated(
+  before: Forecast,
+  after: Forecast,
+  now: Interval,
+  start: Interval,
+  profile: [Watts],
+) -> Bool {
+  every at: Int {
+    if now <= at <= now + horizon {
+      sun_at(after, at)
+        == if start <= at < start + profile.size { profile[at - start] } else { sun_at(before, at) }
+    }
+  }
+}
+
 pub fn Forecast.window(self, first: Interval, size: Size) -> Profile {
+  claim result.size == size
+  claim every at: Int {
+    if first <= at < first + size { result[at - first] == sun_at(self, at) }
+  }
+
   List.filled_by(size, i => @watts.get(first + i) else 0)
 }
 
 // Replaces just the intervals that `profile` covers, so that a passing cloud can be sent by itself.
 pub fn Forecast.update(edit self, now: Interval, start: Interval, profile: [Watts]) {
+  claim succeeds == (start + profile.size <= now + 1 + horizon)
+  claim if succeeds {
+    is_updated(old self, self, now, start, profile)
+  } else {
+    identical(self, old self)
+  }
+
   if start + profile.size - 1 > now + horizon { fail Rejection.too_far }
   for offset, watts in profile { @watts[start + offset] = watts }
 

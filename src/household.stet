@@ -1,11 +1,14 @@
 // Everything that the server knows about the household, and each way in which that can change.
 import server/store
-import ./forecast { Forecast }
-import ./jobs { carries_on, is_in_time, Job, Mode, released_in_time, Status }
+import ./forecast { Forecast, is_updated }
+import ./jobs {
+  carries_on, has_released, is_confirmed, is_in_time, Job, Mode, released_in_time, Status,
+  was_given,
+}
 import ./rejection { Rejection }
 import ./runs { Run }
-import ./schedule { is_within, Now, total_load, total_released }
-import ./units { Interval, Name, Profile, Watts }
+import ./schedule { is_within, Now, same_but_for_plans, total_load, total_released }
+import ./units { horizon, Interval, Name, Profile, Watts }
 
 const max_jobs = 100
 
@@ -33,6 +36,10 @@ pub type Household {
   claim every method except [cancel, complete] {
     if all_in_time(old @jobs) { all_carry_on(old @jobs, @jobs, @now.interval) }
   }
+  // **Only what was asked for changes.** Each of these has one method that sets it.
+  claim every method except [set_limit] { @limit == old @limit }
+  claim every method except [update_forecast] { identical(@forecast, old @forecast) }
+  claim every method except [advance] { @now == old @now }
 
 pub Household is store.Row
 
@@ -44,10 +51,7 @@ spec fn all_carry_on(before: [Job], after: [Job], now: Int) -> Bool {
   before.size <= after.size and every i in 0..before.size { carries_on(before[i], after[i], now) }
 }
 
-spec fn all_but(name: Name, queue: [Job]) -> [Job] {
-  index = queue.find_where(job => job.name == name) else return queue
-  queue.without(index)
-}
+spec fn position(name: Name, queue: [Job]) -> Size? { queue.find_where(job => job.name == name) }
 
 pub fn Household.new() -> Household {
   claim every at: Int { total_load(result.jobs, at) <= result.limit }
@@ -95,7 +99,11 @@ pub fn Household.set_limit(edit self, limit: Watts) {
     if at >= old @now.interval { total_released(old @jobs, at) <= limit }
   }
 
-  claim if succeeds { @limit == limit } else { identical(self, old self) }
+  claim if succeeds {
+    @limit == limit and same_but_for_plans(old @jobs, @jobs)
+  } else {
+    identical(self, old self)
+  }
 
   if not runs.are_within(schedule.released_runs(@jobs), limit, @now.interval) {
     fail Rejection.already_released
@@ -106,6 +114,15 @@ pub fn Household.set_limit(edit self, limit: Watts) {
 }
 
 pub fn Household.update_forecast(edit self, start: Interval, profile: [Watts]) {
+  // A forecast is taken exactly when it ends within a week of the current interval's end.
+  claim succeeds == (start + profile.size <= @now.interval + 1 + horizon)
+  claim if succeeds {
+    is_updated(old @forecast, @forecast, @now.interval, start, profile)
+      and same_but_for_plans(old @jobs, @jobs)
+  } else {
+    identical(self, old self)
+  }
+
   @forecast.update(@now.interval, start, profile)
   schedule.replan(edit @jobs, @limit, @forecast, @now)
 }
@@ -127,6 +144,15 @@ pub fn Household.queue(edit self, name: Name, deadline: Interval, mode: Mode, pr
 }
 
 pub fn Household.set_deadline(edit self, name: Name, deadline: Interval) {
+  // A deadline is taken unless the job has a released run that ends after it.
+  claim if position(name, old @jobs) is some(i)
+      and released_in_time(Job { ..(old @jobs)[i], deadline }) {
+    succeeds
+      and same_but_for_plans((old @jobs).with_item_at(i, Job { ..(old @jobs)[i], deadline }), @jobs)
+  } else {
+    fails and identical(self, old self)
+  }
+
   index = @index_of(name)
   if @jobs[index].released().any(run => run.end() > deadline) { fail Rejection.already_released }
 
@@ -136,13 +162,12 @@ pub fn Household.set_deadline(edit self, name: Name, deadline: Interval) {
 }
 
 pub fn Household.cancel(edit self, name: Name) {
-  claim if fails {
-    @jobs == old @jobs
+  // A job is removed unless it has a released run.
+  claim if position(name, old @jobs) is some(i) and not has_released((old @jobs)[i]) {
+    succeeds and same_but_for_plans((old @jobs).without(i), @jobs)
   } else {
-    all_carry_on(all_but(name, old @jobs), @jobs, @now.interval)
+    fails and identical(self, old self)
   }
-
-  claim if succeeds { (old self).job(name).started.is_empty() }
 
   index = @index_of(name)
 
@@ -171,16 +196,28 @@ pub fn Household.ask(edit self, name: Name) -> Run? {
 }
 
 pub fn Household.confirm_start(edit self, name: Name, start: Interval) {
+  // A start is confirmed if the job was given it and still has it.
+  claim if position(name, old @jobs) is some(i) and was_given((old @jobs)[i], start) {
+    succeeds
+      and @jobs.get(i) is some(job)
+      and is_confirmed((old @jobs)[i], job, start)
+      and @jobs == (old @jobs).with_item_at(i, job)
+  } else {
+    fails and identical(self, old self)
+  }
+
   index = @index_of(name)
   @jobs[index].confirm_start(start)
 }
 
 // The appliance has switched off. If that's early, the rest of its power goes to other jobs.
 pub fn Household.complete(edit self, name: Name) {
-  claim if fails {
-    @jobs == old @jobs
+  // A job is removed if it has ever started, or has permission to.
+  claim if position(name, old @jobs) is some(i)
+      and ((old @jobs)[i].has_started or (old @jobs)[i].offer is not none) {
+    succeeds and same_but_for_plans((old @jobs).without(i), @jobs)
   } else {
-    all_carry_on(all_but(name, old @jobs), @jobs, @now.interval)
+    fails and identical(self, old self)
   }
 
   index = @index_of(name)

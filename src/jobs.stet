@@ -67,6 +67,23 @@ pub spec fn carries_on(before: Job, after: Job, now: Int) -> Bool {
 
 spec fn is_fully_started(job: Job) -> Bool { job.parts.is_empty() and job.offer is none }
 
+pub spec fn has_released(job: Job) -> Bool { job.offer is not none or not job.started.is_empty() }
+
+// Whether the job has an offered or started run with that start.
+pub spec fn was_given(job: Job, start: Interval) -> Bool {
+  job.offer?.start == start or any run in job.started { run.start == start }
+}
+
+// Whether the offer with that start has become a started run. A repeated message changes nothing.
+pub spec fn is_confirmed(before: Job, after: Job, start: Interval) -> Bool {
+  if before.offer is some(run) and run.start == start {
+    after.started == before.started + [run]
+      and after == Job { ..before, offer: none, started: after.started, has_started: true }
+  } else {
+    after == before
+  }
+}
+
 pub fn Job.released(self) -> List<Run> {
   claim every at: Int { total_draw(result, at) == released_draw(self, at) }
 
@@ -95,6 +112,8 @@ pub fn Job.ask(edit self, now: Interval) -> Run? {
 
 // `start` says which permission is meant, so that a delayed message can't confirm a later one.
 pub fn Job.confirm_start(edit self, start: Interval) {
+  claim succeeds == was_given(old self, start)
+  claim if succeeds { is_confirmed(old self, self, start) } else { self == old self }
   claim every at: Int { job_draw(self, at) == job_draw(old self, at) }
 
   if @offer is some(run) and run.start == start {

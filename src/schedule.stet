@@ -34,6 +34,12 @@ pub spec fn total_released(queue: [Job], at: Int) -> Int {
   queue.sum(job => released_draw(job, at))
 }
 
+// Whether the two queues have the same jobs, which differ in nothing but their plans.
+pub spec fn same_but_for_plans(before: [Job], after: [Job]) -> Bool {
+  after.size == before.size
+    and every i in 0..after.size { after[i] == Job { ..before[i], plan: after[i].plan } }
+}
+
 pub fn replan(edit queue: List<Job>, limit: Watts, forecast: Forecast, now: Now) {
   claim every at: Int {
     total_load(queue, at) <= max(limit, total_released(old queue, at))
@@ -43,9 +49,7 @@ pub fn replan(edit queue: List<Job>, limit: Watts, forecast: Forecast, now: Now)
     if released_in_time(job) { is_in_time(job) }
   }
 
-  // Only the plans change.
-  claim queue.size == (old queue).size
-  claim every i in 0..queue.size { queue[i] == Job { ..(old queue)[i], plan: queue[i].plan } }
+  claim same_but_for_plans(old queue, queue)
 
   // A job that's due after the horizon is planned within it, and can move later as time passes.
   last_deadline = queue.map(job => job.deadline).max() else return
