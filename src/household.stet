@@ -2,8 +2,8 @@
 import server/store
 import ./forecast { Forecast, is_updated }
 import ./jobs {
-  carries_on, has_released, is_confirmed, is_in_time, Job, Mode, released_in_time, Status,
-  was_given,
+  carries_on, has_released, is_confirmed, is_in_time, is_up_to_date, Job, Mode, released_in_time,
+  Status, was_given,
 }
 import ./rejection { Rejection }
 import ./runs { Run }
@@ -32,10 +32,14 @@ pub type Household {
   claim every method {
     if all_in_time(old @jobs) { all_in_time(@jobs) }
   }
-  // **Jobs are kept, and started ones stay put.** The two exceptions claim this of the other jobs.
+  // **Jobs keep their work, and released runs stay put.** The exceptions claim it of other jobs.
   claim every method except [cancel, complete] {
     if all_in_time(old @jobs) { all_carry_on(old @jobs, @jobs, @now.interval) }
   }
+  claim every method except [cancel, complete, set_deadline] {
+    every i, job in old @jobs { @jobs.get(i)?.deadline == job.deadline }
+  }
+  claim every method except [queue] { @jobs.size <= old @jobs.size }
   // **Only what was asked for changes.** Each of these has one method that sets it.
   claim every method except [set_limit] { @limit == old @limit }
   claim every method except [update_forecast] { identical(@forecast, old @forecast) }
@@ -76,18 +80,17 @@ pub fn Household.status(self, job: Job) -> Status { job.status(@limit, @now.earl
 
 // Brings the household up to this moment. Call it before anything else.
 pub fn Household.advance(edit self, moment: Moment) {
+  claim @now.interval == moment.seconds().floor_div(300)
+
+  // **Lapses.** In a new interval, runs that have ended and offers that have lapsed are gone.
+  claim if @now.interval != old @now.interval {
+    every job in @jobs { is_up_to_date(job, @now.interval) }
+  }
+
   before = replace(edit @now, Now(moment))
   if @now.interval == before.interval { return }
 
-  for edit job in @jobs {
-    invariant every at: Int { total_released(@jobs, at) <= total_released(old @jobs, at) }
-    invariant if all_in_time(old @jobs) {
-      every other in @jobs { released_in_time(other) }
-    }
-
-    job.advance(@now.interval)
-  }
-
+  schedule.advance_each(edit @jobs, @now.interval)
   schedule.replan(edit @jobs, @limit, @forecast, @now)
 }
 

@@ -55,17 +55,60 @@ pub spec fn released_in_time(job: Job) -> Bool {
     and if job.offer is some(run) { run.start + run.profile.size <= job.deadline } else { true }
 }
 
-// Whether `after` is the same job, and nothing of it that had started has been moved. Its started
-// runs stay until they end, and if they were all of its work, none of that is planned again.
+// Whether `after` is the same job, with the same work, and none of its released runs has been
+// moved.
 pub spec fn carries_on(before: Job, after: Job, now: Int) -> Bool {
   after.name == before.name
-    and (every run in before.started {
-      run.start + run.profile.size <= now or after.started.has(run)
-    })
-    and (not is_fully_started(before) or is_fully_started(after))
+    and keeps_started(before, after, now)
+    and keeps_offer(before, after, now)
+    and (keeps_work(before, after) or confirms_offer(before, after))
 }
 
-spec fn is_fully_started(job: Job) -> Bool { job.parts.is_empty() and job.offer is none }
+// A started run stays until it ends.
+spec fn keeps_started(before: Job, after: Job, now: Int) -> Bool {
+  every run in before.started {
+    run.start + run.profile.size <= now or after.started.has(run)
+  }
+}
+
+// An offer stays until it's confirmed, or its first interval has passed.
+spec fn keeps_offer(before: Job, after: Job, now: Int) -> Bool {
+  before.offer is not some(run) or after.offer == run or after.started.has(run) or run.start < now
+}
+
+// Nothing has been started, and the same parts are still to be started, in the same order.
+spec fn keeps_work(before: Job, after: Job) -> Bool {
+  unstarted(after) == unstarted(before)
+    and after.has_started == before.has_started
+    and every run in after.started { before.started.has(run) }
+}
+
+spec fn unstarted(job: Job) -> [Profile] {
+  if job.offer is some(run) { [run.profile] + job.parts } else { job.parts }
+}
+
+// The offer has become a started run, and nothing else has changed.
+spec fn confirms_offer(before: Job, after: Job) -> Bool {
+  before.offer is some(run)
+    and after.started == before.started + [run]
+    and after == Job { ..before, offer: none, started: after.started, has_started: true }
+}
+
+// Whether the job holds no run that has ended, and no offer whose first interval has passed.
+pub spec fn is_up_to_date(job: Job, now: Int) -> Bool {
+  (every run in job.started { run.start + run.profile.size > now })
+    and (job.offer is not some(run) or run.start >= now)
+}
+
+// Whether nothing has happened to the job but the passing of time.
+pub spec fn has_advanced(before: Job, after: Job, now: Int) -> Bool {
+  after.name == before.name
+    and after.deadline == before.deadline
+    and is_up_to_date(after, now)
+    and keeps_started(before, after, now)
+    and keeps_work(before, after)
+    and after.offer == if before.offer is some(run) and run.start >= now { run } else { none }
+}
 
 pub spec fn has_released(job: Job) -> Bool { job.offer is not none or not job.started.is_empty() }
 
@@ -76,12 +119,7 @@ pub spec fn was_given(job: Job, start: Interval) -> Bool {
 
 // Whether the offer with that start has become a started run. A repeated message changes nothing.
 pub spec fn is_confirmed(before: Job, after: Job, start: Interval) -> Bool {
-  if before.offer is some(run) and run.start == start {
-    after.started == before.started + [run]
-      and after == Job { ..before, offer: none, started: after.started, has_started: true }
-  } else {
-    after == before
-  }
+  if before.offer?.start == start { confirms_offer(before, after) } else { after == before }
 }
 
 pub fn Job.released(self) -> List<Run> {
@@ -128,7 +166,7 @@ pub fn Job.confirm_start(edit self, start: Interval) {
 // Forgets the runs that have ended, and takes back an offer whose first interval has passed.
 pub fn Job.advance(edit self, now: Interval) {
   claim every at: Int { released_draw(self, at) <= released_draw(old self, at) }
-  claim if released_in_time(old self) { released_in_time(self) }
+  claim has_advanced(old self, self, now)
 
   @started.retain(run => run.end() > now)
   if @offer is some(run) and run.start < now {

@@ -1,7 +1,7 @@
 // Turns the jobs into tasks for the planner, and gives them their new plans.
 import ./board { Board, planned_draw, Task }
 import ./forecast { Forecast }
-import ./jobs { is_in_time, Job, job_draw, released_draw, released_in_time }
+import ./jobs { has_advanced, is_in_time, Job, job_draw, released_draw, released_in_time }
 import ./planner
 import ./runs { Run, total_draw }
 import ./units { horizon, Interval, Watts }
@@ -38,6 +38,15 @@ pub spec fn total_released(queue: [Job], at: Int) -> Int {
 pub spec fn same_but_for_plans(before: [Job], after: [Job]) -> Bool {
   after.size == before.size
     and every i in 0..after.size { after[i] == Job { ..before[i], plan: after[i].plan } }
+}
+
+// Brings each job up to this interval. Their plans may then be out of date, so replan next.
+pub fn advance_each(edit queue: List<Job>, now: Interval) {
+  claim queue.size == (old queue).size
+  claim every i in 0..queue.size { has_advanced((old queue)[i], queue[i], now) }
+  claim every at: Int { total_released(queue, at) <= total_released(old queue, at) }
+
+  for edit job in queue { job.advance(now) }
 }
 
 pub fn replan(edit queue: List<Job>, limit: Watts, forecast: Forecast, now: Now) {
