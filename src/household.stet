@@ -2,8 +2,8 @@
 import server/store
 import ./forecast { Forecast, is_updated }
 import ./jobs {
-  carries_on, has_released, is_confirmed, is_in_time, is_up_to_date, Job, Mode, released_in_time,
-  Status, was_given,
+  carries_on, has_released, is_as_queued, is_confirmed, is_in_time, is_up_to_date, Job, Mode,
+  released_in_time, Status, was_given,
 }
 import ./rejection { Rejection }
 import ./runs { Run }
@@ -40,6 +40,10 @@ pub type Household {
     every i, job in old @jobs { @jobs.get(i)?.deadline == job.deadline }
   }
   claim every method except [queue] { @jobs.size <= old @jobs.size }
+  // No two jobs share a name, so one that's removed is gone.
+  claim every method {
+    if has_unique_names(old @jobs) { has_unique_names(@jobs) }
+  }
   // **Only what was asked for changes.** Each of these has one method that sets it.
   claim every method except [set_limit] { @limit == old @limit }
   claim every method except [update_forecast] { identical(@forecast, old @forecast) }
@@ -55,11 +59,17 @@ spec fn all_carry_on(before: [Job], after: [Job], now: Int) -> Bool {
   before.size <= after.size and every i in 0..before.size { carries_on(before[i], after[i], now) }
 }
 
+spec fn has_unique_names(queue: [Job]) -> Bool {
+  every j in 0..queue.size {
+    every i in 0..j { queue[i].name != queue[j].name }
+  }
+}
+
 spec fn position(name: Name, queue: [Job]) -> Size? { queue.find_where(job => job.name == name) }
 
 pub fn Household.new() -> Household {
   claim every at: Int { total_load(result.jobs, at) <= result.limit }
-  claim all_in_time(result.jobs)
+  claim all_in_time(result.jobs) and has_unique_names(result.jobs)
 
   Household {}
 }
@@ -134,9 +144,13 @@ pub fn Household.update_forecast(edit self, start: Interval, profile: [Watts]) {
 
 pub fn Household.queue(edit self, name: Name, deadline: Interval, mode: Mode, profile: Profile) {
   // A job is taken whether or not it fits.
-  claim succeeds == (old @jobs.size < max_jobs and not (old @jobs).any(job => job.name == name))
+  claim succeeds == (old @jobs.size < 100 and not (old @jobs).any(job => job.name == name))
   claim if succeeds {
-    @jobs.last() is some(job) and job.name == name and job.deadline == deadline
+    @jobs.last() is some(job)
+      and is_as_queued(job, name, deadline, mode, profile)
+      and same_but_for_plans(old @jobs, @jobs[..@jobs.size - 1])
+  } else {
+    identical(self, old self)
   }
 
   if @jobs.any(job => job.name == name) { fail Rejection.already_queued }

@@ -24,8 +24,7 @@ pub data Job {
 }
 
 pub fn Job.new(name: Name, deadline: Interval, mode: Mode, profile: Profile) -> Job {
-  // A job that can't be paused is one part, so it's planned and released whole.
-  claim if mode is :continuous { result.parts.size == 1 and result.parts[0] == profile }
+  claim is_as_queued(result, name, deadline, mode, profile) and result.plan.is_empty()
 
   parts: List<Profile> = match mode {
     :continuous => [profile]
@@ -33,6 +32,31 @@ pub fn Job.new(name: Name, deadline: Interval, mode: Mode, profile: Profile) -> 
   }
 
   Job { name, deadline, parts }
+}
+
+// Whether the job has just this work to do, and has done none of it.
+pub spec fn is_as_queued(
+  job: Job,
+  name: Name,
+  deadline: Interval,
+  mode: Mode,
+  profile: Profile,
+) -> Bool {
+  job.name == name
+    and job.deadline == deadline
+    and is_cut_from(job.parts, mode, profile)
+    and not has_released(job)
+    and not job.has_started
+}
+
+// A job that can't be paused is one part, so it's planned and released whole. Any other has a part
+// for each three intervals, and a shorter one for what's left over.
+spec fn is_cut_from(parts: [Profile], mode: Mode, profile: Profile) -> Bool {
+  match mode {
+    :continuous => parts.size == 1 and parts[0] == profile
+    :pausable => parts.size == (profile.size + 2) / 3
+      and every i in 0..parts.size { parts[i] == profile[3 * i..min(3 * i + 3, profile.size)] }
+  }
 }
 
 pub fn Job.is_unfit(self) -> Bool { @plan.is_empty() and not @parts.is_empty() }

@@ -19,6 +19,20 @@ expect parse("FORECAST 1970-01-01T01:00:00Z 1x5 1x9223372036854775805") fails :t
 expect parse("QUEUE car 1970-01-01T01:04:59Z pausable 7x5")
   == :command(:queue("car", 12, :pausable, [7]))
 
+type StepLength = Int where 1 <= it <= 12
+type Steps = List<(Watts, StepLength)> where it.size < 48  // With one more, they can last two days.
+
+test "a job is read as it was sent" (mode: Mode, first: (Watts, StepLength), more: Steps) {
+  var line = "QUEUE car 1970-01-01T01:04:59Z {mode.name}", profile = List<Watts>()
+  for (watts, length) in [first] + more {
+    line.add(" {watts}x{length * 5}")
+    for _ in 0..length { profile.push(watts) }
+  }
+
+  expect parse(line) == :command(:queue("car", 12, mode, profile))
+}
+
+expect parse([0xff]) fails :unknown_command
 expect parse("QUEUE Car 1970-01-01T01:00:00Z pausable 7x5") fails :bad_name
 expect parse("QUEUE car 1970-01-01T01:00:00Z sometimes 7x5") fails :bad_arguments
 expect parse("QUEUE car 1970-01-01T01:00:00Z pausable") fails :bad_arguments
