@@ -50,6 +50,31 @@ pub spec fn same_problem(a: Board, b: Board) -> Bool {
   a.limit == b.limit and a.first == b.first and a.fixed_load == b.fixed_load and a.tasks == b.tasks
 }
 
+// Whether a task has a run for each of its parts.
+pub spec fn has_place(board: Board, index: Int) -> Bool {
+  0 <= index < board.tasks.size and board.plans[index].size == board.tasks[index].parts.size
+}
+
+// Whether each task that had a place still has one, though it may have moved.
+pub spec fn keeps_places(before: Board, after: Board) -> Bool {
+  same_problem(before, after)
+    and every i in 0..before.tasks.size { not has_place(before, i) or has_place(after, i) }
+}
+
+// Whether the plan does all of the task's work, in the task's time and on the board.
+pub spec fn suits(board: Board, task: Task, plan: [Run]) -> Bool {
+  completes(plan, task.parts, min(task.deadline, board.first + board.fixed_load.size))
+    and every run in plan { run.start >= max(task.earliest, board.first) }
+}
+
+// Whether all of `plans` together are within the limit, wherever `plan` draws power.
+pub spec fn has_room(board: Board, plans: [List<Run>], plan: [Run]) -> Bool {
+  every i in 0..board.fixed_load.size {
+    total_draw(plan, board.first + i) == 0
+      or board.fixed_load[i] + planned_draw(plans, board.first + i) <= board.limit
+  }
+}
+
 pub fn Board.new(limit: Watts, first: Interval, fixed_load: [Int], tasks: [Task]) -> Board {
   plans = List.filled(tasks.size, List<Run>())
   Board { limit, first, fixed_load, load: fixed_load, tasks, plans }
@@ -65,6 +90,9 @@ pub fn Board.is_booked(self, index: Size) -> Bool { not @plans[index].is_empty()
 // Gives a task this plan, or returns false if the plan would break a rule.
 pub fn Board.book(edit self, index: Size, take plan: List<Run>) -> Bool {
   require index < @plans.size and @plans[index].is_empty()
+  spec wanted = (old @plans).with_item_at(index, old plan)
+  claim result == (suits(self, @tasks[index], old plan) and has_room(self, wanted, old plan))
+  claim same_problem(self, old self) and @plans == if result { wanted } else { old @plans }
 
   task = @tasks[index]
   if not is_valid(plan, task.parts, max(task.earliest, @first), min(task.deadline, @end())) {
@@ -89,7 +117,7 @@ pub fn Board.unbook(edit self, index: Size) {
 }
 
 fn is_valid(plan: [Run], parts: [Profile], from: Interval, until: Interval) -> Bool {
-  claim if result { completes(plan, parts, until) }
+  claim result == (completes(plan, parts, until) and every run in plan { run.start >= from })
   claim if result {
     every at: Int { from <= at < until or total_draw(plan, at) == 0 }
   }

@@ -1,8 +1,8 @@
 // Plans all of the tasks together. Finding the best plan is NP-hard, so this is a bounded search.
-import ./board { Board, same_problem }
+import ./board { Board, has_place, has_room, keeps_places, planned_draw, same_problem, suits }
 import ./forecast
 import ./placement
-import ./runs { Run }
+import ./runs { Run, total_draw }
 import ./units { Watts }
 
 // How many placements one replan may try, to make room for the tasks that don't fit. They share it
@@ -12,10 +12,27 @@ const search_budget = 4_000
 // How many single moves one replan may try at its end, to buy less. Ten tasks get 50 rounds.
 const settle_budget = 500
 
+// Whether a task's last plan is still possible, beside the last plans of all the others.
+pub spec fn can_stand(board: Board, previous: [List<Run>], index: Int) -> Bool {
+  0 <= index < board.tasks.size == previous.size
+    and suits(board, board.tasks[index], previous[index])
+    and has_room(board, previous, previous[index])
+}
+
+spec fn is_blank(board: Board) -> Bool {
+  every plan in board.plans { plan.is_empty() }
+}
+
 // Books the tasks on an empty board. `sun` has an item for each of its intervals. `previous` has
 // each task's last plan, which is empty if it had none, and may no longer be possible.
 pub fn plan(edit board: Board, sun: [Watts], previous: [List<Run>]) {
+  proved require is_blank(board) and previous.size == board.tasks.size
   claim same_problem(board, old board)
+
+  // No task loses its place to another, or to the search for sun.
+  claim every i in 0..previous.size {
+    if can_stand(old board, previous, i) { has_place(board, i) }
+  }
 
   by_deadline = List
     .filled_by(board.tasks.size, i => Size(i))
@@ -23,6 +40,7 @@ pub fn plan(edit board: Board, sun: [Watts], previous: [List<Run>]) {
     .sorted_by(i => board.tasks[i].deadline)
 
   // Deadlines come first. Which tasks get a place is settled without looking at the sun.
+  book_previous(edit board, by_deadline, previous)
   find_places(edit board, by_deadline, previous)
   placed = by_deadline.filter(i => board.is_booked(i))
   follow_sun(edit board, sun, placed)
@@ -30,11 +48,45 @@ pub fn plan(edit board: Board, sun: [Watts], previous: [List<Run>]) {
 
 // ## Meeting deadlines
 
-fn find_places(edit board: Board, by_deadline: [Size], previous: [List<Run>]) {
-  claim same_problem(board, old board)
+// Whether the list has each task that has any work.
+spec fn lists_all_work(board: Board, indexes: [Size]) -> Bool {
+  every i in 0..board.tasks.size { board.tasks[i].parts.is_empty() or indexes.has(i) }
+}
 
-  // The old plans go first, so that no task loses its place to another.
-  for index in by_deadline { _ = board.book(index, previous[index]) }
+// The old plans go first, so that no task loses its place to another.
+fn book_previous(edit board: Board, by_deadline: [Size], previous: [List<Run>]) {
+  proved require is_blank(board) and previous.size == board.tasks.size
+  claim same_problem(board, old board)
+  claim every i in by_deadline {
+    if can_stand(old board, previous, i) { has_place(board, i) }
+  }
+
+  for done, index in by_deadline {
+    invariant same_problem(board, old board) and is_part_of(board.plans, previous)
+    invariant every i in by_deadline[..done] {
+      if can_stand(old board, previous, i) { has_place(board, i) }
+    }
+
+    proof if index < previous.size {
+      part_draws_less(board.plans.with_item_at(index, previous[index]), previous)
+    }
+
+    _ = board.book(index, previous[index])
+  }
+}
+
+spec fn is_part_of(plans: [List<Run>], all: [List<Run>]) -> Bool {
+  plans.size == all.size and every i in 0..all.size { plans[i].is_empty() or plans[i] == all[i] }
+}
+
+proof fn part_draws_less(plans: [List<Run>], all: [List<Run>]) {
+  require is_part_of(plans, all)
+  claim every at: Int { planned_draw(plans, at) <= planned_draw(all, at) }
+}
+
+fn find_places(edit board: Board, by_deadline: [Size], previous: [List<Run>]) {
+  proved require lists_all_work(board, by_deadline)
+  claim keeps_places(old board, board)
 
   // A task that has just missed its start goes before one that had no place.
   unplaced = by_deadline.filter(i => not board.is_booked(i)).sorted_by(i => previous[i].is_empty())
@@ -52,7 +104,10 @@ fn find_places(edit board: Board, by_deadline: [Size], previous: [List<Run>]) {
 // first, and then others until the budget is spent.
 fn pack(edit board: Board, indexes: [Size], edit budget: Int) -> Bool {
   decreases indexes.size
-  claim same_problem(board, old board)
+  claim keeps_places(old board, board)
+  claim if result {
+    every i in indexes { has_place(board, i) }
+  }
 
   for at, next in indexes {
     if budget <= 0 { return false }
@@ -70,6 +125,8 @@ fn pack(edit board: Board, indexes: [Size], edit budget: Int) -> Bool {
 }
 
 fn book_soonest(edit board: Board, index: Size) -> Bool {
+  claim keeps_places(old board, board) and (not result or has_place(board, index))
+
   found = placement.soonest(board, board.tasks[index]) else return false
   board.book(index, found)
 }
@@ -77,6 +134,11 @@ fn book_soonest(edit board: Board, index: Size) -> Bool {
 // ## Buying less from the grid
 
 fn follow_sun(edit board: Board, sun: [Watts], by_deadline: [Size]) {
+  claim same_problem(board, old board)
+  claim every i in by_deadline {
+    if has_place(old board, i) { has_place(board, i) }
+  }
+
   // The second pass lets the first tasks use the room that later ones left.
   for _ in 0..2 { move_each_to_cheapest(edit board, sun, by_deadline) }
 
@@ -91,6 +153,8 @@ fn follow_sun(edit board: Board, sun: [Watts], by_deadline: [Size]) {
 // Goes round the tasks until none can lower the score by moving. A move that only ties is undone,
 // since those could go on forever.
 fn settle(edit board: Board, sun: [Watts], indexes: [Size]) {
+  claim keeps_places(old board, board)
+
   var lowest = score(board, sun), settled = 0
   for turn in 0..settle_budget {
     if settled == indexes.size { return }
@@ -115,12 +179,17 @@ type FirstPlace = soonest | cheapest
 // Books the tasks again in this order, and keeps the result if they all fit and it's better.
 fn try_afresh(edit board: Board, sun: [Watts], order: [Size], first_place: FirstPlace) {
   claim same_problem(board, old board)
+  claim every i in order {
+    if has_place(old board, i) { has_place(board, i) }
+  }
 
   to_beat = score(board, sun)
   if to_beat == (0, 0) { return }
 
   var fresh = board.emptied()
-  for index in order {
+  for done, index in order {
+    invariant every i in order[..done] { has_place(fresh, i) }
+
     is_booked = match first_place {
       :soonest => book_soonest(edit fresh, index)
       :cheapest => book_cheapest(edit fresh, sun, index)
@@ -134,6 +203,8 @@ fn try_afresh(edit board: Board, sun: [Watts], order: [Size], first_place: First
 }
 
 fn move_each_to_cheapest(edit board: Board, sun: [Watts], indexes: [Size]) {
+  claim keeps_places(old board, board)
+
   for index in indexes {
     board.unbook(index)
     if not book_cheapest(edit board, sun, index) { panic("a task fits where it just was") }
@@ -141,6 +212,8 @@ fn move_each_to_cheapest(edit board: Board, sun: [Watts], indexes: [Size]) {
 }
 
 fn book_cheapest(edit board: Board, sun: [Watts], index: Size) -> Bool {
+  claim keeps_places(old board, board) and (not result or has_place(board, index))
+
   found = placement.cheapest(board, sun, board.tasks[index]) else return false
   board.book(index, found)
 }
