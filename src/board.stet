@@ -21,6 +21,17 @@ pub spec fn completes(plan: [Run], parts: [Profile], deadline: Int) -> Bool {
     }
 }
 
+pub proof fn runs_are_in_order(plan: [Run], parts: [Profile], deadline: Int) {
+  require completes(plan, parts, deadline)
+  claim every j in 1..plan.size { plan[0].start + plan[0].profile.size <= plan[j].start }
+}
+
+// Whether the plan does all of the task's work, in the task's own time and in `from..until`.
+pub spec fn suits(plan: [Run], task: Task, from: Int, until: Int) -> Bool {
+  completes(plan, task.parts, min(task.deadline, until))
+    and every run in plan { run.start >= max(task.earliest, from) }
+}
+
 pub spec fn planned_draw(plans: [List<Run>], at: Int) -> Int {
   plans.sum(plan => total_draw(plan, at))
 }
@@ -42,7 +53,7 @@ pub type Board {
     @first <= at < @first + @load.size or planned_draw(@plans, at) == 0
   }
   claim every i, plan in @plans {
-    plan.is_empty() or completes(plan, @tasks[i].parts, @tasks[i].deadline)
+    plan.is_empty() or suits(plan, @tasks[i], @first, @first + @load.size)
   }
 
 // Whether two boards differ in nothing but what's booked on them.
@@ -59,12 +70,6 @@ pub spec fn has_place(board: Board, index: Int) -> Bool {
 pub spec fn keeps_places(before: Board, after: Board) -> Bool {
   same_problem(before, after)
     and every i in 0..before.tasks.size { not has_place(before, i) or has_place(after, i) }
-}
-
-// Whether the plan does all of the task's work, in the task's time and on the board.
-pub spec fn suits(board: Board, task: Task, plan: [Run]) -> Bool {
-  completes(plan, task.parts, min(task.deadline, board.first + board.fixed_load.size))
-    and every run in plan { run.start >= max(task.earliest, board.first) }
 }
 
 // Whether all of `plans` together are within the limit, wherever `plan` draws power.
@@ -91,7 +96,9 @@ pub fn Board.is_booked(self, index: Size) -> Bool { not @plans[index].is_empty()
 pub fn Board.book(edit self, index: Size, take plan: List<Run>) -> Bool {
   require index < @plans.size and @plans[index].is_empty()
   spec wanted = (old @plans).with_item_at(index, old plan)
-  claim result == (suits(self, @tasks[index], old plan) and has_room(self, wanted, old plan))
+  claim result
+    == (suits(old plan, @tasks[index], @first, @first + @load.size)
+      and has_room(self, wanted, old plan))
   claim same_problem(self, old self) and @plans == if result { wanted } else { old @plans }
 
   task = @tasks[index]

@@ -3,7 +3,7 @@
 import ./board { completes }
 import ./rejection { Rejection }
 import ./runs { Run, total_draw }
-import ./units { Interval, interval_minutes, Name, Profile, Watts }
+import ./units { horizon, Interval, interval_minutes, Name, Profile, Watts }
 
 // The longest job, in intervals. It's two days, which is a slow charge of a large car.
 pub const max_length = 48 * 60 / interval_minutes
@@ -74,9 +74,24 @@ pub spec fn is_in_time(job: Job) -> Bool {
   (job.plan.is_empty() or completes(job.plan, job.parts, job.deadline)) and released_in_time(job)
 }
 
-pub spec fn released_in_time(job: Job) -> Bool {
-  (every run in job.started { run.start + run.profile.size <= job.deadline })
-    and if job.offer is some(run) { run.start + run.profile.size <= job.deadline } else { true }
+pub spec fn released_in_time(job: Job) -> Bool { is_free_by(job, job.deadline) }
+
+// Whether all of the job's released runs end by the start of that interval.
+pub spec fn is_free_by(job: Job, at: Int) -> Bool {
+  (every run in job.started { run.start + run.profile.size <= at })
+    and if job.offer is some(run) { run.start + run.profile.size <= at } else { true }
+}
+
+// Whether the job has a planned run for each part that it has left, and so isn't unfit.
+pub spec fn is_placed(job: Job) -> Bool { job.plan.size == job.parts.size }
+
+// Whether each planned run is in the coming week, and after the job's released runs.
+pub spec fn is_ahead(job: Job, now: Int) -> Bool {
+  every run in job.plan {
+    now < run.start
+      and run.start + run.profile.size <= now + 1 + horizon
+      and is_free_by(job, run.start)
+  }
 }
 
 // Whether `after` is the same job, with the same work, and none of its released runs has been
@@ -154,7 +169,10 @@ pub fn Job.released(self) -> List<Run> {
 
 // The first interval from `earliest` on that's after all of the job's released runs.
 pub fn Job.free_from(self, earliest: Interval) -> Interval {
-  if @released().last() is some(run) { max(run.end(), earliest) } else { earliest }
+  claim result >= earliest and is_free_by(self, result)
+  claim result == earliest or not is_free_by(self, result - 1)
+
+  max(@released().map(run => run.end()).max() else earliest, earliest)
 }
 
 // Returns the run that the appliance may start in the next interval, if there is one. Asking again

@@ -15,7 +15,7 @@ const settle_budget = 500
 // Whether a task's last plan is still possible, beside the last plans of all the others.
 pub spec fn can_stand(board: Board, previous: [List<Run>], index: Int) -> Bool {
   0 <= index < board.tasks.size == previous.size
-    and suits(board, board.tasks[index], previous[index])
+    and suits(previous[index], board.tasks[index], board.first, board.first + board.load.size)
     and has_room(board, previous, previous[index])
 }
 

@@ -1,7 +1,10 @@
 // Turns the jobs into tasks for the planner, and gives them their new plans.
-import ./board { Board, planned_draw, Task }
+import ./board { Board, completes, has_room, planned_draw, runs_are_in_order, suits, Task }
 import ./forecast { Forecast }
-import ./jobs { has_advanced, is_in_time, Job, job_draw, released_draw, released_in_time }
+import ./jobs {
+  has_advanced, is_ahead, is_free_by, is_in_time, is_placed, Job, job_draw, released_draw,
+  released_in_time,
+}
 import ./planner
 import ./runs { Run, total_draw }
 import ./units { horizon, Interval, Watts }
@@ -14,7 +17,12 @@ pub data Now {
   earliest_start: Interval,  // The first interval of which an appliance can still get notice.
 }
 
+// Whether a start that isn't in the next interval always has enough notice.
+pub spec fn is_prompt(now: Now) -> Bool { now.interval < now.earliest_start <= now.interval + 2 }
+
 pub fn Now.new(moment: Moment) -> Now {
+  claim is_prompt(result) and result.interval == moment.seconds().floor_div(300)
+
   Now {
     interval: units.interval_at(moment),
     earliest_start: units.interval_at(moment + notice) + 1,
@@ -40,6 +48,23 @@ pub spec fn same_but_for_plans(before: [Job], after: [Job]) -> Bool {
     and every i in 0..after.size { after[i] == Job { ..before[i], plan: after[i].plan } }
 }
 
+// Whether the whole queue is within the limit, wherever this plan draws power.
+pub spec fn leaves_room(queue: [Job], plan: [Run], limit: Int) -> Bool {
+  every at: Int { total_draw(plan, at) == 0 or total_load(queue, at) <= limit }
+}
+
+// Whether one of the queue's jobs has a plan that it could still follow.
+pub spec fn can_follow(queue: [Job], job: Job, limit: Int, now: Int) -> Bool {
+  completes(job.plan, job.parts, job.deadline)
+    and is_ahead(job, now)
+    and leaves_room(queue, job.plan, limit)
+}
+
+// Whether each job either has no plan, or could follow the one that it has.
+pub spec fn all_can_follow(queue: [Job], limit: Int, now: Int) -> Bool {
+  every job in queue { job.plan.is_empty() or can_follow(queue, job, limit, now) }
+}
+
 // Brings each job up to this interval. Their plans may then be out of date, so replan next.
 pub fn advance_each(edit queue: List<Job>, now: Interval) {
   claim queue.size == (old queue).size
@@ -60,6 +85,13 @@ pub fn replan(edit queue: List<Job>, limit: Watts, forecast: Forecast, now: Now)
 
   claim same_but_for_plans(old queue, queue)
 
+  // A job that could follow its plan still has a place, and each new plan can be followed in turn.
+  claim if is_prompt(now) {
+    all_can_follow(queue, limit, now.interval) and every i, job in old queue {
+      if can_follow(old queue, job, limit, now.interval) { is_placed(queue[i]) }
+    }
+  }
+
   // A job that's due after the horizon is planned within it, and can move later as time passes.
   last_deadline = queue.map(job => job.deadline).max() else return
   size = (last_deadline - now.interval).clamp(0, horizon + 1)
@@ -67,10 +99,37 @@ pub fn replan(edit queue: List<Job>, limit: Watts, forecast: Forecast, now: Now)
   tasks = queue.map(job => task_for(job, now))
   fixed_load = runs.load_of(released_runs(queue), now.interval, size)
   var board = Board(limit, now.interval, fixed_load, tasks)
-  planner.plan(edit board, forecast.window(now.interval, size), queue.map(job => job.plan))
+  previous = queue.map(job => job.plan)
+  prove every at: Int {
+    total_load(queue, at) == total_released(queue, at) + planned_draw(previous, at)
+  }
+
+  prove every i, job in queue {
+    if is_prompt(now) and can_follow(queue, job, limit, now.interval) {
+      planner.can_stand(board, previous, i)
+    }
+  } by {
+    runs_are_in_order(job.plan, job.parts, job.deadline)
+    prove suits(job.plan, tasks[i], now.interval, now.interval + size)
+    prove has_room(board, previous, job.plan)
+  }
+
+  planner.plan(edit board, forecast.window(now.interval, size), previous)
   set_plans(edit queue, board.plans)
   prove every at in now.interval..now.interval + size {
     total_released(old queue, at) + planned_draw(board.plans, at) == board.load[at - now.interval]
+  }
+
+  prove every at: Int {
+    total_load(queue, at) <= max(limit, total_released(old queue, at))
+  }
+
+  prove every job in queue { leaves_room(queue, job.plan, limit) } by {
+    prove every at: Int { total_draw(job.plan, at) <= planned_draw(board.plans, at) }
+  }
+
+  prove every job in queue {
+    if is_prompt(now) { is_ahead(job, now.interval) }
   }
 }
 
@@ -86,6 +145,12 @@ fn set_plans(edit queue: List<Job>, plans: [List<Run>]) {
 }
 
 fn task_for(job: Job, now: Now) -> Task {
+  claim result.parts == job.parts and result.deadline == job.deadline
+  claim is_free_by(job, result.earliest) and (result.earliest > now.interval or not is_prompt(now))
+  claim if is_prompt(now) and is_ahead(job, now.interval) and job.plan.first() is some(next) {
+    result.earliest <= next.start
+  }
+
   // A job that's already due in the next interval has had its notice.
   earliest = if job.is_due(now.interval) { now.interval + 1 } else { now.earliest_start }
   Task { parts: job.parts, earliest: job.free_from(earliest), deadline: job.deadline }
