@@ -2,12 +2,15 @@
 import server/store
 import ./forecast { Forecast, is_updated }
 import ./jobs {
-  carries_on, has_released, is_as_queued, is_confirmed, is_in_time, is_up_to_date, Job, Mode,
-  released_in_time, Status, was_given,
+  carries_on, has_missed_start, has_released, is_placed, is_as_queued, is_confirmed, is_in_time,
+  is_up_to_date, Job, Mode, released_in_time, Status, was_given,
 }
 import ./rejection { Rejection }
 import ./runs { Run }
-import ./schedule { is_within, Now, same_but_for_plans, total_load, total_released }
+import ./schedule {
+  all_can_follow, is_prompt, is_within, keeps_places, leaves_room, Now, same_but_for_plans,
+  total_load, total_released,
+}
 import ./units { horizon, Interval, Name, Profile, Watts }
 
 const max_jobs = 100
@@ -28,22 +31,22 @@ pub type Household {
       total_load(@jobs, at) <= max(@limit, total_load(old @jobs, at))
     }
   }
-  // **Deadlines.** No run is ever planned or released so that it ends late.
+  // **Deadlines.** A household starts out sound, and stays so. The claims below rely on that.
   claim every method {
-    if all_in_time(old @jobs) { all_in_time(@jobs) }
+    if is_sound(old self) { is_sound(self) }
+  }
+  // **Places are kept,** through clouds and newer jobs. Each exception claims who keeps theirs.
+  claim every method except [advance, set_limit, set_deadline, cancel, complete] {
+    if is_sound(old self) { keeps_places(old @jobs, @jobs) }
   }
   // **Jobs keep their work, and released runs stay put.** The exceptions claim it of other jobs.
   claim every method except [cancel, complete] {
-    if all_in_time(old @jobs) { all_carry_on(old @jobs, @jobs, @now.interval) }
+    if is_sound(old self) { all_carry_on(old @jobs, @jobs, @now.interval) }
   }
   claim every method except [cancel, complete, set_deadline] {
     every i, job in old @jobs { @jobs.get(i)?.deadline == job.deadline }
   }
   claim every method except [queue] { @jobs.size <= old @jobs.size }
-  // No two jobs share a name, so one that's removed is gone.
-  claim every method {
-    if has_unique_names(old @jobs) { has_unique_names(@jobs) }
-  }
   // **Only what was asked for changes.** Each of these has one method that sets it.
   claim every method except [set_limit] { @limit == old @limit }
   claim every method except [update_forecast] { identical(@forecast, old @forecast) }
@@ -51,8 +54,12 @@ pub type Household {
 
 pub Household is store.Row
 
-spec fn all_in_time(queue: [Job]) -> Bool {
-  every job in queue { is_in_time(job) }
+// No run ends late, each plan is one that can still be followed, and no two jobs share a name.
+pub spec fn is_sound(home: Household) -> Bool {
+  (every job in home.jobs { is_in_time(job) })
+    and all_can_follow(home.jobs, home.limit, home.now.interval)
+    and is_prompt(home.now)
+    and has_unique_names(home.jobs)
 }
 
 spec fn all_carry_on(before: [Job], after: [Job], now: Int) -> Bool {
@@ -67,9 +74,14 @@ spec fn has_unique_names(queue: [Job]) -> Bool {
 
 spec fn position(name: Name, queue: [Job]) -> Size? { queue.find_where(job => job.name == name) }
 
+spec fn all_but(name: Name, queue: [Job]) -> [Job] {
+  index = position(name, queue) else return queue
+  queue.without(index)
+}
+
 pub fn Household.new() -> Household {
   claim every at: Int { total_load(result.jobs, at) <= result.limit }
-  claim all_in_time(result.jobs) and has_unique_names(result.jobs)
+  claim is_sound(result)
 
   Household {}
 }
@@ -97,6 +109,18 @@ pub fn Household.advance(edit self, moment: Moment) {
     every job in @jobs { is_up_to_date(job, @now.interval) }
   }
 
+  // Time costs a job its place only if it has missed a start, or if the clock has been set back so
+  // far that its place is more than a week ahead.
+  claim if is_sound(old self) {
+    every i, job in old @jobs {
+      not is_placed(job)
+        or is_placed(@jobs[i])
+        or has_missed_start(job, @now.interval)
+        or (@now.interval < old @now.interval
+          and any run in job.plan { run.start + run.profile.size > @now.interval + 1 + horizon })
+    }
+  }
+
   before = replace(edit @now, Now(moment))
   if @now.interval == before.interval { return }
 
@@ -116,6 +140,15 @@ pub fn Household.set_limit(edit self, limit: Watts) {
     @limit == limit and same_but_for_plans(old @jobs, @jobs)
   } else {
     identical(self, old self)
+  }
+
+  // A job loses its place only to a lower limit, and only if the plan is over that where it runs.
+  claim if is_sound(old self) {
+    every i, job in old @jobs {
+      not is_placed(job)
+        or is_placed(@jobs[i])
+        or (limit < old @limit and not leaves_room(old @jobs, job.plan, limit))
+    }
   }
 
   if not runs.are_within(schedule.released_runs(@jobs), limit, @now.interval) {
@@ -170,6 +203,15 @@ pub fn Household.set_deadline(edit self, name: Name, deadline: Interval) {
     fails and identical(self, old self)
   }
 
+  // Only that job can lose its place, and only if its place is now too late.
+  claim if is_sound(old self) {
+    every i, job in old @jobs {
+      not is_placed(job)
+        or is_placed(@jobs[i])
+        or (job.name == name and any run in job.plan { run.start + run.profile.size > deadline })
+    }
+  }
+
   index = @index_of(name)
   if @jobs[index].released().any(run => run.end() > deadline) { fail Rejection.already_released }
 
@@ -185,6 +227,8 @@ pub fn Household.cancel(edit self, name: Name) {
   } else {
     fails and identical(self, old self)
   }
+
+  claim if succeeds and is_sound(old self) { keeps_places(all_but(name, old @jobs), @jobs) }
 
   index = @index_of(name)
 
@@ -236,6 +280,8 @@ pub fn Household.complete(edit self, name: Name) {
   } else {
     fails and identical(self, old self)
   }
+
+  claim if succeeds and is_sound(old self) { keeps_places(all_but(name, old @jobs), @jobs) }
 
   index = @index_of(name)
   if not @jobs[index].has_started and @jobs[index].offer is none { fail Rejection.not_started }

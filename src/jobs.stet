@@ -85,6 +85,11 @@ pub spec fn is_free_by(job: Job, at: Int) -> Bool {
 // Whether the job has a planned run for each part that it has left, and so isn't unfit.
 pub spec fn is_placed(job: Job) -> Bool { job.plan.size == job.parts.size }
 
+// Whether the interval of a start that the job was offered, or is planned for, has been lost.
+pub spec fn has_missed_start(job: Job, now: Int) -> Bool {
+  (job.offer is some(offered) and offered.start < now) or any run in job.plan { run.start <= now }
+}
+
 // Whether each planned run is in the coming week, and after the job's released runs.
 pub spec fn is_ahead(job: Job, now: Int) -> Bool {
   every run in job.plan {
@@ -147,6 +152,7 @@ pub spec fn has_advanced(before: Job, after: Job, now: Int) -> Bool {
     and keeps_started(before, after, now)
     and keeps_work(before, after)
     and after.offer == if before.offer is some(run) and run.start >= now { run } else { none }
+    and (after.offer != before.offer or (after.plan == before.plan and after.parts == before.parts))
 }
 
 pub spec fn has_released(job: Job) -> Bool { job.offer is not none or not job.started.is_empty() }
@@ -208,6 +214,7 @@ pub fn Job.confirm_start(edit self, start: Interval) {
 // Forgets the runs that have ended, and takes back an offer whose first interval has passed.
 pub fn Job.advance(edit self, now: Interval) {
   claim every at: Int { released_draw(self, at) <= released_draw(old self, at) }
+  claim every at: Int { job_draw(self, at) <= job_draw(old self, at) }
   claim has_advanced(old self, self, now)
 
   @started.retain(run => run.end() > now)

@@ -65,11 +65,18 @@ pub spec fn all_can_follow(queue: [Job], limit: Int, now: Int) -> Bool {
   every job in queue { job.plan.is_empty() or can_follow(queue, job, limit, now) }
 }
 
+// Whether each job that had a place still has one, though it may have moved.
+pub spec fn keeps_places(before: [Job], after: [Job]) -> Bool {
+  before.size <= after.size
+    and every i in 0..before.size { not is_placed(before[i]) or is_placed(after[i]) }
+}
+
 // Brings each job up to this interval. Their plans may then be out of date, so replan next.
 pub fn advance_each(edit queue: List<Job>, now: Interval) {
   claim queue.size == (old queue).size
   claim every i in 0..queue.size { has_advanced((old queue)[i], queue[i], now) }
   claim every at: Int { total_released(queue, at) <= total_released(old queue, at) }
+  claim every at: Int { total_load(queue, at) <= total_load(old queue, at) }
 
   for edit job in queue { job.advance(now) }
 }
