@@ -10,7 +10,7 @@ pub Forecast is store.Row
 pub fn Forecast.new() -> Forecast { Forecast {} }
 
 // No sun is counted on where nothing has been forecast.
-pub spec fn sun_at(forecast: Forecast, at: Interval) -> Int { forecast.watts.get(at) else 0 }
+pub spec fn sun_at(forecast: Forecast, at: Int) -> Int { forecast.watts.get(at) else 0 }
 
 // Whether `after` has the profile from `start` on, and is otherwise as before, for the coming week.
 pub spec fn is_updated(
