@@ -7,6 +7,16 @@ const controller = "controller"
 // `caller` is the name that the client's token has. The controller may do anything, and any other
 // name is an appliance, which may act only on its own job.
 pub fn allows(caller: Str, request: Request) -> Bool {
+  claim if caller == "controller" { result }
+  claim if caller != "controller" {
+    result == match request {
+      :query(:plan(name)) => name == caller
+      :command(:queue(name, _, _, _) | :set_deadline(name, _) | :cancel(name)) => name == caller
+      :command(:ask(name) | :confirm_start(name, _) | :complete(name)) => name == caller
+      else => false
+    }
+  }
+
   caller == controller or (job_named_in(request) is some(name) and name == caller)
 }
 

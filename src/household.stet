@@ -249,6 +249,13 @@ pub fn Household.ask(edit self, name: Name) -> Run? {
     succeeds and result == if next.start == @now.interval + 1 { some(next) } else { none }
   }
 
+  // Any other call is answered too, and changes no other job.
+  claim if position(name, old @jobs) is some(i) {
+    succeeds and @jobs.get(i) is some(job) and @jobs == (old @jobs).with_item_at(i, job)
+  } else {
+    fails and identical(self, old self)
+  }
+
   // What it's told to run is held for it, and so counts toward the limit.
   claim if succeeds and result is not none { @job(name).offer == result }
 

@@ -8,8 +8,25 @@ import tasks
 import server/config
 import server/listener
 import server/saved_state
+import ./household { Household }
+import ./requests
 import ./state { database }
 import ./talk
+
+// There's no way around the checks that talk.stet makes of who is calling.
+claim never uses talk.respond except [talk.handle_connection]
+claim never uses requests.run except [talk.respond]
+claim never uses requests.answer except [talk.respond]
+claim never uses saved_state.Database.change except [state.change]
+claim never uses state.change except [talk.respond, state.keep_up_to_date]
+claim never uses Household.set_limit except [requests.run]
+claim never uses Household.update_forecast except [requests.run]
+claim never uses Household.queue except [requests.run]
+claim never uses Household.set_deadline except [requests.run]
+claim never uses Household.cancel except [requests.run]
+claim never uses Household.ask except [requests.run]
+claim never uses Household.confirm_start except [requests.run]
+claim never uses Household.complete except [requests.run]
 
 data Options is cli.Cli {
   listen: net.Address,  // where the controller and the appliances connect

@@ -1,13 +1,40 @@
 // Carries out requests, and words their replies. Nothing here waits or reads the clock.
 import time
+import ./access
 import ./energy
-import ./household { Household }
-import ./jobs { Job }
+import ./household { Household, is_sound }
+import ./jobs { is_placed, Job }
 import ./protocol { Command, Query }
 import ./runs { Run }
 import ./units { Interval }
 
+// Whether the limit, the forecast and all jobs but the caller's are as they were, except that those
+// jobs may have been replanned. None of them has lost its place, and none has been added.
+spec fn leaves_others_alone(before: Household, after: Household, caller: Text) -> Bool {
+  after.limit == before.limit
+    and identical(after.forecast, before.forecast)
+    and (every job in before.jobs {
+      job.name == caller or any later in after.jobs { is_kept(job, later) }
+    })
+    and every later in after.jobs {
+      later.name == caller or any job in before.jobs { is_kept(job, later) }
+    }
+}
+
+spec fn is_kept(before: Job, after: Job) -> Bool {
+  after == Job { ..before, plan: after.plan } and (is_placed(after) or not is_placed(before))
+}
+
 pub fn run(edit home: Household, command: Command) -> Text {
+  claim if is_sound(old home) { is_sound(home) }
+
+  // Nothing that an appliance is allowed to send can harm the rest of the household.
+  claim every caller: Text {
+    if is_sound(old home) and caller != "controller" and access.allows(caller, :command(command)) {
+      leaves_others_alone(old home, home, caller)
+    }
+  }
+
   match command {
     :set_limit(limit) => {
       home.set_limit(limit)

@@ -24,6 +24,9 @@ pub const options: listener.Options = listener.Options {
 }
 
 pub fn handle_connection(edit connection: listener.Connection, tokens: config.Tokens) {
+  // Each request is made in the name that the client signed in with.
+  claim before respond(sender, _) { last sign_in returned some(name) and name == sender }
+
   caller = sign_in(edit connection, tokens) else return
   loop {
     connection.mark_idle()  // A shutdown doesn't wait for a connection that is between requests.
@@ -46,6 +49,10 @@ pub fn handle_connection(edit connection: listener.Connection, tokens: config.To
 
 // Reads the first line, and returns the name that its token has.
 fn sign_in(edit connection: listener.Connection, tokens: config.Tokens) -> Text? {
+  claim if succeeds and result is some(caller) {
+    last auth_throttle.verify_token_text(_, _, _) returned :valid(name) and name == caller
+  }
+
   connection.mark_idle()
   line = connection.read_line(max_sign_in_size).utf8_lossy()
   outcome: auth_throttle.Outcome<Text> = match line.words().list() {
@@ -63,6 +70,9 @@ fn sign_in(edit connection: listener.Connection, tokens: config.Tokens) -> Text?
 }
 
 fn respond(caller: Str, line: [u8]) -> Text {
+  claim before requests.run(_, command) { access.allows(caller, :command(command)) }
+  claim before requests.answer(_, query) { access.allows(caller, :query(query)) }
+
   request = protocol.parse(line)
   if not access.allows(caller, request) { fail Rejection.forbidden }
 
