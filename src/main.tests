@@ -210,6 +210,82 @@ test "whatever fails, the job is kept, and so is each step that was confirmed" {
   })
 }
 
+// What the controller can see of the limit, the jobs and the forecast.
+fn summary() -> Text {
+  ["LIMIT", "JOBS", "REPORT"].map(request => send("controller", request)).join(", ")
+}
+
+// The dishwasher has permission, and the heater waits for the sun that's left after it.
+fn queue_two_jobs() {
+  queue_dishes_for_eleven()
+  expect send("dishes", "ASK dishes") == "OK go 11:00 12:00"
+  expect send("heater", "QUEUE heater 18:00 continuous 3000x60") == "OK waiting 12:00"
+}
+
+test "whatever fails, a change is saved whole or not at all, and is saved if it was confirmed" {
+  (dishes, heater) = ("dishes 12:15 offered 11:00", "heater 18:00 waiting 12:00")
+  (request, changed) = each(
+    ("LIMIT 4000", "OK 4000, OK 2\n{dishes}\n{heater}, OK grid_wh=0 solar_wh=6000 unfit=0"),
+    (
+      "FORECAST 11:00 0x30",
+      "OK 5000, OK 2\n{dishes}\n{heater}, OK grid_wh=1500 solar_wh=4500 unfit=0",
+    ),
+    (
+      "QUEUE car 18:00 pausable 1200x5",
+      "OK 5000, OK 3\n{dishes}\n{heater}\ncar 18:00 waiting 13:00, OK grid_wh=0 solar_wh=6100 unfit=0",
+    ),
+    (
+      "DEADLINE dishes 13:00",
+      "OK 5000, OK 2\ndishes 13:00 offered 11:00\n{heater}, OK grid_wh=0 solar_wh=6000 unfit=0",
+    ),
+    ("CANCEL heater", "OK 5000, OK 1\n{dishes}, OK grid_wh=0 solar_wh=3000 unfit=0"),
+    (
+      "DONE dishes",
+      "OK 5000, OK 1\nheater 18:00 waiting 11:00, OK grid_wh=0 solar_wh=3000 unfit=0",
+    ),
+  )
+
+  with_server(() => {
+    queue_two_jobs()
+    unchanged = summary()
+    reply = simulate(() => send("controller", request))
+    power_loss()
+    start([])
+    if reply.starts_with("OK") {
+      expect summary() == changed
+    } else {
+      expect [unchanged, changed].has(summary())
+    }
+  })
+}
+
+// A repeat changes nothing and so writes nothing, but its OK still says that the start is saved.
+test "a repeated confirmation gets OK only once the first is on disk" {
+  with_server(() => {
+    queue_two_jobs()
+    replies = simulate(() => {
+      tasks.map(["dishes", "controller"], caller => send(caller, "STARTED dishes 11:00"))
+    })
+
+    power_loss()
+    start([])
+    plan = send("controller", "PLAN dishes")
+    expect plan == "OK 1\nstarted 11:00 12:00"
+      or (plan == "OK 1\noffered 11:00 12:00" and not replies.has("OK"))
+  })
+}
+
+test "when a job is canceled as its appliance asks, only one of them succeeds" {
+  with_server(() => {
+    queue_dishes_for_eleven()
+    replies = simulate(only: [], () => {
+      tasks.all(() => send("controller", "CANCEL dishes"), () => send("dishes", "ASK dishes"))
+    })
+
+    expect replies is ("OK", "ERR no_such_job") | ("ERR already_released", "OK go 11:00 12:00")
+  })
+}
+
 test "a stranger is turned away before anything is run" {
   with_server(() => {
     for first_line in ["LIMIT 5", "AUTH", "AUTH controller", "AUTH {token_of("stranger")}"] {
