@@ -109,6 +109,10 @@ fn Morning.expected_load(self) -> List<Int> {
   List.filled_by(max(@last_deadline() - @now(), 0), i => watts_at(all, @now() + i))
 }
 
+fn Morning.bought(self, load: [Int]) -> Int {
+  List.filled_by(load.size, i => max(load[i] - (@sun.get(@now() + i) else 0), 0)).sum()
+}
+
 fn Morning.forget_promises(edit self) {
   for edit appliance in @appliances { appliance.was_promised = false }
 }
@@ -126,6 +130,25 @@ fn Morning.change_forecast(edit self) {
   for i, watts in profile { @sun[start + i] = watts }
 
   @sun.retain((at, _) => at >= now)
+  for appliance in @appliances { @check_follows_sun(appliance) }
+}
+
+// No planned run could buy less by moving, if it's given notice and leaves 15 minutes to spare.
+fn Morning.check_follows_sun(self, appliance: Appliance) {
+  (load, plan) = (@expected_load(), @home.job(appliance.name).plan)
+  for i, run in plan {
+    from = (appliance.permitted() + plan[..i]).last()?.end() else @now()
+    until = min(plan.get(i + 1)?.start else appliance.deadline, appliance.deadline - 3)
+    for start in max(from, @now() + 2)..=until - run.profile.size {
+      var moved = copy load
+      for k, watts in run.profile {
+        moved[run.start - @now() + k] -= watts
+        moved[start - @now() + k] += watts
+      }
+
+      if moved.all(watts => watts <= @home.limit) { expect @bought(moved) >= @bought(load) }
+    }
+  }
 }
 
 fn Morning.change_limit(edit self) {
@@ -196,18 +219,16 @@ fn Morning.check(edit self) {
 
   // Only released runs can be over the limit, and only at a time before it was set.
   permitted = @appliances.flat_map(appliance => appliance.permitted())
-  var used = 0, bought = 0
-  for i, watts in @expected_load() {
+  load = @expected_load()
+  for i, watts in load {
     at = @now() + i
     expect watts <= @home.limit or (at < @limit_from and watts == watts_at(permitted, at))
-    used += watts
-    bought += max(watts - (@sun.get(at) else 0), 0)
   }
 
   // A watt-hour is twelve watt-intervals.
   report = energy.report(@home)
-  expect report.grid_wh == (bought + 11) / 12
-  expect report.grid_wh + report.solar_wh == (used + 11) / 12
+  expect report.grid_wh == (@bought(load) + 11) / 12
+  expect report.grid_wh + report.solar_wh == (load.sum() + 11) / 12
   expect report.unfit_jobs == @appliances.count(appliance => not appliance.was_promised)
 }
 
