@@ -170,6 +170,16 @@ test "a permission that can't be saved isn't given, and reads go on" {
   })
 }
 
+test "reads keep up with the clock while no new plan can be saved" {
+  with_server(() => {
+    queue_dishes_for_eleven()
+    expect send("dishes", "ASK dishes") == "OK go 11:00 12:00"
+    set_disk_fault(:full)
+    wait(10m)
+    expect send("dishes", "PLAN dishes") == "OK 1\nplanned 11:10 12:10"
+  })
+}
+
 test "of jobs that are queued at once for the last place, just one is released" {
   with_server(() => {
     expect send("controller", "LIMIT 5000") == "OK"

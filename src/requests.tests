@@ -55,6 +55,12 @@ test "a job that doesn't fit is reported and kept, and gets a place once there i
     == "OK 3\ncar 18:00 waiting 14:00\ndishes 18:00 waiting 11:00\ndryer 09:30 waiting 08:15"
 }
 
+test "a job that draws exactly the limit isn't said to draw too much" {
+  var home = sunny_home()
+  expect home.at("08:00", "QUEUE heater 09:05 continuous 5000x60") == "OK waiting 08:05"
+  expect home.at("08:00", "QUEUE dryer 09:05 continuous 5000x60") == "OK unfit no_room"
+}
+
 test "a job whose appliance never calls is kept after its deadline" {
   var home = sunny_home()
   expect home.at("08:00", "QUEUE dishes 18:00 continuous 2000x60") == "OK waiting 11:00"
@@ -131,6 +137,14 @@ test "a job that's held to the last can lose one start and still meet its deadli
   expect home.at("09:30", "ASK dishes") == "OK unfit too_little_time"
 }
 
+test "a job whose permission has lapsed goes before one that never had a place" {
+  var home = sunny_home()
+  expect home.at("10:55", "QUEUE dishes 12:20 continuous 3000x60") == "OK waiting 11:00"
+  expect home.at("10:55", "ASK dishes") == "OK go 11:00 12:00"
+  expect home.at("10:55", "QUEUE heater 12:10 continuous 3000x60") == "OK unfit no_room"
+  expect home.at("11:05", "JOBS") == "OK 2\ndishes 12:20 waiting 11:10\nheater 12:10 unfit no_room"
+}
+
 test "a released job stays put through clouds, an urgent job and the controller's changes" {
   var home = home_with_offer()
   stage = each("offered", "started")
@@ -187,11 +201,22 @@ test "a pausable job runs on without a gap, and pauses when clouds arrive" {
   expect home.at("10:55", "STARTED car 11:00") == "OK"
   expect home.at("11:10", "ASK car") == "OK go 11:15 11:30"
   expect home.at("11:10", "STARTED car 11:15") == "OK"
+  expect home.at("11:10", "ASK car") == "OK running 11:30"
 
   expect home.at("11:20", "FORECAST 11:20 0x100") == "OK"
   expect home.at("11:25", "ASK car") == "OK running 11:30"
   expect home.at("11:30", "ASK car") == "OK paused 13:00"
   expect home.at("12:55", "ASK car") == "OK go 13:00 13:10"
+}
+
+test "a pausable job that stops fitting finishes its run, and is kept" {
+  var home = sunny_home()
+  expect home.at("10:55", "QUEUE car 18:00 pausable 3000x30") == "OK waiting 11:00"
+  expect home.at("10:55", "ASK car") == "OK go 11:00 11:15"
+  expect home.at("10:55", "STARTED car 11:00") == "OK"
+  expect home.at("11:00", "DEADLINE car 11:25") == "OK unfit too_little_time"
+  expect home.at("11:00", "PLAN car") == "OK 1\nstarted 11:00 11:15"
+  expect home.at("11:00", "DEADLINE car 11:30") == "OK running 11:15"
 }
 
 test "a clock that's wrongly set far back loses nothing and releases nothing" {
