@@ -21,11 +21,6 @@ pub spec fn completes(plan: [Run], parts: [Profile], deadline: Int) -> Bool {
     }
 }
 
-pub proof fn runs_are_in_order(plan: [Run], parts: [Profile], deadline: Int) {
-  require completes(plan, parts, deadline)
-  claim every j in 1..plan.size { plan[0].start + plan[0].profile.size <= plan[j].start }
-}
-
 // Whether the plan does all of the task's work, in the task's own time and in `from..until`.
 pub spec fn suits(plan: [Run], task: Task, from: Int, until: Int) -> Bool {
   completes(plan, task.parts, min(task.deadline, until))

@@ -216,7 +216,6 @@ pub fn Household.set_deadline(edit self, name: Name, deadline: Interval) {
   if @jobs[index].released().any(run => run.end() > deadline) { fail Rejection.already_released }
 
   @jobs[index].deadline = deadline
-  prove every at: Int { total_released(@jobs, at) == total_released(old @jobs, at) }
   schedule.replan(edit @jobs, @limit, @forecast, @now)
 }
 

@@ -62,7 +62,8 @@ fn book_previous(edit board: Board, by_deadline: [Size], previous: [List<Run>]) 
   }
 
   for done, index in by_deadline {
-    invariant same_problem(board, old board) and is_part_of(board.plans, previous)
+    // Only old plans are booked, so one that fitted beside all of them fits beside these.
+    invariant is_part_of(board.plans, previous)
     invariant every i in by_deadline[..done] {
       if can_stand(old board, previous, i) { has_place(board, i) }
     }

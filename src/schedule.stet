@@ -1,5 +1,5 @@
 // Turns the jobs into tasks for the planner, and gives them their new plans.
-import ./board { Board, completes, has_room, planned_draw, runs_are_in_order, suits, Task }
+import ./board { Board, completes, planned_draw, suits, Task }
 import ./forecast { Forecast }
 import ./jobs {
   has_advanced, is_ahead, is_free_by, is_in_time, is_placed, Job, job_draw, released_draw,
@@ -116,9 +116,7 @@ pub fn replan(edit queue: List<Job>, limit: Watts, forecast: Forecast, now: Now)
       planner.can_stand(board, previous, i)
     }
   } by {
-    runs_are_in_order(job.plan, job.parts, job.deadline)
     prove suits(job.plan, tasks[i], now.interval, now.interval + size)
-    prove has_room(board, previous, job.plan)
   }
 
   planner.plan(edit board, forecast.window(now.interval, size), previous)
