@@ -255,6 +255,12 @@ pub fn Household.ask(edit self, name: Name) -> Run? {
     fails and identical(self, old self)
   }
 
+  // Permission is only ever for the next interval. Until then, asking again gives the same run.
+  claim if succeeds and result is some(run) { run.start == @now.interval + 1 }
+  claim if (old self).job(name) returns job and job.offer?.start == @now.interval + 1 {
+    succeeds and result == job.offer
+  }
+
   // What it's told to run is held for it, and so counts toward the limit.
   claim if succeeds and result is not none { @job(name).offer == result }
 

@@ -28,6 +28,25 @@ spec fn is_kept(before: Job, after: Job) -> Bool {
 pub fn run(edit home: Household, command: Command) -> Text {
   claim if is_sound(old home) { is_sound(home) }
 
+  // Each command goes to its method just as it was read, and succeeds if that does.
+  claim match command {
+    :set_limit(limit) =>
+      Household.set_limit(_, limit) called and succeeds == (Household.set_limit returned _)
+    :forecast(start, profile) => Household.update_forecast(_, start, profile) called
+      and succeeds == (Household.update_forecast returned _)
+    :queue(name, deadline, mode, profile) => Household.queue(
+      _, name, deadline, mode, profile,
+    ) called and succeeds == (Household.queue returned _)
+    :set_deadline(name, deadline) => Household.set_deadline(_, name, deadline) called
+      and succeeds == (Household.set_deadline returned _)
+    :cancel(name) => Household.cancel(_, name) called and succeeds == (Household.cancel returned _)
+    :ask(name) => Household.ask(_, name) called and succeeds == (Household.ask returned _)
+    :confirm_start(name, start) => Household.confirm_start(_, name, start) called
+      and succeeds == (Household.confirm_start returned _)
+    :complete(name) =>
+      Household.complete(_, name) called and succeeds == (Household.complete returned _)
+  }
+
   // Nothing that an appliance is allowed to send can harm the rest of the household.
   claim every caller: Text {
     if is_sound(old home) and caller != "controller" and access.allows(caller, :command(command)) {
