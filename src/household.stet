@@ -2,7 +2,7 @@
 import server/store
 import ./forecast { Forecast, is_updated }
 import ./jobs {
-  carries_on, has_missed_start, has_released, is_placed, is_as_queued, is_confirmed, is_in_time,
+  carries_on, has_missed_start, has_released, is_as_queued, is_confirmed, is_in_time, is_placed,
   is_up_to_date, Job, Mode, released_in_time, Status, was_given,
 }
 import ./rejection { Rejection }
@@ -31,7 +31,7 @@ pub type Household {
       total_load(@jobs, at) <= max(@limit, total_load(old @jobs, at))
     }
   }
-  // **Deadlines.** A household starts out sound, and stays so. The claims below rely on that.
+  // **Deadlines.** A household starts out sound, and stays so. Other claims rely on that.
   claim every method {
     if is_sound(old self) { is_sound(self) }
   }
@@ -54,7 +54,7 @@ pub type Household {
 
 pub Household is store.Row
 
-// No run ends late, each plan is one that can still be followed, and no two jobs share a name.
+// No run ends late, each plan can still be followed, and no two jobs share a name.
 pub spec fn is_sound(home: Household) -> Bool {
   (every job in home.jobs { is_in_time(job) })
     and all_can_follow(home.jobs, home.limit, home.now.interval)

@@ -34,138 +34,9 @@ pub fn Job.new(name: Name, deadline: Interval, mode: Mode, profile: Profile) -> 
   Job { name, deadline, parts }
 }
 
-// Whether the job has just this work to do, and has done none of it.
-pub spec fn is_as_queued(
-  job: Job,
-  name: Name,
-  deadline: Interval,
-  mode: Mode,
-  profile: Profile,
-) -> Bool {
-  job.name == name
-    and job.deadline == deadline
-    and is_cut_from(job.parts, mode, profile)
-    and not has_released(job)
-    and not job.has_started
-}
-
-// A job that can't be paused is one part, so it's planned and released whole. Any other has a part
-// for each three intervals, and a shorter one for what's left over.
-spec fn is_cut_from(parts: [Profile], mode: Mode, profile: Profile) -> Bool {
-  match mode {
-    :continuous => parts.size == 1 and parts[0] == profile
-    :pausable => parts.size == (profile.size + 2) / 3
-      and every i in 0..parts.size { parts[i] == profile[3 * i..min(3 * i + 3, profile.size)] }
-  }
-}
-
 pub fn Job.is_unfit(self) -> Bool { @plan.is_empty() and not @parts.is_empty() }
 
 pub fn Job.is_due(self, now: Interval) -> Bool { @plan.first()?.start == now + 1 }
-
-pub spec fn released_draw(job: Job, at: Int) -> Int {
-  total_draw(job.started, at) + if job.offer is some(run) { runs.draw(run, at) } else { 0 }
-}
-
-pub spec fn job_draw(job: Job, at: Int) -> Int { released_draw(job, at) + total_draw(job.plan, at) }
-
-// Whether the job's plan, if it has one, does all of its remaining work, and no run of it is late.
-pub spec fn is_in_time(job: Job) -> Bool {
-  (job.plan.is_empty() or completes(job.plan, job.parts, job.deadline)) and released_in_time(job)
-}
-
-pub spec fn released_in_time(job: Job) -> Bool { is_free_by(job, job.deadline) }
-
-// Whether all of the job's released runs end by the start of that interval.
-pub spec fn is_free_by(job: Job, at: Int) -> Bool {
-  (every run in job.started { run.start + run.profile.size <= at })
-    and if job.offer is some(run) { run.start + run.profile.size <= at } else { true }
-}
-
-// Whether the job has a planned run for each part that it has left, and so isn't unfit.
-pub spec fn is_placed(job: Job) -> Bool { job.plan.size == job.parts.size }
-
-// Whether the interval of a start that the job was offered, or is planned for, has been lost.
-pub spec fn has_missed_start(job: Job, now: Int) -> Bool {
-  (job.offer is some(offered) and offered.start < now) or any run in job.plan { run.start <= now }
-}
-
-// Whether each planned run is in the coming week, and after the job's released runs.
-pub spec fn is_ahead(job: Job, now: Int) -> Bool {
-  every run in job.plan {
-    now < run.start
-      and run.start + run.profile.size <= now + 1 + horizon
-      and is_free_by(job, run.start)
-  }
-}
-
-// Whether `after` is the same job, with the same work, and none of its released runs has been
-// moved.
-pub spec fn carries_on(before: Job, after: Job, now: Int) -> Bool {
-  after.name == before.name
-    and keeps_started(before, after, now)
-    and keeps_offer(before, after, now)
-    and (keeps_work(before, after) or confirms_offer(before, after))
-}
-
-// A started run stays until it ends.
-spec fn keeps_started(before: Job, after: Job, now: Int) -> Bool {
-  every run in before.started {
-    run.start + run.profile.size <= now or after.started.has(run)
-  }
-}
-
-// An offer stays until it's confirmed, or its first interval has passed.
-spec fn keeps_offer(before: Job, after: Job, now: Int) -> Bool {
-  before.offer is not some(run) or after.offer == run or after.started.has(run) or run.start < now
-}
-
-// Nothing has been started, and the same parts are still to be started, in the same order.
-spec fn keeps_work(before: Job, after: Job) -> Bool {
-  unstarted(after) == unstarted(before)
-    and after.has_started == before.has_started
-    and every run in after.started { before.started.has(run) }
-}
-
-spec fn unstarted(job: Job) -> [Profile] {
-  if job.offer is some(run) { [run.profile] + job.parts } else { job.parts }
-}
-
-// The offer has become a started run, and nothing else has changed.
-spec fn confirms_offer(before: Job, after: Job) -> Bool {
-  before.offer is some(run)
-    and after.started == before.started + [run]
-    and after == Job { ..before, offer: none, started: after.started, has_started: true }
-}
-
-// Whether the job holds no run that has ended, and no offer whose first interval has passed.
-pub spec fn is_up_to_date(job: Job, now: Int) -> Bool {
-  (every run in job.started { run.start + run.profile.size > now })
-    and (job.offer is not some(run) or run.start >= now)
-}
-
-// Whether nothing has happened to the job but the passing of time.
-pub spec fn has_advanced(before: Job, after: Job, now: Int) -> Bool {
-  after.name == before.name
-    and after.deadline == before.deadline
-    and is_up_to_date(after, now)
-    and keeps_started(before, after, now)
-    and keeps_work(before, after)
-    and after.offer == if before.offer is some(run) and run.start >= now { run } else { none }
-    and (after.offer != before.offer or (after.plan == before.plan and after.parts == before.parts))
-}
-
-pub spec fn has_released(job: Job) -> Bool { job.offer is not none or not job.started.is_empty() }
-
-// Whether the job has an offered or started run with that start.
-pub spec fn was_given(job: Job, start: Interval) -> Bool {
-  job.offer?.start == start or any run in job.started { run.start == start }
-}
-
-// Whether the offer with that start has become a started run. A repeated message changes nothing.
-pub spec fn is_confirmed(before: Job, after: Job, start: Interval) -> Bool {
-  if before.offer?.start == start { confirms_offer(before, after) } else { after == before }
-}
 
 pub fn Job.released(self) -> List<Run> {
   claim every at: Int { total_draw(result, at) == released_draw(self, at) }
@@ -258,4 +129,136 @@ fn Job.obstacle(self, limit: Watts, earliest_start: Interval) -> Obstacle {
 
   soonest_end = @free_from(earliest_start) + @parts.sum(part => part.size)
   if soonest_end > @deadline { :too_little_time } else { :no_room }
+}
+
+// ## Terms for claims about one job
+
+pub spec fn released_draw(job: Job, at: Int) -> Int {
+  total_draw(job.started, at) + if job.offer is some(run) { runs.draw(run, at) } else { 0 }
+}
+
+pub spec fn job_draw(job: Job, at: Int) -> Int { released_draw(job, at) + total_draw(job.plan, at) }
+
+pub spec fn has_released(job: Job) -> Bool { job.offer is not none or not job.started.is_empty() }
+
+// Whether the job has an offered or started run with that start.
+pub spec fn was_given(job: Job, start: Interval) -> Bool {
+  job.offer?.start == start or any run in job.started { run.start == start }
+}
+
+// Whether the job has a planned run for each part that it has left, and so isn't unfit.
+pub spec fn is_placed(job: Job) -> Bool { job.plan.size == job.parts.size }
+
+// Whether all of the job's released runs end by the start of that interval.
+pub spec fn is_free_by(job: Job, at: Int) -> Bool {
+  (every run in job.started { run.start + run.profile.size <= at })
+    and if job.offer is some(run) { run.start + run.profile.size <= at } else { true }
+}
+
+pub spec fn released_in_time(job: Job) -> Bool { is_free_by(job, job.deadline) }
+
+// Whether the job's plan, if it has one, does all of its remaining work, and no run of it is late.
+pub spec fn is_in_time(job: Job) -> Bool {
+  (job.plan.is_empty() or completes(job.plan, job.parts, job.deadline)) and released_in_time(job)
+}
+
+// Whether each planned run is in the coming week, and after the job's released runs.
+pub spec fn is_ahead(job: Job, now: Int) -> Bool {
+  every run in job.plan {
+    now < run.start
+      and run.start + run.profile.size <= now + 1 + horizon
+      and is_free_by(job, run.start)
+  }
+}
+
+// Whether the job holds no run that has ended, and no offer whose first interval has passed.
+pub spec fn is_up_to_date(job: Job, now: Int) -> Bool {
+  (every run in job.started { run.start + run.profile.size > now })
+    and (job.offer is not some(run) or run.start >= now)
+}
+
+// Whether the job's offer has lapsed, or a planned start has come and the appliance never asked.
+pub spec fn has_missed_start(job: Job, now: Int) -> Bool {
+  (job.offer is some(offered) and offered.start < now) or any run in job.plan { run.start <= now }
+}
+
+// Whether the job has just this work to do, and has done none of it.
+pub spec fn is_as_queued(
+  job: Job,
+  name: Name,
+  deadline: Interval,
+  mode: Mode,
+  profile: Profile,
+) -> Bool {
+  job.name == name
+    and job.deadline == deadline
+    and is_cut_from(job.parts, mode, profile)
+    and not has_released(job)
+    and not job.has_started
+}
+
+// A job that can't be paused is one part, so it's planned and released whole. Any other has a part
+// for each three intervals, and a shorter one for what's left over.
+spec fn is_cut_from(parts: [Profile], mode: Mode, profile: Profile) -> Bool {
+  match mode {
+    :continuous => parts.size == 1 and parts[0] == profile
+    :pausable => parts.size == (profile.size + 2) / 3
+      and every i in 0..parts.size { parts[i] == profile[3 * i..min(3 * i + 3, profile.size)] }
+  }
+}
+
+// ## Terms for claims about how a job changes
+
+// Whether `after` is the same job, with the same work, and none of its released runs has moved.
+pub spec fn carries_on(before: Job, after: Job, now: Int) -> Bool {
+  after.name == before.name
+    and keeps_started(before, after, now)
+    and keeps_offer(before, after, now)
+    and (keeps_work(before, after) or confirms_offer(before, after))
+}
+
+// A started run stays until it ends.
+spec fn keeps_started(before: Job, after: Job, now: Int) -> Bool {
+  every run in before.started {
+    run.start + run.profile.size <= now or after.started.has(run)
+  }
+}
+
+// An offer stays until it's confirmed, or its first interval has passed.
+spec fn keeps_offer(before: Job, after: Job, now: Int) -> Bool {
+  before.offer is not some(run) or after.offer == run or after.started.has(run) or run.start < now
+}
+
+// Nothing has been started, and the same parts are still to be started, in the same order.
+spec fn keeps_work(before: Job, after: Job) -> Bool {
+  unstarted(after) == unstarted(before)
+    and after.has_started == before.has_started
+    and every run in after.started { before.started.has(run) }
+}
+
+spec fn unstarted(job: Job) -> [Profile] {
+  if job.offer is some(run) { [run.profile] + job.parts } else { job.parts }
+}
+
+// The offer has become a started run, and nothing else has changed.
+spec fn confirms_offer(before: Job, after: Job) -> Bool {
+  before.offer is some(run)
+    and after.started == before.started + [run]
+    and after == Job { ..before, offer: none, started: after.started, has_started: true }
+}
+
+// Whether the offer with that start has become a started run. A repeated message changes nothing.
+pub spec fn is_confirmed(before: Job, after: Job, start: Interval) -> Bool {
+  if before.offer?.start == start { confirms_offer(before, after) } else { after == before }
+}
+
+// Whether nothing has happened to the job but the passing of time.
+pub spec fn has_advanced(before: Job, after: Job, now: Int) -> Bool {
+  after.name == before.name
+    and after.deadline == before.deadline
+    and is_up_to_date(after, now)
+    and keeps_started(before, after, now)
+    and keeps_work(before, after)
+    and after.offer == if before.offer is some(run) and run.start >= now { run } else { none }
+    and (after.offer != before.offer or (after.plan == before.plan and after.parts == before.parts))
 }
