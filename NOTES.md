@@ -2,6 +2,7 @@
 
 ## Open questions for the owner
 - **What if the clock is set back to before the limit was lowered?** An interval that was over then counts again, and released runs alone may exceed the limit in it. Rule 1 can't be kept there without changing a released run or the limit. So both stand, no load is added to that interval, and waiting jobs are planned around it.
+- **What if the clock is set back so far that a job's place is more than a week ahead?** The planner looks only a week ahead, so rule 4 can't be kept for that job. It's replanned within the week, or reported and kept if it doesn't fit there, as when it has to follow a run that has started. It's tried again once the clock is put right.
 
 ## Rules that must always hold
 1. From the current interval on, my started, offered and planned runs together never exceed the household's power limit.
@@ -26,4 +27,5 @@ A job can still lose its place, and is then reported, if it misses its start, it
 - A deadline in the past is taken, and its job is unfit. A job that's due after the coming week is planned within that week, and moves later as time passes.
 - A finished job is forgotten, so a repeated `DONE` gets `ERR no_such_job`.
 - The report counts the whole of the current interval, and rounds grid energy up to a watt-hour.
+- A forecast drops what earlier ones said of the past, or of more than a week ahead. If the clock comes round to those times, they have no sun.
 - The server follows the machine's clock, backward as well as forward. Runs that a forward jump has ended stay ended.

@@ -65,16 +65,44 @@ Waiting jobs are replanned as each interval begins, and whenever the forecast, t
 It takes up to 100 jobs of up to 48 hours, and looks a week ahead. A replan takes a few milliseconds for ten jobs in a day, and about 5 seconds and 35 MB at those limits.
 
 ## What's proved
-These hold for the household's state (src/household.stet), through any sequence of changes:
+These hold for a household (src/household.stet) that starts out empty, through any sequence of changes.
+
+**Power**
 - Started, offered and planned runs together never exceed the limit, from the interval in which that limit was set on. No load is added to an earlier interval that's over it.
-- A new limit is accepted exactly when it covers the started and offered runs from the current interval on. A refusal changes nothing.
-- A started run stays where it is until it ends or its job is confirmed done. A job that can't be paused is queued as one run, and a job with all of its runs started is never planned again.
-- A job is taken whether or not it fits, and only canceling or completing that job removes it. Its status is unfit exactly when it has work left and no plan.
-- A job's plan covers all of its remaining work in order, and no run ends after the deadline. An appliance that asks when its next run is due, with no unconfirmed permission, gets that run.
+- A new limit is accepted exactly when it covers the started and offered runs from the current interval on.
 
-The planner's search isn't proved. Each place that it proposes is checked at run time against the limit and the deadline, and the proofs rest on that check.
+**Jobs**
+- A job is taken whether or not it fits, unless its name is in use or there are 100 already. It has the deadline and the draw that it was queued with, as one run if it can't be paused, and otherwise in runs of 15 minutes and a last one that may be shorter.
+- It keeps exactly that work through offers, lapses and replans, until each run is confirmed. Only its own `DEADLINE` moves its deadline, and only its own `CANCEL` or `DONE` removes it.
+- An offered run stays where it is until it's confirmed, it lapses or its job is done. It has lapsed once its first interval is over. A started run stays where it is until it ends or its job is done.
+- A job's status is unfit exactly when it has work left and no plan.
 
-The rest is only tested: that the planner finds a place, that clouds and newer jobs can't take it away, that it follows the sun, that a job draws just the work it was queued with, that unconfirmed starts lapse, the report's numbers, parsing and wording, who may do what, and that confirmed changes survive a crash.
+**Deadlines**
+- A job's plan covers all of its remaining work in order, and comes after the current interval and its released runs. No run ends after the deadline.
+- A job that has a place keeps one through forecasts, newer jobs, a higher limit and whatever other appliances do. It can lose it in just four ways: it misses a start, its own deadline is moved to before its plan ends, the limit is lowered below the planned load where it runs, or the clock is set back so far that its plan ends over a week ahead.
+- An appliance that asks when its next run is due, with no unconfirmed permission, gets that run. It gets it again if it asks again before the start, and never gets permission for any other interval than the next.
+
+**Commands and the report**
+- `FORECAST`, `DEADLINE`, `STARTED`, `CANCEL` and `DONE` are each accepted exactly when they're valid, and take effect. Apart from that they change only plans. A command that's refused changes nothing.
+- The report's energy is what the runs draw in the current interval and the week after it, and its grid energy is what the forecast leaves uncovered in each interval. Its count of unfit jobs is exact.
+
+**Who may do what** (src/talk.stet, src/access.stet and src/requests.stet)
+- No request is carried out until the library has accepted the connection's token, and then only if that token's name may make it. The controller may make any, and an appliance just those that name its own job.
+- Nothing that an appliance may send changes the limit or the forecast, adds or removes another's job, or changes more of one than its planned times. Appliances share one plan, so its own planned times can tell it something about the others.
+
+### Where the proofs stop
+- They begin with a parsed request and end with the values for its reply. They take it that the store gives back the household that was saved, and that the library checks tokens rightly.
+- The planner's search isn't proved. Each place that it proposes is checked at run time against the limit and the deadline, and the proofs rest on that check.
+- When the search lifts a job to move it toward the sun, that it finds a place again is checked on every call. If it didn't, the request would end in a panic and save nothing.
+- Nothing is proved about a call that panics or runs out of time.
+
+### What's only tested
+- That the planner finds a place for a job that has none, which job goes first, and that the plan follows the sun.
+- That an appliance which calls every minute hears of its start in time.
+- Parsing, the wording of replies, and which status or reason a job is shown with, beyond whether it's unfit.
+- That the household is brought up to the clock before each request, and that confirmed changes survive a crash.
+
+src/household.tests plays 600 random mornings against the appliances' own records, with clouds, lost starts, new limits and deadlines, canceled jobs, early finishes and a clock that jumps both ways.
 
 ## The code
 - **main, talk, state** start the server, handle connections and save the household.
