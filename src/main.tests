@@ -158,6 +158,24 @@ test "an offer lapses while the server is down" {
   })
 }
 
+test "a started run keeps its power though the clock was wrongly past its end for a while" {
+  with_server(() => {
+    queue_two_jobs()
+    expect send("dishes", "STARTED dishes 11:00") == "OK"
+
+    // The machine restarts with its clock nine hours fast, and that's soon put right.
+    power_loss()
+    set_clock("20:05")
+    start([])
+    expect send("heater", "ASK heater") == "OK unfit too_little_time"
+
+    set_clock("11:10")
+    expect send("heater", "ASK heater") == "OK waiting 12:00"
+    expect send("dishes", "PLAN dishes") == "OK 1\nstarted 11:00 12:00"
+    expect send("controller", "LIMIT 2999") == "ERR already_released"
+  })
+}
+
 test "a permission that can't be saved isn't given, and reads go on" {
   with_server(() => {
     queue_dishes_for_eleven()
