@@ -16,7 +16,7 @@ type Appliance {
   is_reliable: Bool,           // It calls in every minute, and confirms every start.
   was_promised: Bool = false,  // The server has said that its job has a place.
   confirmed: Size = 0,         // How many items of its profile it has agreed to draw so far.
-  running: List<Run> = [],     // The runs that it has confirmed, until they end.
+  started: List<Run> = [],     // The runs that it has confirmed. No clock can undo those.
   unconfirmed: Run? = none,    // Its permission, until that's confirmed or lapses.
 }
 
@@ -39,15 +39,18 @@ fn watts_at(some_runs: [Run], at: Interval) -> Int {
   some_runs.sum(run => run.profile.get(at - run.start) else 0)
 }
 
-fn Appliance.is_done(self) -> Bool { @confirmed == @profile.size and @running.is_empty() }
+fn Appliance.is_idle(self, now: Interval) -> Bool {
+  @unconfirmed is none and @started.all(run => run.start + run.profile.size <= now)
+}
+
+fn Appliance.is_done(self, now: Interval) -> Bool { @confirmed == @profile.size and @is_idle(now) }
 
 // What it may draw, counting a permission that it can still confirm.
 fn Appliance.permitted(self) -> List<Run> {
-  if @unconfirmed is some(run) { @running + [run] } else { @running }
+  if @unconfirmed is some(run) { @started + [run] } else { @started }
 }
 
 fn Appliance.see_time(edit self, now: Interval) {
-  @running.retain(run => run.start + run.profile.size > now)
   if @unconfirmed is some(run) and run.start < now { @unconfirmed = none }
 }
 
@@ -59,7 +62,7 @@ fn Appliance.call_in(edit self, edit home: Household, edit rng: random.Rng) {
   length = if @mode is :continuous { @profile.size } else { min(3, @profile.size - @confirmed) }
   expect run.profile == @profile[@confirmed..@confirmed + length]
   expect home.now.interval < run.start and run.end() <= @deadline
-  expect @running.all(earlier => earlier.end() <= run.start)
+  expect @started.all(earlier => earlier.end() <= run.start)
   expect @unconfirmed is none or @unconfirmed == run
 
   @unconfirmed = run
@@ -67,7 +70,7 @@ fn Appliance.call_in(edit self, edit home: Household, edit rng: random.Rng) {
 
   home.confirm_start(@name, run.start)
   @unconfirmed = none
-  @running.push(run)
+  @started.push(run)
   @confirmed += length
 }
 
@@ -78,9 +81,9 @@ fn Appliance.check(edit self, home: Household) {
   @was_promised = has_place
 
   // A job that's late has to be reported.
-  if home.now.interval >= @deadline and not @is_done() { expect not has_place }
+  if home.now.interval >= @deadline and not @is_done(home.now.interval) { expect not has_place }
 
-  expect job.deadline == @deadline and job.started == @running and job.offer == @unconfirmed
+  expect job.deadline == @deadline and job.started == @started and job.offer == @unconfirmed
   to_come = @profile[@confirmed + (@unconfirmed?.profile.size else 0)..]
   expect job.plan.flat_map(run => run.profile) == if has_place { to_come } else { [] }
 }
@@ -185,7 +188,7 @@ fn Morning.move_deadline(edit self, index: Size) {
 
 fn Morning.cancel_job(edit self, index: Size) {
   appliance = @appliances[index]
-  if appliance.permitted().is_empty() {
+  if appliance.is_idle(@now()) {
     @home.cancel(appliance.name)
     _ = @appliances.remove(index)
   } else {
@@ -248,12 +251,13 @@ fn Morning.play_minute(edit self, new_name: Name) {
   }
 
   @check()
-  for appliance in @appliances.filter(appliance => appliance.is_done()) {
+  now = @now()
+  for appliance in @appliances.filter(appliance => appliance.is_done(now)) {
     @home.complete(appliance.name)
     @finished += 1
   }
 
-  @appliances.retain(appliance => not appliance.is_done())
+  @appliances.retain(appliance => not appliance.is_done(now))
 }
 
 test "appliances that do as they're told stay within the limit and meet their deadlines" {

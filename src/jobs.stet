@@ -212,16 +212,14 @@ spec fn is_cut_from(parts: [Profile], mode: Mode, profile: Profile) -> Bool {
 // Whether `after` is the same job, with the same work, and none of its released runs has moved.
 pub spec fn carries_on(before: Job, after: Job, now: Int) -> Bool {
   after.name == before.name
-    and keeps_started(before, after, now)
+    and keeps_started(before, after)
     and keeps_offer(before, after, now)
     and (keeps_work(before, after) or confirms_offer(before, after))
 }
 
-// A started run stays until it ends.
-spec fn keeps_started(before: Job, after: Job, now: Int) -> Bool {
-  every run in before.started {
-    run.start + run.profile.size <= now or after.started.has(run)
-  }
+// A started run stays, whatever the clock says.
+spec fn keeps_started(before: Job, after: Job) -> Bool {
+  every run in before.started { after.started.has(run) }
 }
 
 // An offer stays until it's confirmed, or its first interval has passed.
@@ -257,7 +255,7 @@ pub spec fn has_advanced(before: Job, after: Job, now: Int) -> Bool {
   after.name == before.name
     and after.deadline == before.deadline
     and is_up_to_date(after, now)
-    and keeps_started(before, after, now)
+    and keeps_started(before, after)
     and keeps_work(before, after)
     and after.offer == if before.offer is some(run) and run.start >= now { run } else { none }
     and (after.offer != before.offer or (after.plan == before.plan and after.parts == before.parts))
