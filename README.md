@@ -31,7 +31,7 @@ A request is one line of words, and its reply is `OK …` or `ERR word`. A listi
 | `ASK name` | Asks for permission to run. | `OK go start end`, or `OK status` |
 | `STARTED name start` | Confirms the permission with that start. | `OK` |
 | `DONE name` | Confirms completion, even if it's early, and removes the job. | `OK` |
-| `PLAN name` | Lists a job's runs. | lines of `started`, `offered` or `planned`, then `start end` |
+| `PLAN name` | Lists a job's runs that aren't over. | lines of `started`, `offered` or `planned`, then `start end` |
 
 These are for the controller alone:
 
@@ -74,7 +74,7 @@ These hold for a household (src/household.stet) that starts out empty, through a
 **Jobs**
 - A job is taken whether or not it fits, unless its name is in use or there are 100 already. It has the deadline and the draw that it was queued with, as one run if it can't be paused, and otherwise in runs of 15 minutes and a last one that may be shorter.
 - It keeps exactly that work through offers, lapses and replans, until each run is confirmed. Only its own `DEADLINE` moves its deadline, and only its own `CANCEL` or `DONE` removes it.
-- An offered run stays where it is until it's confirmed, it lapses or its job is done. It has lapsed once its first interval is over. A started run stays where it is until it ends or its job is done.
+- An offered run stays where it is until it's confirmed, it lapses or its job is done. It has lapsed once its first interval is over. A started run stays where it is for as long as its job is kept, whatever the clock does.
 - A job's status is unfit exactly when it has work left and no plan.
 
 **Deadlines**

@@ -2,8 +2,8 @@
 import server/store
 import ./forecast { Forecast, is_updated }
 import ./jobs {
-  carries_on, has_missed_start, has_released, is_as_queued, is_confirmed, is_in_time, is_placed,
-  is_up_to_date, Job, Mode, released_in_time, Status, was_given,
+  carries_on, has_missed_start, is_as_queued, is_confirmed, is_in_time, is_placed, is_up_to_date,
+  Job, may_draw, Mode, released_in_time, Status, was_given,
 }
 import ./rejection { Rejection }
 import ./runs { Run }
@@ -98,13 +98,15 @@ pub fn Household.job(self, name: Name) -> Job {
   @jobs[@index_of(name)]
 }
 
-pub fn Household.status(self, job: Job) -> Status { job.status(@limit, @now.earliest_start) }
+pub fn Household.status(self, job: Job) -> Status {
+  job.status(@limit, @now.interval, @now.earliest_start)
+}
 
 // Brings the household up to this moment. Call it before anything else.
 pub fn Household.advance(edit self, moment: Moment) {
   claim @now.interval == moment.seconds().floor_div(300)
 
-  // **Lapses.** In a new interval, runs that have ended and offers that have lapsed are gone.
+  // **Lapses.** In a new interval, offers that have lapsed are gone.
   claim if @now.interval != old @now.interval {
     every job in @jobs { is_up_to_date(job, @now.interval) }
   }
@@ -220,8 +222,8 @@ pub fn Household.set_deadline(edit self, name: Name, deadline: Interval) {
 }
 
 pub fn Household.cancel(edit self, name: Name) {
-  // A job is removed unless it has a released run.
-  claim if position(name, old @jobs) is some(i) and not has_released((old @jobs)[i]) {
+  // A job is removed unless it's offered or running.
+  claim if position(name, old @jobs) is some(i) and not may_draw((old @jobs)[i], @now.interval) {
     succeeds and same_but_for_plans((old @jobs).without(i), @jobs)
   } else {
     fails and identical(self, old self)
@@ -232,7 +234,9 @@ pub fn Household.cancel(edit self, name: Name) {
   index = @index_of(name)
 
   // The appliance may be drawing that power, so it can't be given to another job.
-  if not @jobs[index].released().is_empty() { fail Rejection.already_released }
+  if @jobs[index].offer is not none or not @jobs[index].under_way(@now.interval).is_empty() {
+    fail Rejection.already_released
+  }
 
   _ = @jobs.remove(index)
   schedule.replan(edit @jobs, @limit, @forecast, @now)
@@ -269,8 +273,9 @@ pub fn Household.ask(edit self, name: Name) -> Run? {
 }
 
 pub fn Household.confirm_start(edit self, name: Name, start: Interval) {
-  // A start is confirmed if the job was given it and still has it.
-  claim if position(name, old @jobs) is some(i) and was_given((old @jobs)[i], start) {
+  // A start is confirmed if the job was given it, and it hasn't lapsed or ended.
+  claim if position(name, old @jobs) is some(i)
+      and was_given((old @jobs)[i], start, @now.interval) {
     succeeds
       and @jobs.get(i) is some(job)
       and is_confirmed((old @jobs)[i], job, start)
@@ -280,7 +285,7 @@ pub fn Household.confirm_start(edit self, name: Name, start: Interval) {
   }
 
   index = @index_of(name)
-  @jobs[index].confirm_start(start)
+  @jobs[index].confirm_start(start, @now.interval)
 }
 
 // The appliance has switched off. If that's early, the rest of its power goes to other jobs.

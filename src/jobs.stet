@@ -15,12 +15,12 @@ pub type Mode = continuous | pausable
 
 pub data Job {
   name: Name,
-  deadline: Interval,       // The job has to end by the start of this interval.
-  parts: List<Profile>,     // The work that hasn't been released yet, cut wherever it may pause.
-  plan: List<Run> = [],     // A run for each part, or none at all if they don't fit.
-  offer: Run? = none,       // The appliance has permission for this, and hasn't confirmed it yet.
-  started: List<Run> = [],  // The confirmed runs that haven't ended.
-  has_started: Bool = false,
+  deadline: Interval,         // The job has to end by the start of this interval.
+  parts: List<Profile>,       // The work that hasn't been released yet, cut wherever it may pause.
+  plan: List<Run> = [],       // A run for each part, or none at all if they don't fit.
+  offer: Run? = none,         // The appliance has permission for this, and hasn't confirmed it yet.
+  started: List<Run> = [],    // Even those that are over, since the clock may turn out to be wrong.
+  has_started: Bool = false,  // Older saved jobs have this, though their ended runs are gone.
 }
 
 pub fn Job.new(name: Name, deadline: Interval, mode: Mode, profile: Profile) -> Job {
@@ -43,6 +43,9 @@ pub fn Job.released(self) -> List<Run> {
 
   if @offer is some(run) { @started + [run] } else { @started }
 }
+
+// The started runs that aren't over.
+pub fn Job.under_way(self, now: Interval) -> List<Run> { @started.filter(run => run.end() > now) }
 
 // The first interval from `earliest` on that's after all of the job's released runs.
 pub fn Job.free_from(self, earliest: Interval) -> Interval {
@@ -68,8 +71,8 @@ pub fn Job.ask(edit self, now: Interval) -> Run? {
 }
 
 // `start` says which permission is meant, so that a delayed message can't confirm a later one.
-pub fn Job.confirm_start(edit self, start: Interval) {
-  claim succeeds == was_given(old self, start)
+pub fn Job.confirm_start(edit self, start: Interval, now: Interval) {
+  claim succeeds == was_given(old self, start, now)
   claim if succeeds { is_confirmed(old self, self, start) } else { self == old self }
   claim every at: Int { job_draw(self, at) == job_draw(old self, at) }
 
@@ -77,18 +80,17 @@ pub fn Job.confirm_start(edit self, start: Interval) {
     @started.push(run)
     @offer = none
     @has_started = true
-  } else if not @started.any(run => run.start == start) {
+  } else if not @under_way(now).any(run => run.start == start) {
     fail Rejection.no_permission
   }
 }
 
-// Forgets the runs that have ended, and takes back an offer whose first interval has passed.
+// Takes back an offer whose first interval has passed.
 pub fn Job.advance(edit self, now: Interval) {
   claim every at: Int { released_draw(self, at) <= released_draw(old self, at) }
   claim every at: Int { job_draw(self, at) <= job_draw(old self, at) }
   claim has_advanced(old self, self, now)
 
-  @started.retain(run => run.end() > now)
   if @offer is some(run) and run.start < now {
     // The run goes back in the plan, so that the next replan sees that this job had a place.
     @parts.insert(0, run.profile)
@@ -112,13 +114,13 @@ pub type Status =
   | finishing  // Its last run has ended, but the appliance hasn't confirmed that it's done.
   | unfit(Obstacle)
 
-pub fn Job.status(self, limit: Watts, earliest_start: Interval) -> Status {
+pub fn Job.status(self, limit: Watts, now: Interval, earliest_start: Interval) -> Status {
   // Work that has no place is always reported.
   claim (result is :unfit(_)) == (@plan.size == 0 and @parts.size > 0)
 
   if @is_unfit() { return :unfit(@obstacle(limit, earliest_start)) }
   if @offer is some(run) { return :offered(run.start) }
-  if @started.last() is some(run) { return :running(run.end()) }
+  if @under_way(now).last() is some(run) { return :running(run.end()) }
 
   next = @plan.first() else return :finishing
   if @has_started { :paused(next.start) } else { :waiting(next.start) }
@@ -139,11 +141,15 @@ pub spec fn released_draw(job: Job, at: Int) -> Int {
 
 pub spec fn job_draw(job: Job, at: Int) -> Int { released_draw(job, at) + total_draw(job.plan, at) }
 
-pub spec fn has_released(job: Job) -> Bool { job.offer is not none or not job.started.is_empty() }
+// Whether the job has an offer, or a started run that isn't over.
+pub spec fn may_draw(job: Job, now: Int) -> Bool {
+  job.offer is not none or any run in job.started { run.start + run.profile.size > now }
+}
 
-// Whether the job has an offered or started run with that start.
-pub spec fn was_given(job: Job, start: Interval) -> Bool {
-  job.offer?.start == start or any run in job.started { run.start == start }
+// Whether the job has an offer with that start, or a started run with it that isn't over.
+pub spec fn was_given(job: Job, start: Interval, now: Int) -> Bool {
+  job.offer?.start == start
+    or any run in job.started { run.start == start and run.start + run.profile.size > now }
 }
 
 // Whether the job has a planned run for each part that it has left, and so isn't unfit.
@@ -171,10 +177,9 @@ pub spec fn is_ahead(job: Job, now: Int) -> Bool {
   }
 }
 
-// Whether the job holds no run that has ended, and no offer whose first interval has passed.
+// Whether the job holds no offer whose first interval has passed.
 pub spec fn is_up_to_date(job: Job, now: Int) -> Bool {
-  (every run in job.started { run.start + run.profile.size > now })
-    and (job.offer is not some(run) or run.start >= now)
+  job.offer is not some(run) or run.start >= now
 }
 
 // Whether the job's offer has lapsed, or a planned start has come and the appliance never asked.
@@ -193,7 +198,8 @@ pub spec fn is_as_queued(
   job.name == name
     and job.deadline == deadline
     and is_cut_from(job.parts, mode, profile)
-    and not has_released(job)
+    and job.offer is none
+    and job.started.is_empty()
     and not job.has_started
 }
 

@@ -94,7 +94,7 @@ pub fn answer(home: Household, query: Query) -> Text {
   match query {
     :limit => "OK {home.limit}"
     :jobs => listing(home.jobs.map(job => job_text(home, job)))
-    :plan(name) => listing(plan_lines(home.job(name)))
+    :plan(name) => listing(plan_lines(home.job(name), home.now.interval))
     :report => {
       report = energy.report(home)
       "OK grid_wh={report.grid_wh} solar_wh={report.solar_wh} unfit={report.unfit_jobs}"
@@ -113,8 +113,8 @@ fn job_text(home: Household, job: Job) -> Text {
   "{job.name} {time_text(job.deadline)} {status_text(home, job)}"
 }
 
-fn plan_lines(job: Job) -> List<Text> {
-  var lines = job.started.map(run => "started {run_text(run)}")
+fn plan_lines(job: Job, now: Interval) -> List<Text> {
+  var lines = job.under_way(now).map(run => "started {run_text(run)}")
   if job.offer is some(run) { lines.push("offered {run_text(run)}") }
   lines + job.plan.map(run => "planned {run_text(run)}")
 }

@@ -219,6 +219,21 @@ test "a pausable job that stops fitting finishes its run, and is kept" {
   expect home.at("11:00", "DEADLINE car 11:30") == "OK running 11:15"
 }
 
+test "a run that's over isn't listed or confirmed again, and doesn't stop a cancellation" {
+  var home = sunny_home()
+  expect home.at("10:55", "QUEUE car 18:00 pausable 3000x30") == "OK waiting 11:00"
+  expect home.at("10:55", "ASK car") == "OK go 11:00 11:15"
+  expect home.at("10:55", "STARTED car 11:00") == "OK"
+  expect home.at("11:14:59", "CANCEL car") fails :already_released
+  expect home.at("11:14:59", "STARTED car 11:00") == "OK"
+
+  expect home.at("11:15", "PLAN car") == "OK 1\nplanned 11:20 11:35"
+  expect home.at("11:15", "STARTED car 11:00") fails :no_permission
+  expect home.at("11:15", "DEADLINE car 11:10") fails :already_released
+  expect home.at("11:15", "DEADLINE car 11:15") == "OK unfit too_little_time"
+  expect home.at("11:15", "CANCEL car") == "OK"
+}
+
 test "a clock that's wrongly set far back loses nothing and releases nothing" {
   var home = home_with_offer()
   expect home.at("11:00", "STARTED dishes 11:00") == "OK"
