@@ -55,6 +55,19 @@ test "a job that doesn't fit is reported and kept, and gets a place once there i
     == "OK 3\ncar 18:00 waiting 14:00\ndishes 18:00 waiting 11:00\ndryer 09:30 waiting 08:15"
 }
 
+test "jobs that are in nobody's way don't cost the car its place" {
+  var home = Household()
+  expect home.at("08:00", "LIMIT 5100") == "OK"
+  for n in 0..each(0, 6) {
+    _ = home.at("08:00", "QUEUE lamp-{n} 22:00 continuous 10x30")
+  }
+
+  // All three fit only if the oven goes first.
+  _ = home.at("08:00", "QUEUE heater 10:35 continuous 3000x30")
+  _ = home.at("08:00", "QUEUE oven 10:35 continuous 4000x60")
+  expect home.at("08:00", "QUEUE car 11:05 continuous 2000x120") == "OK waiting 09:05"
+}
+
 test "a job that draws exactly the limit isn't said to draw too much" {
   var home = sunny_home()
   expect home.at("08:00", "QUEUE heater 09:05 continuous 5000x60") == "OK waiting 08:05"
