@@ -67,10 +67,23 @@ fn can_all_fit(tasks: [Task], load: [Int]) -> Bool {
   false
 }
 
-test "five steady tasks all get a place whenever that's possible" {
-  var rng = random.new(each(0..400))
+// Tasks that can't be in another's way, since they draw nothing or could never fit.
+type Bystanders = nobody | harmless | hopeless
+
+fn random_bystanders(edit rng: random.Rng, kind: Bystanders) -> List<Task> {
+  match kind {
+    :nobody => []
+    :harmless => List.filled_by(7, _ => steady(0, 1 + rng.below(4), 4 + rng.below(20)))
+    :hopeless => List.filled_by(95, i => steady(limit + i % 2, 2, if i % 2 == 0 { 1 } else { 20 }))
+  }
+}
+
+test "five steady tasks all get a place whenever that's possible, whoever stands by" {
+  var rng = random.new(each(0..1000))
   tasks = List.filled_by(5, _ => steady(2 + rng.below(7), 1 + rng.below(4), 4 + rng.below(6)))
-  expect starts_of(tasks).all(start => start is not none) == can_all_fit(tasks, [0; 10])
+  bystanders = random_bystanders(edit rng, each(Bystanders.all))
+  starts = starts_of(bystanders + tasks, List.filled(bystanders.size, 0))
+  expect starts.last_items(5).all(start => start is not none) == can_all_fit(tasks, [0; 10])
 }
 
 fn bought(board: Board, sun: [Watts]) -> Int {
