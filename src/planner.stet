@@ -5,8 +5,8 @@ import ./placement
 import ./runs { Run, total_draw }
 import ./units { Watts }
 
-// How many placements one replan may try, to make room for the tasks that don't fit. They share it
-// equally. Trying every order of five tasks takes 325.
+// How many placements one replan may try, to make room for the tasks that don't fit. Those that
+// would fit by themselves share it equally. Trying every order of five tasks takes 325.
 const search_budget = 4_000
 
 // How many single moves one replan may try at its end, to buy less. Ten tasks get 50 rounds.
@@ -90,20 +90,34 @@ fn find_places(edit board: Board, by_deadline: [Size], previous: [List<Run>]) {
   claim keeps_places(old board, board)
 
   // A task that has just missed its start goes before one that had no place.
-  unplaced = by_deadline.filter(i => not board.is_booked(i)).sorted_by(i => previous[i].is_empty())
+  empty = board.emptied()
+  unplaced = by_deadline
+    .filter(i => not board.is_booked(i) and placement.soonest(empty, board.tasks[i]) is not none)
+    .sorted_by(i => previous[i].is_empty())
   for index in unplaced {
     if book_soonest(edit board, index) { continue }
 
-    var repacked = board.emptied(), budget = search_budget / unplaced.size
-    if placement.soonest(repacked, board.tasks[index]) is none { continue }
+    var repacked = copy empty, search = Search { budget: search_budget / unplaced.size }
     wanted = by_deadline.filter(i => i == index or board.is_booked(i))
-    if pack(edit repacked, wanted, edit budget) { board = repacked }
+    if not pack(edit repacked, wanted, edit search) {
+      search.may_jump.extend(wanted)
+      if not pack(edit repacked, wanted, edit search) { continue }
+    }
+
+    board = repacked
   }
+}
+
+type Search {
+  budget: Int,
+  // The tasks that may go out of turn. At first it's just those that have failed to fit, or the
+  // budget would be spent on reordering tasks that are in nobody's way.
+  may_jump: Set<Size> = Set(),
 }
 
 // Books all of these tasks, each as soon as it fits, or else none of them. It tries their own order
 // first, and then others until the budget is spent.
-fn pack(edit board: Board, indexes: [Size], edit budget: Int) -> Bool {
+fn pack(edit board: Board, indexes: [Size], edit search: Search) -> Bool {
   decreases indexes.size
   claim keeps_places(old board, board)
   claim if result {
@@ -111,14 +125,18 @@ fn pack(edit board: Board, indexes: [Size], edit budget: Int) -> Bool {
   }
 
   for at, next in indexes {
-    if budget <= 0 { return false }
-    budget -= 1
+    if at > 0 and not search.may_jump.has(next) { continue }
+    if search.budget <= 0 { return false }
+    search.budget -= 1
 
     // If it doesn't fit now, it won't once others have been booked.
-    if not book_soonest(edit board, next) { return false }
+    if not book_soonest(edit board, next) {
+      search.may_jump.add(next)
+      return false
+    }
 
     // allow(deep-input): There's one level for each task, and the size of the queue is limited.
-    if pack(edit board, indexes[..at] + indexes[at + 1..], edit budget) { return true }
+    if pack(edit board, indexes[..at] + indexes[at + 1..], edit search) { return true }
     board.unbook(next)
   }
 
