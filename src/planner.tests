@@ -107,3 +107,27 @@ test "no task could buy less from the grid by moving, and still keep its margin"
     }
   }
 }
+
+// ## Busy days
+
+// Tasks of up to an hour, which are due in eight to twelve hours.
+fn random_day(edit rng: random.Rng, count: Size) -> List<Task> {
+  List.filled_by(count, _ => steady(1 + rng.below(30), 1 + rng.below(12), 96 + rng.below(48)))
+}
+
+fn planned(tasks: [Task], power: Watts, sun: [Watts]) -> Board {
+  var board = Board(power, 0, List.filled(sun.size, 0), tasks)
+  plan(edit board, sun, List.filled(tasks.size, List<Run>()))
+  board
+}
+
+test "in a full queue, a task that could buy less by moving is moved" {
+  var rng = random.new(305)
+  tasks = random_day(edit rng, 100)
+  sun = List.filled_by(144, _ => Watts(rng.below(150)))
+  board = planned(tasks, 150, sun)
+
+  var moved = copy board
+  move_each_to_cheapest(edit moved, sun, [91])
+  expect bought(moved, sun) == bought(board, sun)
+}
