@@ -121,6 +121,30 @@ fn planned(tasks: [Task], power: Watts, sun: [Watts]) -> Board {
   board
 }
 
+// What each start would add to the energy that's bought, for a task of one part. It has only the
+// starts that are within the limit and keep the task's margin.
+fn prices_of(board: Board, sun: [Watts], index: Size) -> Map<Interval, Int> {
+  var others = copy board.load, prices = Map<Interval, Int>()
+  for run in board.plans[index] {
+    for i, watts in run.profile { others[run.start + i] -= watts }
+  }
+
+  part = board.tasks[index].parts[0]
+  for start in 0..=board.tasks[index].deadline - 3 - part.size {
+    if any i, watts in part { others[start + i] + watts > board.limit } { continue }
+
+    var price = 0
+    for i, watts in part {
+      shortfall = others[start + i] - sun[start + i]
+      price += max(shortfall + watts, 0) - max(shortfall, 0)
+    }
+
+    prices[start] = price
+  }
+
+  prices
+}
+
 test "in a full queue, a task that could buy less by moving is moved" {
   var rng = random.new(305)
   tasks = random_day(edit rng, 100)
@@ -130,4 +154,15 @@ test "in a full queue, a task that could buy less by moving is moved" {
   var moved = copy board
   move_each_to_cheapest(edit moved, sun, [91])
   expect bought(moved, sun) == bought(board, sun)
+}
+
+test "however many tasks there are, none could buy less by moving" {
+  var rng = random.new(each(0..400))
+  tasks = random_day(edit rng, each(10, 40, 100))
+  sun = List.filled_by(144, _ => Watts(rng.below(150)))
+  board = planned(tasks, 150, sun)
+  for i, runs in board.plans {
+    prices = prices_of(board, sun, i)
+    expect prices.get(runs[0].start) == prices.values().min()
+  }
 }
