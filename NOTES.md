@@ -15,7 +15,7 @@
 8. A limit that covers all that released runs still have to draw is always accepted.
 9. Changing the limit never moves a started run or removes a job.
 
-A job can still lose its place, and is then reported, if it misses its start, its deadline is brought forward or the limit is lowered. Rule 5 is kept by a search of up to 500 moves at each replan, which a nearly full queue could use up.
+A job can still lose its place, and is then reported, if it misses its start, its deadline is brought forward or the limit is lowered. Rule 5 is kept by a search that goes round the jobs up to 50 times at each replan. A queue with more than about 500 hours of work may get fewer rounds, and the largest gets five, which it could use up.
 
 ## Other rules
 - The limit and the forecast are what's left for the queued jobs. The controller allows for the rest of the house.

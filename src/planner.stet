@@ -9,8 +9,10 @@ import ./units { Watts }
 // would fit by themselves share it equally. Trying every order of five tasks takes 325.
 const search_budget = 4_000
 
-// How many single moves one replan may try at its end, to buy less. Ten tasks get 50 rounds.
-const settle_budget = 500
+// How many times one replan may go round the tasks at its end, and how much work that may take. The
+// largest queue gets five rounds.
+const max_rounds = 50
+const settle_budget = 600_000_000
 
 // Whether a task's last plan is still possible, beside the last plans of all the others.
 pub spec fn can_stand(board: Board, previous: [List<Run>], index: Int) -> Bool {
@@ -175,7 +177,7 @@ fn settle(edit board: Board, sun: [Watts], indexes: [Size]) {
   claim keeps_places(old board, board)
 
   var lowest = score(board, sun), settled = 0
-  for turn in 0..settle_budget {
+  for turn in 0..rounds_for(board, indexes) * indexes.size {
     if settled == indexes.size { return }
 
     index = indexes[turn % indexes.size]
@@ -191,6 +193,12 @@ fn settle(edit board: Board, sun: [Watts], indexes: [Size]) {
       settled += 1
     }
   }
+}
+
+// A round tries each interval of each task's work in each interval of the board.
+fn rounds_for(board: Board, indexes: [Size]) -> Int {
+  work = board.load.size * indexes.sum(i => board.tasks[i].parts.sum(part => part.size))
+  if work * max_rounds <= settle_budget { max_rounds } else { settle_budget / work }
 }
 
 type FirstPlace = soonest | cheapest
