@@ -32,6 +32,18 @@ test "a job that's due before the sun is up is planned in time regardless" {
   expect home.at("08:00", "QUEUE dishes 10:30 continuous 2000x60") == "OK waiting 09:15"
 }
 
+test "jobs that take turns are all held, so the first can still use sun that's forecast later" {
+  var home = Household()
+  for (name, deadline) in [("heater", "11:40"), ("dryer", "13:40"), ("car", "15:40")] {
+    _ = home.at("08:00", "QUEUE {name} {deadline} continuous 3000x120")
+  }
+
+  expect home.at("08:00", "LIMIT 5000") == "OK"
+  expect home.at("08:01", "ASK heater") == "OK waiting 09:25"
+  expect home.at("08:30", "FORECAST 09:00 3000x480") == "OK"
+  expect home.at("08:30", "REPORT") == "OK grid_wh=0 solar_wh=18000 unfit=0"
+}
+
 test "a pausable job is planned around a cloud" {
   var home = sunny_home()
   expect home.at("08:00", "FORECAST 11:15 0x60") == "OK"
