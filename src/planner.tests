@@ -166,3 +166,44 @@ test "however many tasks there are, none could buy less by moving" {
     expect prices.get(runs[0].start) == prices.values().min()
   }
 }
+
+test "a task that has to buy is held until the last of its cheapest starts" {
+  var rng = random.new(each(0..100))
+  tasks = random_day(edit rng, each(10, 40, 100))
+  most_sun = each(0, 20, 150)
+  sun = List.filled_by(144, _ => Watts(rng.below(most_sun + 1)))
+  board = planned(tasks, 150, sun)
+  for i, runs in board.plans {
+    prices = prices_of(board, sun, i)
+    paid = prices.get(runs[0].start) else panic("there's room for each task to keep its margin")
+    expect paid == 0 or prices.all((start, price) => start <= runs[0].start or price > paid)
+  }
+}
+
+// ## Crowded hours
+
+// A few tasks that barely fit, if at all. Each changes its draw once, and about half may pause.
+fn random_crowd(edit rng: random.Rng, count: Size) -> List<Task> {
+  List.filled_by(count, _ => {
+    (first, second) = (Watts(2 + rng.below(7)), Watts(rng.below(9)))
+    profile = List.filled(1 + rng.below(6), first) + List.filled(rng.below(5), second)
+    part_size = if rng.below(2) == 0 { 3 } else { profile.size }
+    parts = profile.chunks(part_size).map(chunk => copy chunk)
+    Task { parts, earliest: 0, deadline: profile.size + rng.below(14) }
+  })
+}
+
+test "with no sun, no run could start later and keep its margin" {
+  var rng = random.new(each(0..300))
+  board = planned(random_crowd(edit rng, each(3..=6)), limit, [0; 24])
+  for i, runs in board.plans {
+    for k, run in runs {
+      for start in run.start + 1..=board.tasks[i].deadline - 3 - run.profile.size {
+        var moved = copy board, later = copy runs
+        later[k].start = start
+        moved.unbook(i)
+        expect not moved.book(i, later)
+      }
+    }
+  }
+}
