@@ -171,8 +171,8 @@ fn follow_sun(edit board: Board, sun: [Watts], by_deadline: [Size]) {
   settle(edit board, sun, by_deadline)
 }
 
-// Goes round the tasks until none can lower the score by moving. A move that only ties is undone,
-// since those could go on forever.
+// Goes round the tasks until none can lower the score by moving, or be held longer at no cost. Any
+// other move that ties is undone, since those could go round in a circle.
 fn settle(edit board: Board, sun: [Watts], indexes: [Size]) {
   claim keeps_places(old board, board)
 
@@ -184,7 +184,7 @@ fn settle(edit board: Board, sun: [Watts], indexes: [Size]) {
     before = copy board.plans[index]
     move_each_to_cheapest(edit board, sun, [index])
     after = score(board, sun)
-    if after < lowest {
+    if after < lowest or start_times(board.plans[index]) > start_times(before) {
       lowest = after
       settled = 1
     } else {
@@ -194,6 +194,8 @@ fn settle(edit board: Board, sun: [Watts], indexes: [Size]) {
     }
   }
 }
+
+fn start_times(runs: [Run]) -> List<Int> { runs.map(run => run.start) }
 
 // A round tries each interval of each task's work in each interval of the board.
 fn rounds_for(board: Board, indexes: [Size]) -> Int {

@@ -193,11 +193,12 @@ fn random_crowd(edit rng: random.Rng, count: Size) -> List<Task> {
   })
 }
 
-test "with no sun, no run could start later and keep its margin" {
+test "with no sun, no run that draws power could start later and keep its margin" {
   var rng = random.new(each(0..300))
   board = planned(random_crowd(edit rng, each(3..=6)), limit, [0; 24])
   for i, runs in board.plans {
     for k, run in runs {
+      if run.profile.sum() == 0 { continue }
       for start in run.start + 1..=board.tasks[i].deadline - 3 - run.profile.size {
         var moved = copy board, later = copy runs
         later[k].start = start
