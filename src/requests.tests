@@ -44,6 +44,13 @@ test "jobs that take turns are all held, so the first can still use sun that's f
   expect home.at("08:30", "REPORT") == "OK grid_wh=0 solar_wh=18000 unfit=0"
 }
 
+test "a job is held for more sun, though there's already enough for its later steps" {
+  var home = sunny_home()
+  expect home.at("08:00", "FORECAST 08:00 200x600") == "OK"
+  mode = each("continuous", "pausable")
+  expect home.at("08:00", "QUEUE washer 16:00 {mode} 2000x30 200x60") == "OK waiting 14:15"
+}
+
 test "a pausable job is planned around a cloud" {
   var home = sunny_home()
   expect home.at("08:00", "FORECAST 11:15 0x60") == "OK"
