@@ -66,3 +66,28 @@ test "the searches agree with trying every plan" {
     == plans.map(plan => faults_of(board, sun, plan)).min()
   expect soonest(board, task) == plans.first()
 }
+
+// What each run buys, on a board that has no other load.
+fn bought_by_each(plan: [Run], sun: [Watts]) -> List<Int> {
+  plan.map(run => {
+    List.filled_by(run.profile.size, i => max(run.profile[i] - sun[run.start + i], 0)).sum()
+  })
+}
+
+test "no other plan holds the runs that buy for longer, at the same cost" {
+  var rng = random.new(each(0..300))
+  parts: List<List<Watts>> = List.filled_by(1 + rng.below(4), _ => [Watts(rng.below(6))])
+  task = Task { parts, earliest: 0, deadline: 10 }
+  board = Board(5, 0, [0; 10], [task])
+  sun = List.filled_by(10, _ => Watts(2 + rng.below(2)))
+
+  chosen = cheapest(board, sun, task) else panic("the task fits")
+  (bought, faults) = (bought_by_each(chosen, sun), faults_of(board, sun, chosen))
+  for other in all_plans(board) {
+    if bought_by_each(other, sun) != bought or faults_of(board, sun, other) != faults { continue }
+
+    is_any_sooner = any i, energy in bought { energy > 0 and other[i].start < chosen[i].start }
+    is_any_later = any i, energy in bought { energy > 0 and other[i].start > chosen[i].start }
+    expect is_any_sooner or not is_any_later
+  }
+}
