@@ -21,7 +21,7 @@ A job can still lose its place, and is then reported, if it misses its start, it
 - The limit and the forecast are what's left for the queued jobs. The controller allows for the rest of the house.
 - The plan trusts a job's declared draw, and reuses its power once that draw has ended or its permission has lapsed.
 - When not every job fits, those with a place keep it, those that have just lost theirs come next, and then those that had none. Within each group, the earlier deadline wins.
-- Among equally cheap places, a run that the sun covers takes the first, and any other takes the last, in case the forecast improves. A replan that frees an earlier place may leave a covered run where it is.
+- Among equally cheap places, a run that the sun covers takes the first, and any other takes the last, in case the forecast improves. If a job has both kinds, holding comes first. A replan that frees an earlier place may leave a covered run where it is.
 - A job isn't given a new start that's less than two minutes away.
 - A pausable job that stops fitting partway through finishes its released runs, and is then kept as unfit.
 - A deadline in the past is taken, and its job is unfit. But one that's before the end of a released run is refused, even if that run is over. A job that's due after the coming week is planned within that week, and moves later as time passes.

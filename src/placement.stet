@@ -13,9 +13,9 @@ const margin = 3
 // What's wrong with a place. Costs are compared field by field, so the worst fault comes first.
 pub data Cost {
   margin_used: Int = 0,
-  grid: Int = 0,  // The energy that's bought, in watt-intervals.
-  // Lowest if what the sun covers runs soon, and the rest is held for better news.
-  timing: Int = 0,
+  grid: Int = 0,   // The energy that's bought, in watt-intervals.
+  haste: Int = 0,  // How early the runs that buy are. They're better held, in case more sun comes.
+  lag: Int = 0,    // How late the runs that the sun covers are.
 }
 
 pub Cost is Ordered
@@ -24,7 +24,8 @@ fn Cost.plus(self, other: Cost) -> Cost {
   Cost {
     margin_used: @margin_used + other.margin_used,
     grid: @grid + other.grid,
-    timing: @timing + other.timing,
+    haste: @haste + other.haste,
+    lag: @lag + other.lag,
   }
 }
 
@@ -115,6 +116,7 @@ fn cost_of(board: Board, sun: [Watts], part: [Watts], start: Interval, deadline:
   Cost {
     margin_used: margin_used(start + part.size, deadline),
     grid,
-    timing: if grid == 0 { offset } else { board.end() - start },
+    haste: if grid > 0 { board.end() - start } else { 0 },
+    lag: if grid == 0 { offset } else { 0 },
   }
 }
