@@ -87,6 +87,15 @@ test "jobs that are in nobody's way don't cost the car its place" {
   expect home.at("08:00", "QUEUE car 11:05 continuous 2000x120") == "OK waiting 09:05"
 }
 
+test "a job gets the room that's left once the others have been held back" {
+  var home = Household()
+  _ = home.at("08:00", "QUEUE heater 09:15 continuous 2500x40")
+  _ = home.at("08:00", "QUEUE pump 09:00 pausable 2500x40")
+  _ = home.at("08:00", "QUEUE car 09:25 pausable 2500x45")
+  expect home.at("08:00", "LIMIT 5000") == "OK"
+  expect home.at("08:01", "ASK car") == "OK go 08:05 08:20"
+}
+
 test "a job that draws exactly the limit isn't said to draw too much" {
   var home = sunny_home()
   expect home.at("08:00", "QUEUE heater 09:05 continuous 5000x60") == "OK waiting 08:05"
