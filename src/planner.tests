@@ -208,3 +208,12 @@ test "with no sun, no run that draws power could start later and keep its margin
     }
   }
 }
+
+test "no task is left out of a plan that has room for it" {
+  var rng = random.new(each(0..1500))
+  tasks = random_crowd(edit rng, each(4..=6))
+  board = planned(tasks, limit, List.filled_by(24, _ => Watts(rng.below(4))))
+  for i, task in tasks {
+    expect board.is_booked(i) or placement.soonest(board, task) is none
+  }
+}
