@@ -41,11 +41,15 @@ pub fn plan(edit board: Board, sun: [Watts], previous: [List<Run>]) {
     .filter(i => not board.tasks[i].parts.is_empty())
     .sorted_by(i => board.tasks[i].deadline)
 
-  // Deadlines come first. Which tasks get a place is settled without looking at the sun.
+  // Deadlines come first, so places are found without looking at the sun.
   book_previous(edit board, by_deadline, previous)
   find_places(edit board, by_deadline, previous)
   placed = by_deadline.filter(i => board.is_booked(i))
   follow_sun(edit board, sun, placed)
+
+  // Moving tasks can open up room that the search for places missed.
+  left_out = waiting_for_room(board, by_deadline, previous)
+  settle(edit board, sun, placed + left_out)
 }
 
 // ## Meeting deadlines
@@ -87,19 +91,23 @@ proof fn part_draws_less(plans: [List<Run>], all: [List<Run>]) {
   claim every at: Int { planned_draw(plans, at) <= planned_draw(all, at) }
 }
 
+// The tasks that have no place but would fit by themselves. Those that have just lost one go first.
+fn waiting_for_room(board: Board, by_deadline: [Size], previous: [List<Run>]) -> List<Size> {
+  empty = board.emptied()
+  by_deadline
+    .filter(i => not board.is_booked(i) and placement.soonest(empty, board.tasks[i]) is not none)
+    .sorted_by(i => previous[i].is_empty())
+}
+
 fn find_places(edit board: Board, by_deadline: [Size], previous: [List<Run>]) {
   proved require lists_all_work(board, by_deadline)
   claim keeps_places(old board, board)
 
-  // A task that has just missed its start goes before one that had no place.
-  empty = board.emptied()
-  unplaced = by_deadline
-    .filter(i => not board.is_booked(i) and placement.soonest(empty, board.tasks[i]) is not none)
-    .sorted_by(i => previous[i].is_empty())
+  unplaced = waiting_for_room(board, by_deadline, previous)
   for index in unplaced {
     if book_soonest(edit board, index) { continue }
 
-    var repacked = copy empty, search = Search { budget: search_budget / unplaced.size }
+    var repacked = board.emptied(), search = Search { budget: search_budget / unplaced.size }
     wanted = by_deadline.filter(i => i == index or board.is_booked(i))
     if not pack(edit repacked, wanted, edit search) {
       search.may_jump.extend(wanted)
@@ -168,31 +176,34 @@ fn follow_sun(edit board: Board, sun: [Watts], by_deadline: [Size]) {
   try_afresh(edit board, sun, by_deadline, :cheapest)
   try_afresh(edit board, sun, largest_first, :cheapest)
   try_afresh(edit board, sun, by_deadline, :soonest)
-  settle(edit board, sun, by_deadline)
 }
 
-// Goes round the tasks until none can lower the score by moving, or be held longer at no cost. Any
-// other move that ties is undone, since those could go round in a circle.
+// Goes round the tasks until none can do better.
 fn settle(edit board: Board, sun: [Watts], indexes: [Size]) {
   claim keeps_places(old board, board)
 
-  var lowest = score(board, sun), settled = 0
+  var settled = 0
   for turn in 0..rounds_for(board, indexes) * indexes.size {
     if settled == indexes.size { return }
-
-    index = indexes[turn % indexes.size]
-    before = copy board.plans[index]
-    move_each_to_cheapest(edit board, sun, [index])
-    after = score(board, sun)
-    if after < lowest or start_times(board.plans[index]) > start_times(before) {
-      lowest = after
-      settled = 1
-    } else {
-      board.unbook(index)
-      if not board.book(index, before) { panic("a task fits where it just was") }
-      settled += 1
-    }
+    settled = if improve(edit board, sun, indexes[turn % indexes.size]) { 1 } else { settled + 1 }
   }
+}
+
+// Returns whether the task got a place, lowered the score by moving, or is held longer at no cost.
+// Any other move is undone, since those could go round in a circle.
+fn improve(edit board: Board, sun: [Watts], index: Size) -> Bool {
+  claim keeps_places(old board, board)
+
+  if not board.is_booked(index) { return book_cheapest(edit board, sun, index) }
+
+  (before, to_beat) = (copy board.plans[index], score(board, sun))
+  move_each_to_cheapest(edit board, sun, [index])
+  is_later = start_times(board.plans[index]) > start_times(before)
+  if is_later or score(board, sun) < to_beat { return true }
+
+  board.unbook(index)
+  if not board.book(index, before) { panic("a task fits where it just was") }
+  false
 }
 
 fn start_times(runs: [Run]) -> List<Int> { runs.map(run => run.start) }
