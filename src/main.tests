@@ -314,6 +314,33 @@ test "when a job is canceled as its appliance asks, only one of them succeeds" {
   })
 }
 
+// Work takes no time here, so a slow disk stands in for slow replans. The cancellation shows how
+// many of the car's commands went ahead of it.
+test "however many connections an appliance uses, others wait for just one of its commands" {
+  connections = List.filled_by(each(2, 20), n => "car-{n}")
+  with_server(() => {
+    expect send("controller", "LIMIT 5000") == "OK"
+    expect send("car", "QUEUE car 18:00 continuous 3000x60") == "OK waiting 16:45"
+    expect send_line("controller", "AUTH {token_of("controller")}") == "OK"
+    for name in connections { expect send_line(name, "AUTH {token_of("car")}") == "OK" }
+
+    set_disk_fault(:slow(500ms))
+    (replies, canceled) = tasks.all(
+      () => tasks.map_index(connections.size, n => {
+        send_line(connections[n], "DEADLINE car {19 + n % 4}:00")
+      }),
+      () => {
+        wait(100ms)
+        send_line("controller", "CANCEL car")
+      },
+    )
+
+    expect canceled == "OK"
+    expect replies.count(reply => reply.starts_with("OK waiting")) == 1
+    expect replies.count(reply => reply == "ERR no_such_job") == connections.size - 1
+  })
+}
+
 test "a stranger is turned away before anything is run" {
   with_server(() => {
     for first_line in ["LIMIT 5", "AUTH", "AUTH controller", "AUTH {token_of("stranger")}"] {
