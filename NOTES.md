@@ -25,6 +25,7 @@ A job can still lose its place, and is then reported, if it misses its start, it
 - A job isn't given a new start that's less than two minutes away.
 - A pausable job that stops fitting partway through finishes its released runs, and is then kept as unfit.
 - A deadline in the past is taken, and its job is unfit. But one that's before the end of a released run is refused, even if that run is over. A job that's due after the coming week is planned within that week, and moves later as time passes.
+- Callers take turns, one command each, however many connections they have. Queries don't wait for a turn.
 - A finished job is forgotten, so a repeated `DONE` gets `ERR no_such_job`.
 - The report counts the whole of the current interval, and rounds grid energy up to a watt-hour.
 - A forecast drops what earlier ones said of the past, or of more than a week ahead. If the clock comes round to those times, they have no sun.

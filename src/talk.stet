@@ -5,6 +5,7 @@ import tasks
 import server/auth_throttle
 import server/config
 import server/listener
+import server/slots
 import ./access
 import ./protocol
 import ./rejection { Rejection }
@@ -78,8 +79,15 @@ fn respond(caller: Str, line: [u8]) -> Text {
 
   match request {
     :query(query) => requests.answer(state.current(), query)
-    :command(command) => state.change(home => requests.run(edit home, command))
+    :command(command) =>
+      in_turn(caller, () => state.change(home => requests.run(edit home, command)))
   }
+}
+
+// Changes are made one after another, and any of them may replan. So each caller has just one in
+// line at a time, or its many connections could keep another appliance from asking in time.
+fn in_turn(caller: Str, change: fn() -> Text fails Rejection | error.Error) -> Text {
+  slots.run_when_free(caller, () => 1, forever, change) else fail error.new(503, code: "canceled")
 }
 
 pub fn send_goodbye(socket: net.Conn, reason: listener.EndReason) {
