@@ -60,9 +60,9 @@ src/rejection.stet lists the errors for a rejected request, which changes nothin
 4. Send `DONE`.
 
 ### How it plans
-Waiting jobs are replanned as each interval begins, and whenever the forecast, the limit or the queue changes. The planner first fits the jobs before their deadlines. Then it tries to leave each 15 minutes to spare, which is enough to retry a lost start, and then to buy as little as it can from the grid. Its search is bounded, so it can miss the best plan, and `no_room` means only that it found none.
+Waiting jobs are replanned as each interval begins, and whenever the forecast, the limit or the queue changes. The planner first fits the jobs before their deadlines. Then it tries to leave each 15 minutes to spare, which is enough to retry a lost start if the power is still free, and then to buy as little as it can from the grid. What has to be bought is held as late as it can be, in case more sun is forecast. Its search is bounded, so it can miss the best plan, and `no_room` means only that it found none.
 
-It takes up to 100 jobs of up to 48 hours, and looks a week ahead. A replan takes a few milliseconds for ten jobs in a day, and about 5 seconds and 35 MB at those limits.
+It takes up to 100 jobs of up to 48 hours, and looks a week ahead. A replan takes a few milliseconds for ten jobs in a day, and 5 to 8 seconds and 35 MB at those limits.
 
 ## What's proved
 These hold for a household (src/household.stet) that starts out empty, through any sequence of changes.
@@ -88,17 +88,17 @@ These hold for a household (src/household.stet) that starts out empty, through a
 
 **Who may do what** (src/talk.stet, src/access.stet and src/requests.stet)
 - No request is carried out until the library has accepted the connection's token, and then only if that token's name may make it. The controller may make any, and an appliance just those that name its own job.
-- Nothing that an appliance may send changes the limit or the forecast, adds or removes another's job, or changes more of one than its planned times. Appliances share one plan, so its own planned times can tell it something about the others.
+- Nothing that an appliance may send changes the limit or the forecast, adds or removes another's job, or changes more of one than its planned times, and it can't take another's place. It can take room that a later job would need. Appliances share one plan, so its own planned times can tell it something about the others.
 
 ### Where the proofs stop
 - They begin with a parsed request and end with the values for its reply. They take it that the store gives back the household that was saved, and that the library checks tokens rightly.
 - The planner's search isn't proved. Each place that it proposes is checked at run time against the limit and the deadline, and the proofs rest on that check.
-- When the search lifts a job to move it toward the sun, that it finds a place again is checked on every call. If it didn't, the request would end in a panic and save nothing.
+- When the search lifts a job to move it toward the sun, that it finds a place again is checked on every call. If it didn't, the request would end in a panic and save nothing, and in the replan that begins each interval, the server would stop.
 - Nothing is proved about a call that panics or runs out of time.
 
 ### What's only tested
-- That the planner finds a place for a job that has none, which job goes first, and that the plan follows the sun.
-- That an appliance which calls every minute hears of its start in time.
+- That the planner finds a place for a job that has none, which job goes first, that the plan follows the sun, and that what has to be bought is held back.
+- That an appliance which calls every minute hears of its start in time, and that another's many connections don't keep it waiting.
 - Parsing, the wording of replies, and which status or reason a job is shown with, beyond whether it's unfit.
 - That the household is brought up to the clock before each request, and that confirmed changes survive a crash.
 

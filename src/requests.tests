@@ -178,6 +178,16 @@ test "a job that's held to the last can lose one start and still meet its deadli
   expect home.at("09:30", "ASK dishes") == "OK unfit too_little_time"
 }
 
+test "a job that loses its start is reported if another has taken the power in its spare time" {
+  var home = sunny_home()
+  expect home.at("08:00", "QUEUE dishes 10:30 continuous 3000x60") == "OK waiting 09:15"
+  expect home.at("08:00", "QUEUE washer 11:00 continuous 1000x60 3000x30") == "OK waiting 09:15"
+  expect home.at("09:10", "ASK dishes") == "OK go 09:15 10:15"
+  expect home.at("09:10", "ASK washer") == "OK go 09:15 10:45"
+  expect home.at("09:10", "STARTED washer 09:15") == "OK"
+  expect home.at("09:20", "ASK dishes") == "OK unfit no_room"
+}
+
 test "a job whose permission has lapsed goes before one that never had a place" {
   var home = sunny_home()
   expect home.at("10:55", "QUEUE dishes 12:20 continuous 3000x60") == "OK waiting 11:00"
@@ -291,6 +301,14 @@ test "a job whose place is over a week ahead of a wrong clock is reported until 
   home.advance(Moment.epoch())
   expect home.status(home.job("car")) == :unfit(:no_room)
   expect home.at("11:05", "PLAN car") == "OK 2\nstarted 11:00 11:15\nplanned 11:15 11:30"
+}
+
+test "after a clock that was wrongly past both deadlines, the earlier one gets the only place" {
+  var home = sunny_home()
+  expect home.at("08:00", "QUEUE dishes 09:45 continuous 3000x60") == "OK waiting 08:30"
+  expect home.at("08:00", "QUEUE heater 09:30 continuous 3000x60") == "OK unfit no_room"
+  expect home.at("20:00", "ASK dishes") == "OK unfit too_little_time"
+  expect home.at("08:05", "JOBS") == "OK 2\ndishes 09:45 unfit no_room\nheater 09:30 waiting 08:15"
 }
 
 // ## Energy

@@ -20,7 +20,7 @@ pub const options: listener.Options = listener.Options {
   request_read_timeout: 30s,
   shutdown_timeout: 4s,
 
-  // The largest replan takes about 5 s on a fast machine, and a home server may be far slower.
+  // The largest replan takes up to 8 s on a fast machine, and a home server may be far slower.
   limits: tasks.Limits { cpu: :per_slice(60s) },
 }
 
