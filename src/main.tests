@@ -1,7 +1,8 @@
 // These tests run the real main on a simulated network, disk and clock.
 import tasks
 import server/scenarios {
-  checkpoint, close, move_clock, power_loss, send_sigterm, set_disk_fault, start, wait, write_bytes,
+  becomes_true, checkpoint, close, move_clock, power_loss, send_sigterm, set_disk_fault, start,
+  wait, write_bytes,
 }
 import ./times
 
@@ -229,6 +230,9 @@ test "whatever fails, the job is kept, and so is each step that was confirmed" {
     (asked, confirmed) = simulate(() => {
       (send("dishes", "ASK dishes"), send("dishes", "STARTED dishes 11:00"))
     })
+
+    // After a crash, the server may still be starting.
+    expect becomes_true(10s, () => send("controller", "LIMIT") == "OK 5000")
 
     plan = send("controller", "PLAN dishes")
     steps_saved =
