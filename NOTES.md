@@ -1,14 +1,10 @@
 # Notes
 
 ## Open questions for the owner
-- **May the planner miss a place that exists?** It tries jobs in different orders, each as soon as it fits, and doesn't search for plans in which one pauses to let another in. On tight queues of four jobs, some pausable, it missed about one in 80 of those that could all fit. With a limit of 5,000 W at 08:00, an example is `continuous 1500x35` by 08:45, `pausable 2500x40` by 09:05 and `pausable 2000x35` by 09:00. The last is reported and kept, as the spec says. An exact search would find these, but only for small queues.
-- **Should a job's 15 spare minutes hold its power too?** They're only time, so another job may take the power then, and one lost start can leave the first job unfit. Holding the power would make a retry safe, but fewer jobs would fit.
-- **Should a job get its place back after the clock was wrongly ahead?** A clock that passes its deadline counts as a missed start. Once that's put right, the job competes with those that never had a place, and a newer one with an earlier deadline can win. The alternative is to save which jobs have ever had a place, and put those first.
-- **What if the clock is set back to before the limit was lowered?** An interval that was over then counts again, and released runs alone may exceed the limit in it. Rule 1 can't be kept there without changing a released run or the limit. So both stand, no load is added to that interval, and waiting jobs are planned around it.
-- **What if the clock is set back so far that a job's place is more than a week ahead?** The planner looks only a week ahead, so rule 4 can't be kept for that job. It's replanned within the week, or reported and kept if it doesn't fit there, as when it has to follow a run that has started. It's tried again once the clock is put right.
+- **When a lower limit hits only some of a flexible job's runs, may another job take the room of the rest?** The ticket says that energy loses its place only as a job does, and also that flexible jobs come after the others. Today each run that still fits keeps its energy, even if a job that the same limit displaced is then unfit. Only the energy of the other runs comes after that job.
 
 ## Rules that must always hold
-1. From the current interval on, my started, offered and planned runs together never exceed the household's power limit.
+1. From the current interval on, my started, offered and planned runs together never exceed the household's power limit. If the clock goes back to before a lowered limit, the limit and the released runs both stand, and no load is added where it's exceeded.
 2. Once a job has started and can't be paused, it's never moved.
 3. A job that can't fit before its deadline is reported and kept. It's never given a run that ends after its deadline. Only finishing or canceling a job removes it.
 4. A job that has a place in the plan is released in time to finish by its deadline, sun or no sun. Neither clouds nor a newer job can leave it without a place.
@@ -17,14 +13,24 @@
 7. An appliance can't change another's job, the forecast or the limit, and a stranger can't do anything.
 8. A limit that covers all that released runs still have to draw is always accepted.
 9. Changing the limit never moves a started run or removes a job.
+10. My charger is never told to draw less than its least or more than its most.
+11. Every watt-hour I asked for is confirmed, offered, planned or reported as short, and none is counted twice.
+12. Neither clouds nor a newer job can make my car shorter of energy.
 
-A job can still lose its place, and is then reported, if it misses its start, its deadline is brought forward or the limit is lowered. Rule 5 is kept by a search that goes round the jobs up to 50 times at each replan. A queue with more than about 500 hours of work may get fewer rounds, and the largest gets five, which it could use up.
+Rule 4 has exceptions. A job can still lose its place, and is then reported, if it misses its start, its deadline is brought forward or the limit is lowered. A clock that was wrongly ahead counts as a missed start. If the clock goes back so far that a place is over a week ahead, the job is replanned within the week, or reported and kept. A flexible job's energy can lose its place in just the same ways.
+
+Rule 5 is kept by a search that goes round the jobs up to 50 times at each replan. A queue with more than about 500 hours of work may get fewer rounds, and the largest gets five, which it could use up.
 
 ## Other rules
 - The limit and the forecast are what's left for the queued jobs. The controller allows for the rest of the house.
 - The plan trusts a job's declared draw, and reuses its power once that draw has ended or its permission has lapsed.
-- When not every job fits, those with a place keep it, those that have just lost theirs come next, and then those that had none. Within each group, the earlier deadline wins.
+- When not every job fits, those with a place keep it, those that have just lost theirs come next, and then those that had none. Within each group, flexible jobs come after the others, and then the earlier deadline wins. A flexible job's energy is grouped run by run, so the same job can be in all three.
+- The search is bounded, and may miss a place that exists, or room for some of a flexible job's energy.
+- A job's 15 spare minutes hold no power. Another job may take it, so one lost start can leave the first job unfit.
 - Among equally cheap places, a run that the sun covers takes the first, and any other takes the last, in case the forecast improves. If a job has both kinds, holding comes first. A replan that frees an earlier place may leave a covered run where it is.
+- A flexible job changes its times and powers to make room for another job, if it loses no energy by that. Other jobs move for its energy too, if they keep their places, even out of the sun or into their spare minutes.
+- A flexible job takes sun as early as it can, and buys as late as it can. Sun that's weaker than its least means buying, so it takes the strongest of that, and the last among equals.
+- A flexible job's runs add up to its energy. They're over, by less than five minutes at its least, only where no exact plan was found that leaves as much time to spare and buys as little.
 - A job isn't given a new start that's less than two minutes away.
 - A pausable job that stops fitting partway through finishes its released runs, and is then kept as unfit.
 - A deadline in the past is taken, and its job is unfit. But one that's before the end of a released run is refused, even if that run is over. A job that's due after the coming week is planned within that week, and moves later as time passes. While that week has no room for it, it's unfit.
