@@ -1,6 +1,7 @@
 // The board on which a plan is worked out. A search may propose any runs for a task, and the board
-// takes only those that do all of its work in time and stay within the power limit.
-import ./runs { load_of, Run, total_draw }
+// takes only those that do its work in time and stay within the power limit.
+import ./charges { Charge, is_charged_by }
+import ./runs { energy_of, load_of, Run, total_draw }
 import ./units { Interval, Profile, Watts }
 
 // The work that a job has left, which the planner is free to move.
@@ -8,22 +9,44 @@ pub data Task {
   parts: List<Profile>,  // Each is run without a pause, and they're run in order.
   earliest: Interval,
   deadline: Interval,
+  charge: Charge? = none,  // A flexible task has this in place of parts.
 }
 
-// Whether the plan runs each of the parts, one after another, and ends by the deadline.
-pub spec fn completes(plan: [Run], parts: [Profile], deadline: Int) -> Bool {
-  plan.size == parts.size
-    and every i in 0..plan.size {
-      plan[i].profile == parts[i] and plan[i].start + plan[i].profile.size <= deadline
-    }
+pub fn Task.is_flexible(self) -> Bool { @charge is not none }
+
+// How much of the work the plan leaves out: a number of parts, or else of watt-intervals.
+pub spec fn left_out(plan: [Run], parts: [Profile], charge: Charge?) -> Int {
+  if charge is some(wanted) {
+    max(wanted.energy - energy_of(plan), 0)
+  } else {
+    parts.size - plan.size
+  }
+}
+
+pub fn Task.shortfall(self, plan: [Run]) -> Int {
+  claim result == left_out(plan, @parts, @charge)
+
+  charge = @charge else return @parts.size - plan.size
+  max(charge.energy - runs.energy(plan), 0)
+}
+
+// Whether the plan runs each of the parts, or else some or all of the charge, one run after
+// another, and ends by the deadline.
+pub spec fn does_work(plan: [Run], parts: [Profile], charge: Charge?, deadline: Int) -> Bool {
+  (if charge is some(wanted) { is_charged_by(wanted, plan) } else { runs_each(plan, parts) })
+    and every i in 0..plan.size { plan[i].start + plan[i].profile.size <= deadline }
     and every i in 1..plan.size {
       plan[i - 1].start + plan[i - 1].profile.size <= plan[i].start
     }
 }
 
-// Whether the plan does all of the task's work, in the task's own time and in `from..until`.
+spec fn runs_each(plan: [Run], parts: [Profile]) -> Bool {
+  plan.size == parts.size and every i in 0..plan.size { plan[i].profile == parts[i] }
+}
+
+// Whether the plan does the task's work, in the task's own time and in `from..until`.
 pub spec fn suits(plan: [Run], task: Task, from: Int, until: Int) -> Bool {
-  completes(plan, task.parts, min(task.deadline, until))
+  does_work(plan, task.parts, task.charge, min(task.deadline, until))
     and every run in plan { run.start >= max(task.earliest, from) }
 }
 
@@ -87,6 +110,8 @@ pub fn Board.end(self) -> Interval { @first + @load.size }
 
 pub fn Board.is_booked(self, index: Size) -> Bool { not @plans[index].is_empty() }
 
+pub fn Board.shortfall(self, index: Size) -> Int { @tasks[index].shortfall(@plans[index]) }
+
 // Gives a task this plan, or returns false if the plan would break a rule.
 pub fn Board.book(edit self, index: Size, take plan: List<Run>) -> Bool {
   require index < @plans.size and @plans[index].is_empty()
@@ -97,7 +122,7 @@ pub fn Board.book(edit self, index: Size, take plan: List<Run>) -> Bool {
   claim same_problem(self, old self) and @plans == if result { wanted } else { old @plans }
 
   task = @tasks[index]
-  if not is_valid(plan, task.parts, max(task.earliest, @first), min(task.deadline, @end())) {
+  if not is_valid(plan, task, max(task.earliest, @first), min(task.deadline, @end())) {
     return false
   }
 
@@ -118,15 +143,20 @@ pub fn Board.unbook(edit self, index: Size) {
   @plans[index] = []
 }
 
-fn is_valid(plan: [Run], parts: [Profile], from: Interval, until: Interval) -> Bool {
-  claim result == (completes(plan, parts, until) and every run in plan { run.start >= from })
+fn is_valid(plan: [Run], task: Task, from: Interval, until: Interval) -> Bool {
+  claim result
+    == (does_work(plan, task.parts, task.charge, until) and every run in plan { run.start >= from })
   claim if result {
     every at: Int { from <= at < until or total_draw(plan, at) == 0 }
   }
 
-  plan.size == parts.size
-    and every i, run in plan {
-      run.profile == parts[i] and from <= run.start and run.end() <= until
-    }
+  is_right_work = if task.charge is some(charge) {
+    charge.accepts(plan)
+  } else {
+    plan.size == task.parts.size and every i, run in plan { run.profile == task.parts[i] }
+  }
+
+  is_right_work
+    and plan.all(run => from <= run.start and run.end() <= until)
     and every i in 1..plan.size { plan[i - 1].end() <= plan[i].start }
 }

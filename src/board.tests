@@ -31,3 +31,44 @@ test "a plan is refused if it's early, late, out of order, overlapping or incomp
   expect not board.book(0, [Run { start: 11, profile: [50] }, Run { start: 13, profile: [1] }])
   expect board == new_board()
 }
+
+// The task wants 100 watt-intervals, at 20 to 50 W, on the same board.
+fn flexible_board() -> Board {
+  charge = Charge { energy: 100, least: 20, most: 50 }
+  Board(100, 10, [0, 0, 60, 0, 0, 0], [Task { parts: [], earliest: 11, deadline: 15, charge }])
+}
+
+fn runs_from(start: Interval, profiles: [Profile]) -> List<Run> {
+  var plan = List<Run>()
+  for profile in profiles {
+    plan.push(Run { start: plan.last()?.end() else start, profile })
+  }
+
+  plan
+}
+
+test "a flexible task may get some of its energy, all of it, or a little more" {
+  var board = flexible_board()
+  (plan, shortfall) = each(
+    (runs_from(11, [[20]]), 80),
+    (runs_from(13, [[50, 50]]), 0),
+    (runs_from(11, [[33, 33, 33], [20]]), 0),
+  )
+
+  expect board.shortfall(0) == 100
+  expect board.book(0, plan) and board.shortfall(0) == shortfall
+}
+
+test "a flexible task gets no run that its charger can't draw, and no needless energy" {
+  var board = flexible_board()
+  expect not board.book(0, runs_from(11, [[19]]))
+  expect not board.book(0, runs_from(11, [[51]]))
+  expect not board.book(0, runs_from(11, [[20, 21]]))
+  expect not board.book(0, runs_from(11, [[]]))
+  expect not board.book(0, runs_from(11, [[20, 20, 20, 20]]))
+  expect not board.book(0, runs_from(11, [[40, 40, 40]]))
+  expect not board.book(0, runs_from(12, [[41]]))
+  expect not board.book(0, runs_from(14, [[20, 20]]))
+  expect not board.book(0, runs_from(11, [[20]]) + runs_from(11, [[20]]))
+  expect board == flexible_board()
+}

@@ -1,6 +1,6 @@
 // One appliance's job. Each of its runs is first planned, then offered to the appliance when that
 // calls in, and then confirmed as started. An offered or started run is said to be released.
-import ./board { completes }
+import ./board { does_work }
 import ./rejection { Rejection }
 import ./runs { Run, total_draw }
 import ./units { horizon, Interval, interval_minutes, Name, Profile, Watts }
@@ -165,7 +165,8 @@ pub spec fn released_in_time(job: Job) -> Bool { is_free_by(job, job.deadline) }
 
 // Whether the job's plan, if it has one, does all of its remaining work, and no run of it is late.
 pub spec fn is_in_time(job: Job) -> Bool {
-  (job.plan.is_empty() or completes(job.plan, job.parts, job.deadline)) and released_in_time(job)
+  (job.plan.is_empty() or does_work(job.plan, job.parts, none, job.deadline))
+    and released_in_time(job)
 }
 
 // Whether each planned run is in the coming week, and after the job's released runs.

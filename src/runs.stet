@@ -16,6 +16,19 @@ pub spec fn total_draw(runs: [Run], at: Int) -> Int {
   runs.sum(run => draw(run, at))
 }
 
+// What the runs draw in all, in watt-intervals.
+pub spec fn energy_of(runs: [Run]) -> Int {
+  claim result >= 0
+
+  runs.sum(run => run.profile.sum())
+}
+
+pub fn energy(runs: [Run]) -> Int {
+  claim result == energy_of(runs)
+
+  runs.sum(run => run.profile.sum())
+}
+
 // Returns what the runs draw together, in each of `size` intervals from `first` on.
 pub fn load_of(runs: [Run], first: Interval, size: Size) -> List<Int> {
   claim result.size == size

@@ -1,5 +1,5 @@
 // Turns the jobs into tasks for the planner, and gives them their new plans.
-import ./board { Board, completes, planned_draw, suits, Task }
+import ./board { Board, does_work, planned_draw, suits, Task }
 import ./forecast { Forecast }
 import ./jobs {
   has_advanced, is_ahead, is_free_by, is_in_time, is_placed, Job, job_draw, released_draw,
@@ -55,7 +55,7 @@ pub spec fn leaves_room(queue: [Job], plan: [Run], limit: Int) -> Bool {
 
 // Whether one of the queue's jobs has a plan that it could still follow.
 pub spec fn can_follow(queue: [Job], job: Job, limit: Int, now: Int) -> Bool {
-  completes(job.plan, job.parts, job.deadline)
+  does_work(job.plan, job.parts, none, job.deadline)
     and is_ahead(job, now)
     and leaves_room(queue, job.plan, limit)
 }

@@ -1,0 +1,44 @@
+// A flexible job asks for an amount of energy, and leaves its times and powers to the planner.
+import ./runs { energy_of, Run }
+import ./units { interval_minutes, Watts }
+
+// The longest that a flexible job keeps one power without asking again, in intervals.
+pub const max_run_length = 15 / interval_minutes
+
+pub data Charge {
+  energy: Int,  // In watt-intervals. It's below zero once more than was asked for is released.
+  least: Watts,
+  most: Watts,
+} where 1 <= least <= most
+
+// The most that it can draw of this much power.
+pub fn Charge.usable(self, watts: Int) -> Int {
+  if watts < @least { 0 } else { min(watts, @most) }
+}
+
+// Whether the run has one power, which the charger can draw, and lasts 5 to 15 minutes.
+pub spec fn is_steady(run: Run, charge: Charge) -> Bool {
+  1 <= run.profile.size <= 3 and every watts in run.profile {
+    watts == run.profile[0] and charge.least <= watts <= charge.most
+  }
+}
+
+// Whether the charger can draw each run, and any excess is less than an interval at its least.
+pub spec fn is_charged_by(charge: Charge, plan: [Run]) -> Bool {
+  (every run in plan { is_steady(run, charge) }) and energy_of(plan) < charge.energy + charge.least
+}
+
+pub fn Charge.accepts(self, plan: [Run]) -> Bool {
+  claim result == is_charged_by(self, plan)
+
+  plan.all(run => @can_draw(run)) and runs.energy(plan) < @energy + @least
+}
+
+fn Charge.can_draw(self, run: Run) -> Bool {
+  claim result == is_steady(run, self)
+
+  first = run.profile.first() else return false
+  run.profile.size <= max_run_length
+    and @least <= first <= @most
+    and run.profile.all(watts => watts == first)
+}
