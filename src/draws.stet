@@ -10,9 +10,10 @@ pub data Slot {
 }
 
 // Returns a power for each slot. It takes what's free as early as it can, and buys as late as it
-// can. The powers add up to `energy`, unless a little more is cheaper or all that's possible.
-pub fn cheapest(slots: [Slot], least: Int, energy: Int) -> List<Int> {
-  require 0 < energy <= slots.sum(slot => slot.room)
+// can. The powers add up to `energy`, unless a little more is cheaper or all that's possible. It
+// returns none if there's no room for that much.
+pub fn cheapest(slots: [Slot], least: Int, energy: Int) -> List<Int>? {
+  if energy > slots.sum(slot => slot.room) { return none }
 
   order = by_preference(slots, least)
   count = count_needed(slots, order, least, energy)

@@ -1,7 +1,7 @@
 import random
 
 // The job draws 14 to 72 W, and nothing else is in its way.
-fn powers_for(energy: Int, sun: [Int]) -> List<Int> {
+fn powers_for(energy: Int, sun: [Int]) -> List<Int>? {
   cheapest(sun.map(watts => Slot { room: 72, free: min(watts, 72) }), 14, energy)
 }
 
@@ -59,7 +59,7 @@ test "no powers buy less, or come nearer the energy for the same price" {
   })
 
   energy = 1 + rng.below(slots.sum(slot => slot.room))
-  powers = cheapest(slots, least, energy)
+  powers = cheapest(slots, least, energy) else panic("there's room")
   var bought = 0
   for i, watts in powers {
     expect watts == 0 or least <= watts <= slots[i].room

@@ -8,7 +8,7 @@ import ./units { Interval, Watts }
 
 // How many intervals a job tries to leave before its deadline. It's time enough to try again after
 // a start that goes unconfirmed, which costs two.
-const margin = 3
+pub const margin = 3
 
 // What's wrong with a place. Costs are compared field by field, so the worst fault comes first.
 pub data Cost {
