@@ -79,15 +79,25 @@ pub spec fn same_problem(a: Board, b: Board) -> Bool {
   a.limit == b.limit and a.first == b.first and a.fixed_load == b.fixed_load and a.tasks == b.tasks
 }
 
-// Whether a task has a run for each of its parts.
-pub spec fn has_place(board: Board, index: Int) -> Bool {
-  0 <= index < board.tasks.size and board.plans[index].size == board.tasks[index].parts.size
+// A task, and how much of its work may be left without a place.
+pub data Goal { index: Size, shortfall: Int = 0 }
+
+// How much of a task's work this plan would leave out.
+pub spec fn left_by(board: Board, index: Int, plan: [Run]) -> Int {
+  task = board.tasks.get(index) else return 0
+  left_out(plan, task.parts, task.charge)
 }
 
-// Whether each task that had a place still has one, though it may have moved.
+// How much of a task's work has no place.
+pub spec fn unplaced(board: Board, index: Int) -> Int {
+  plan = board.plans.get(index) else return 0
+  left_by(board, index, plan)
+}
+
+// Whether all of the work that had a place still has one, though it may have moved.
 pub spec fn keeps_places(before: Board, after: Board) -> Bool {
   same_problem(before, after)
-    and every i in 0..before.tasks.size { not has_place(before, i) or has_place(after, i) }
+    and every i in 0..before.tasks.size { unplaced(after, i) <= unplaced(before, i) }
 }
 
 // Whether all of `plans` together are within the limit, wherever `plan` draws power.

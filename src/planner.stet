@@ -1,8 +1,12 @@
 // Plans all of the tasks together. Finding the best plan is NP-hard, so this is a bounded search.
-import ./board { Board, has_place, has_room, keeps_places, planned_draw, same_problem, suits }
+import ./board {
+  Board, Goal, has_room, keeps_places, left_by, planned_draw, same_problem, suits, Task, unplaced,
+}
+import ./charging
 import ./forecast
 import ./placement
 import ./runs { Run, total_draw }
+import ./sharing
 import ./units { Watts }
 
 // How many placements one replan may try, to make room for the tasks that don't fit. Those that
@@ -31,47 +35,47 @@ pub fn plan(edit board: Board, sun: [Watts], previous: [List<Run>]) {
   proved require is_blank(board) and previous.size == board.tasks.size
   claim same_problem(board, old board)
 
-  // No task loses its place to another, or to the search for sun.
+  // No work loses its place to another task, or to the search for sun.
   claim every i in 0..previous.size {
-    if can_stand(old board, previous, i) { has_place(board, i) }
+    if can_stand(old board, previous, i) { unplaced(board, i) <= left_by(board, i, previous[i]) }
   }
 
-  by_deadline = List
+  by_priority = List
     .filled_by(board.tasks.size, i => Size(i))
-    .filter(i => not board.tasks[i].parts.is_empty())
-    .sorted_by(i => board.tasks[i].deadline)
+    .filter(i => board.shortfall(i) > 0)
+    .sorted_by(i => (board.tasks[i].is_flexible(), board.tasks[i].deadline))
 
   // Deadlines come first, so places are found without looking at the sun.
-  book_previous(edit board, by_deadline, previous)
-  find_places(edit board, by_deadline, previous)
-  placed = by_deadline.filter(i => board.is_booked(i))
+  book_previous(edit board, by_priority, sharing.standing_runs(board, previous))
+  find_places(edit board, by_priority, previous)
+  placed = by_priority.filter(i => board.is_booked(i))
   follow_sun(edit board, sun, placed)
 
   // Moving tasks can open up room that the search for places missed.
-  left_out = waiting_for_room(board, by_deadline, previous)
-  settle(edit board, sun, placed + left_out)
+  kept = placed.map(index => Goal { index, shortfall: board.shortfall(index) })
+  settle(edit board, sun, kept + waiting_for_room(board, by_priority, previous))
 }
 
 // ## Meeting deadlines
 
 // Whether the list has each task that has any work.
 spec fn lists_all_work(board: Board, indexes: [Size]) -> Bool {
-  every i in 0..board.tasks.size { board.tasks[i].parts.is_empty() or indexes.has(i) }
+  every i in 0..board.tasks.size { left_by(board, i, []) == 0 or indexes.has(i) }
 }
 
 // The old plans go first, so that no task loses its place to another.
-fn book_previous(edit board: Board, by_deadline: [Size], previous: [List<Run>]) {
+fn book_previous(edit board: Board, by_priority: [Size], previous: [List<Run>]) {
   proved require is_blank(board) and previous.size == board.tasks.size
   claim same_problem(board, old board)
-  claim every i in by_deadline {
-    if can_stand(old board, previous, i) { has_place(board, i) }
+  claim every i in by_priority {
+    if can_stand(old board, previous, i) { board.plans[i] == previous[i] }
   }
 
-  for done, index in by_deadline {
+  for done, index in by_priority {
     // Only old plans are booked, so one that fitted beside all of them fits beside these.
     invariant is_part_of(board.plans, previous)
-    invariant every i in by_deadline[..done] {
-      if can_stand(old board, previous, i) { has_place(board, i) }
+    invariant every i in by_priority[..done] {
+      if can_stand(old board, previous, i) { board.plans[i] == previous[i] }
     }
 
     proof if index < previous.size {
@@ -91,24 +95,44 @@ proof fn part_draws_less(plans: [List<Run>], all: [List<Run>]) {
   claim every at: Int { planned_draw(plans, at) <= planned_draw(all, at) }
 }
 
-// The tasks that have no place but would fit by themselves. Those that have just lost one go first.
-fn waiting_for_room(board: Board, by_deadline: [Size], previous: [List<Run>]) -> List<Size> {
+// The work that has no place but would fit by itself. Work that has just lost its place goes first,
+// so a flexible task can have two goals: what it had, and then the rest.
+fn waiting_for_room(board: Board, by_priority: [Size], previous: [List<Run>]) -> List<Goal> {
   empty = board.emptied()
-  by_deadline
-    .filter(i => not board.is_booked(i) and placement.soonest(empty, board.tasks[i]) is not none)
-    .sorted_by(i => previous[i].is_empty())
+  var lost = List<Goal>(), never_placed = List<Goal>()
+  for index in by_priority {
+    (task, shortfall) = (board.tasks[index], board.shortfall(index))
+    if shortfall == 0 { continue }
+
+    alone = least_shortfall(empty, task)
+    before = max(task.shortfall(previous[index]), alone)
+    if before < shortfall { lost.push(Goal { index, shortfall: before }) }
+    if alone < min(before, shortfall) { never_placed.push(Goal { index, shortfall: alone }) }
+  }
+
+  lost + never_placed
 }
 
-fn find_places(edit board: Board, by_deadline: [Size], previous: [List<Run>]) {
-  proved require lists_all_work(board, by_deadline)
+fn least_shortfall(board: Board, task: Task) -> Int {
+  charge = task.charge else return task.shortfall(placement.soonest(board, task) else [])
+  max(charge.energy - charging.capacity(board, task, charge), 0)
+}
+
+fn find_places(edit board: Board, by_priority: [Size], previous: [List<Run>]) {
+  proved require lists_all_work(board, by_priority)
   claim keeps_places(old board, board)
 
-  unplaced = waiting_for_room(board, by_deadline, previous)
-  for index in unplaced {
-    if book_soonest(edit board, index) { continue }
+  goals = waiting_for_room(board, by_priority, previous)
+  for goal in goals {
+    if board.tasks[goal.index].is_flexible() {
+      _ = sharing.top_up(edit board, goal)
+      continue
+    }
 
-    var repacked = board.emptied(), search = Search { budget: search_budget / unplaced.size }
-    wanted = by_deadline.filter(i => i == index or board.is_booked(i))
+    if book_soonest(edit board, goal) { continue }
+
+    var repacked = board.emptied(), search = Search { budget: search_budget / goals.size }
+    wanted = by_priority.filter(i => i == goal.index or board.is_booked(i))
     if not pack(edit repacked, wanted, edit search) {
       search.may_jump.extend(wanted)
       if not pack(edit repacked, wanted, edit search) { continue }
@@ -131,7 +155,7 @@ fn pack(edit board: Board, indexes: [Size], edit search: Search) -> Bool {
   decreases indexes.size
   claim keeps_places(old board, board)
   claim if result {
-    every i in indexes { has_place(board, i) }
+    every i in indexes { unplaced(board, i) == 0 }
   }
 
   for at, next in indexes {
@@ -140,7 +164,7 @@ fn pack(edit board: Board, indexes: [Size], edit search: Search) -> Bool {
     search.budget -= 1
 
     // If it doesn't fit now, it won't once others have been booked.
-    if not book_soonest(edit board, next) {
+    if not book_soonest(edit board, Goal { index: next }) {
       search.may_jump.add(next)
       return false
     }
@@ -153,53 +177,83 @@ fn pack(edit board: Board, indexes: [Size], edit search: Search) -> Bool {
   indexes.is_empty()
 }
 
-fn book_soonest(edit board: Board, index: Size) -> Bool {
-  claim keeps_places(old board, board) and (not result or has_place(board, index))
+fn book_soonest(edit board: Board, goal: Goal) -> Bool {
+  claim keeps_places(old board, board)
+  claim if result { unplaced(board, goal.index) <= goal.shortfall }
 
-  found = placement.soonest(board, board.tasks[index]) else return false
-  board.book(index, found)
+  task = board.tasks[goal.index]
+  book_for(
+    edit board,
+    goal,
+    if task.charge is some(charge) {
+      charging.soonest(board, task, charge, charge.energy - goal.shortfall)
+    } else {
+      placement.soonest(board, task)
+    },
+  )
+}
+
+// Books the plan that was found, if it meets the goal.
+fn book_for(edit board: Board, goal: Goal, take found: List<Run>?) -> Bool {
+  claim keeps_places(old board, board)
+  claim if result { unplaced(board, goal.index) <= goal.shortfall }
+
+  runs = take found else return false
+  board.tasks[goal.index].shortfall(runs) <= goal.shortfall and board.book(goal.index, runs)
 }
 
 // ## Buying less from the grid
 
-fn follow_sun(edit board: Board, sun: [Watts], by_deadline: [Size]) {
+fn follow_sun(edit board: Board, sun: [Watts], by_priority: [Size]) {
   claim same_problem(board, old board)
-  claim every i in by_deadline {
-    if has_place(old board, i) { has_place(board, i) }
-  }
+  claim every i in by_priority { unplaced(board, i) <= unplaced(old board, i) }
 
   // The second pass lets the first tasks use the room that later ones left.
-  for _ in 0..2 { move_each_to_cheapest(edit board, sun, by_deadline) }
+  for _ in 0..2 { move_each_to_cheapest(edit board, sun, by_priority) }
 
   // Moving one task at a time can't make two trade places, so also try starting afresh.
-  largest_first = by_deadline.sorted_by(i => -board.tasks[i].parts.sum(part => part.sum()))
-  try_afresh(edit board, sun, by_deadline, :cheapest)
+  energies = board.plans.map(plan => runs.energy(plan))
+  largest_first = by_priority.sorted_by(i => -energies[i])
+  try_afresh(edit board, sun, by_priority, :cheapest)
   try_afresh(edit board, sun, largest_first, :cheapest)
-  try_afresh(edit board, sun, by_deadline, :soonest)
+  try_afresh(edit board, sun, by_priority, :soonest)
+
+  // Flexible tasks went last, but one that's due early may need sun that the others can do without.
+  by_deadline = by_priority.sorted_by(i => board.tasks[i].deadline)
+  if by_deadline != by_priority { try_afresh(edit board, sun, by_deadline, :cheapest) }
 }
 
 // Goes round the tasks until none can do better.
-fn settle(edit board: Board, sun: [Watts], indexes: [Size]) {
+fn settle(edit board: Board, sun: [Watts], goals: [Goal]) {
   claim keeps_places(old board, board)
 
   var settled = 0
-  for turn in 0..rounds_for(board, indexes) * indexes.size {
-    if settled == indexes.size { return }
-    settled = if improve(edit board, sun, indexes[turn % indexes.size]) { 1 } else { settled + 1 }
+  for turn in 0..rounds_for(board, goals) * goals.size {
+    if settled == goals.size { return }
+    settled = if improve(edit board, sun, goals[turn % goals.size]) { 1 } else { settled + 1 }
   }
 }
 
-// Returns whether the task got a place, lowered the score by moving, or is held longer at no cost.
-// Any other move is undone, since those could go round in a circle.
-fn improve(edit board: Board, sun: [Watts], index: Size) -> Bool {
+// Returns whether the task got more of its goal, lowered the score by moving, or is better timed at
+// no cost. Any other move is undone, since those could go round in a circle.
+fn improve(edit board: Board, sun: [Watts], goal: Goal) -> Bool {
   claim keeps_places(old board, board)
 
-  if not board.is_booked(index) { return book_cheapest(edit board, sun, index) }
+  (index, is_flexible) = (goal.index, board.tasks[goal.index].is_flexible())
+  if board.shortfall(index) > goal.shortfall {
+    if is_flexible { return sharing.top_up(edit board, goal) }
+    return book_cheapest(edit board, sun, goal)
+  }
 
   (before, to_beat) = (copy board.plans[index], score(board, sun))
   move_each_to_cheapest(edit board, sun, [index])
-  is_later = start_times(board.plans[index]) > start_times(before)
-  if is_later or score(board, sun) < to_beat { return true }
+  is_better_timed = if is_flexible {
+    board.plans[index] != before and score(board, sun) == to_beat
+  } else {
+    start_times(board.plans[index]) > start_times(before)
+  }
+
+  if is_better_timed or score(board, sun) < to_beat { return true }
 
   board.unbook(index)
   if not board.book(index, before) { panic("a task fits where it just was") }
@@ -208,9 +262,8 @@ fn improve(edit board: Board, sun: [Watts], index: Size) -> Bool {
 
 fn start_times(runs: [Run]) -> List<Int> { runs.map(run => run.start) }
 
-// A round tries each interval of each task's work in each interval of the board.
-fn rounds_for(board: Board, indexes: [Size]) -> Int {
-  work = board.load.size * indexes.sum(i => board.tasks[i].parts.sum(part => part.size))
+fn rounds_for(board: Board, goals: [Goal]) -> Int {
+  work = goals.sum(goal => sharing.work_to_move(board, goal.index))
   if work * max_rounds <= settle_budget { max_rounds } else { settle_budget / work }
 }
 
@@ -219,20 +272,19 @@ type FirstPlace = soonest | cheapest
 // Books the tasks again in this order, and keeps the result if they all fit and it's better.
 fn try_afresh(edit board: Board, sun: [Watts], order: [Size], first_place: FirstPlace) {
   claim same_problem(board, old board)
-  claim every i in order {
-    if has_place(old board, i) { has_place(board, i) }
-  }
+  claim every i in order { unplaced(board, i) <= unplaced(old board, i) }
 
   to_beat = score(board, sun)
   if to_beat == (0, 0) { return }
 
   var fresh = board.emptied()
   for done, index in order {
-    invariant every i in order[..done] { has_place(fresh, i) }
+    invariant every i in order[..done] { unplaced(fresh, i) <= unplaced(board, i) }
 
+    goal = Goal { index, shortfall: board.shortfall(index) }
     is_booked = match first_place {
-      :soonest => book_soonest(edit fresh, index)
-      :cheapest => book_cheapest(edit fresh, sun, index)
+      :soonest => book_soonest(edit fresh, goal)
+      :cheapest => book_cheapest(edit fresh, sun, goal)
     }
 
     if not is_booked { return }
@@ -246,23 +298,35 @@ fn move_each_to_cheapest(edit board: Board, sun: [Watts], indexes: [Size]) {
   claim keeps_places(old board, board)
 
   for index in indexes {
+    goal = Goal { index, shortfall: board.shortfall(index) }
     board.unbook(index)
-    if not book_cheapest(edit board, sun, index) { panic("a task fits where it just was") }
+    if not book_cheapest(edit board, sun, goal) { panic("a task fits where it just was") }
   }
 }
 
-fn book_cheapest(edit board: Board, sun: [Watts], index: Size) -> Bool {
-  claim keeps_places(old board, board) and (not result or has_place(board, index))
+fn book_cheapest(edit board: Board, sun: [Watts], goal: Goal) -> Bool {
+  claim keeps_places(old board, board)
+  claim if result { unplaced(board, goal.index) <= goal.shortfall }
 
-  found = placement.cheapest(board, sun, board.tasks[index]) else return false
-  board.book(index, found)
+  task = board.tasks[goal.index]
+  book_for(
+    edit board,
+    goal,
+    if task.charge is some(charge) {
+      charging.cheapest(board, sun, task, charge, charge.energy - goal.shortfall)
+    } else {
+      placement.cheapest(board, sun, task)
+    },
+  )
 }
 
 // How much of their margins the tasks use, and then what's bought from the grid. Lower is better.
 fn score(board: Board, sun: [Watts]) -> (Int, Int) {
   var margin_used = 0
   for i, task in board.tasks {
-    margin_used += board.plans[i].sum(run => placement.margin_used(run.end(), task.deadline))
+    // How a flexible task's last minutes are cut into runs doesn't make it any later.
+    counted = if task.is_flexible() { board.plans[i].last_items(1) } else { board.plans[i][..] }
+    margin_used += counted.sum(run => placement.margin_used(run.end(), task.deadline))
   }
 
   (margin_used, forecast.grid_energy(board.load, sun))

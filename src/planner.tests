@@ -1,6 +1,6 @@
 import random
-import ./board { Task }
-import ./units { Interval }
+import ./charges { Charge }
+import ./units { Interval, Profile }
 
 const limit = 10
 
@@ -216,4 +216,68 @@ test "no task is left out of a plan that has room for it" {
   for i, task in tasks {
     expect board.is_booked(i) or placement.soonest(board, task) is none
   }
+}
+
+// ## Flexible tasks
+
+fn flexible(energy: Int, least: Watts, most: Watts, deadline: Interval) -> Task {
+  Task { parts: [], earliest: 0, deadline, charge: Charge { energy, least, most } }
+}
+
+// Plans the tasks, of which the first few had these plans before.
+fn replanned(
+  tasks: [Task],
+  previous: [List<Run>],
+  power: Watts = limit,
+  sun: [Watts] = [],
+) -> Board {
+  var board = Board(power, 0, [0; 30], tasks)
+  old_plans = List.filled_by(tasks.size, i => previous.get(i) else List<Run>())
+  plan(edit board, List.filled_by(30, i => sun.get(i) else 0), old_plans)
+  board
+}
+
+fn shortfalls(board: Board) -> List<Int> {
+  List.filled_by(board.tasks.size, i => board.shortfall(i))
+}
+
+fn run_at(start: Interval, profile: Profile) -> Run { Run { start, profile } }
+
+test "a flexible task comes after the others, though it's due first, and gets what's left" {
+  board = replanned([flexible(30, 2, 10, 3), steady(6, 4, 4)], [])
+  expect board.plans == [[run_at(0, [4, 4, 4])], [run_at(0, [6, 6, 6, 6])]]
+}
+
+test "of two flexible tasks, the one that's due first gets its energy first" {
+  expect shortfalls(replanned([flexible(30, 2, 10, 4), flexible(25, 2, 10, 3)], [])) == [15, 0]
+}
+
+test "a flexible task keeps its energy from a newer task, even if it's short" {
+  board = replanned([flexible(50, 2, 10, 3), steady(6, 3, 3)], [[run_at(0, [10, 10, 10])]])
+  expect shortfalls(board) == [20, 1]
+}
+
+test "energy that missed its start goes before a new task, and energy that had no place after" {
+  previous: List<List<Run>> = [[run_at(-1, [5, 5]), run_at(1, [5, 5])]]
+  expect shortfalls(replanned([flexible(40, 2, 10, 3), steady(4, 3, 3)], previous)) == [10, 1]
+  expect shortfalls(replanned([flexible(40, 2, 10, 3), steady(10, 1, 3)], previous)) == [20, 0]
+}
+
+test "under a lower limit, a flexible task keeps the runs that still fit, and yields the others" {
+  tasks = [flexible(8, 4, 10, 3), steady(4, 1, 1), steady(4, 1, 2), steady(4, 1, 3)]
+  four: List<Run> = [run_at(0, [4])]
+  board = replanned(tasks, [[run_at(0, [4]), run_at(2, [4])], four, four, four], power: 6)
+  expect shortfalls(board) == [2, 0, 0, 1]
+}
+
+test "a flexible task leaves the sun that another needs whole, and takes the rest" {
+  sun: List<Watts> = [0, 8, 8, 4, 4, 4, 4]
+  board = replanned([flexible(16, 2, 10, 20), steady(8, 2, 21)], [[run_at(1, [8, 8])]], sun: sun)
+  expect board.load[..7] == [0, 8, 8, 4, 4, 4, 4]
+}
+
+test "a flexible task that's due early gets the morning's sun" {
+  sun: List<Watts> = [0, 9, 9, 0, 0, 0, 0, 0, 0, 0, 9, 9, 9, 9]
+  board = replanned([steady(9, 3, 20), steady(9, 1, 20), flexible(18, 2, 10, 8)], [], sun: sun)
+  expect board.plans[2] == [run_at(1, [9, 9])]
 }
