@@ -11,7 +11,7 @@ pub fn allows(caller: Str, request: Request) -> Bool {
   claim if caller != "controller" {
     result == match request {
       :query(:plan(name)) => name == caller
-      :command(:queue(name, _, _, _) | :set_deadline(name, _) | :cancel(name)) => name == caller
+      :command(:queue(name, _, _) | :set_deadline(name, _) | :cancel(name)) => name == caller
       :command(:ask(name) | :confirm_start(name, _) | :complete(name)) => name == caller
       else => false
     }
@@ -24,7 +24,7 @@ fn job_named_in(request: Request) -> Name? {
   match request {
     :query(:limit | :jobs | :report) | :command(:set_limit(_) | :forecast(_, _)) => none
     :query(:plan(name)) => name
-    :command(:queue(name, _, _, _) | :set_deadline(name, _) | :cancel(name)) => name
+    :command(:queue(name, _, _) | :set_deadline(name, _) | :cancel(name)) => name
     :command(:ask(name) | :confirm_start(name, _) | :complete(name)) => name
   }
 }

@@ -1,15 +1,15 @@
 // What the plan is expected to use, from the start of the current interval on.
 import ./forecast { sun_at }
 import ./household { Household }
-import ./jobs { Job }
+import ./jobs { Job, missing_energy }
 import ./runs { Run, total_draw }
 import ./schedule { total_load }
-import ./units { horizon, interval_minutes }
+import ./units { horizon, watt_hours }
 
 pub data Report {
   grid_wh: Int,
   solar_wh: Int,
-  unfit_jobs: Size,  // Their remaining work isn't in the plan, so it isn't in the other numbers.
+  unfit_jobs: Size,  // The work that they have no place for isn't in the other numbers.
 }
 
 // What the runs draw in the current interval and the week after it, in watt-intervals.
@@ -29,7 +29,9 @@ pub fn report(home: Household) -> Report {
   // A watt-hour is twelve watt-intervals.
   claim result.grid_wh == energy_bought(home).ceil_div(12)
   claim result.grid_wh + result.solar_wh == energy_used(home).ceil_div(12)
-  claim result.unfit_jobs == home.jobs.count(job => job.plan.size == 0 and job.parts.size > 0)
+  claim result.unfit_jobs == home.jobs.count(job => {
+    (job.plan.size == 0 and job.parts.size > 0) or missing_energy(job) > 0
+  })
 
   // It never says that nothing is bought while something is, or gives an amount below zero.
   claim result.grid_wh > 0 or every i in 0..=horizon {
@@ -53,8 +55,3 @@ fn all_runs(queue: [Job]) -> List<Run> {
 
   queue.flat_map(job => job.released() + job.plan)
 }
-
-// This rounds up, so that 0 means that nothing at all is bought.
-fn watt_hours(watt_intervals: Int) -> Int { (watt_intervals * interval_minutes).ceil_div(60) }
-
-expect [0, 1, 12, 13].map(n => watt_hours(n)) == [0, 1, 1, 2]

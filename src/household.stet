@@ -2,8 +2,8 @@
 import server/store
 import ./forecast { Forecast, is_updated }
 import ./jobs {
-  carries_on, has_missed_start, is_as_queued, is_confirmed, is_in_time, is_placed, is_up_to_date,
-  Job, may_draw, Mode, released_in_time, Status, was_given,
+  carries_on, has_missed_start, is_as_queued, is_confirmed, is_in_time, is_up_to_date,
+  is_well_charged, Job, keeps_place, may_draw, released_in_time, Status, was_given, Work,
 }
 import ./rejection { Rejection }
 import ./runs { Run }
@@ -11,7 +11,7 @@ import ./schedule {
   all_can_follow, is_prompt, is_within, keeps_places, leaves_room, Now, same_but_for_plans,
   total_load, total_released,
 }
-import ./units { horizon, Interval, Name, Profile, Watts }
+import ./units { horizon, Interval, Name, Watts }
 
 const max_jobs = 100
 
@@ -54,9 +54,10 @@ pub type Household {
 
 pub Household is store.Row
 
-// No run ends late, each plan can still be followed, and no two jobs share a name.
+// No run ends late or is wrong for its charger, each plan can still be followed, and no two jobs
+// share a name.
 pub spec fn is_sound(home: Household) -> Bool {
-  (every job in home.jobs { is_in_time(job) })
+  (every job in home.jobs { is_in_time(job) and is_well_charged(job) })
     and all_can_follow(home.jobs, home.limit, home.now.interval)
     and is_prompt(home.now)
     and has_unique_names(home.jobs)
@@ -115,8 +116,7 @@ pub fn Household.advance(edit self, moment: Moment) {
   // far that its place is more than a week ahead.
   claim if is_sound(old self) {
     every i, job in old @jobs {
-      not is_placed(job)
-        or is_placed(@jobs[i])
+      keeps_place(job, @jobs[i])
         or has_missed_start(job, @now.interval)
         or (@now.interval < old @now.interval
           and any run in job.plan { run.start + run.profile.size > @now.interval + 1 + horizon })
@@ -147,8 +147,7 @@ pub fn Household.set_limit(edit self, limit: Watts) {
   // A job loses its place only to a lower limit, and only if the plan is over that where it runs.
   claim if is_sound(old self) {
     every i, job in old @jobs {
-      not is_placed(job)
-        or is_placed(@jobs[i])
+      keeps_place(job, @jobs[i])
         or (limit < old @limit and not leaves_room(old @jobs, job.plan, limit))
     }
   }
@@ -177,12 +176,12 @@ pub fn Household.update_forecast(edit self, start: Interval, profile: [Watts]) {
 
 // ## The queue
 
-pub fn Household.queue(edit self, name: Name, deadline: Interval, mode: Mode, profile: Profile) {
+pub fn Household.queue(edit self, name: Name, deadline: Interval, work: Work) {
   // A job is taken whether or not it fits.
   claim succeeds == (old @jobs.size < 100 and not (old @jobs).any(job => job.name == name))
   claim if succeeds {
     @jobs.last() is some(job)
-      and is_as_queued(job, name, deadline, mode, profile)
+      and is_as_queued(job, name, deadline, work)
       and same_but_for_plans(old @jobs, @jobs[..@jobs.size - 1])
   } else {
     identical(self, old self)
@@ -191,7 +190,7 @@ pub fn Household.queue(edit self, name: Name, deadline: Interval, mode: Mode, pr
   if @jobs.any(job => job.name == name) { fail Rejection.already_queued }
   if @jobs.size >= max_jobs { fail Rejection.queue_full }
 
-  @jobs.push(Job(name, deadline, mode, profile))
+  @jobs.push(Job(name, deadline, work))
   schedule.replan(edit @jobs, @limit, @forecast, @now)
 }
 
@@ -208,8 +207,7 @@ pub fn Household.set_deadline(edit self, name: Name, deadline: Interval) {
   // Only that job can lose its place, and only if its place is now too late.
   claim if is_sound(old self) {
     every i, job in old @jobs {
-      not is_placed(job)
-        or is_placed(@jobs[i])
+      keeps_place(job, @jobs[i])
         or (job.name == name and any run in job.plan { run.start + run.profile.size > deadline })
     }
   }

@@ -2,6 +2,8 @@
 // told to draw, and the rules are checked against that record, and not against the server's plan.
 import random
 import ./energy
+import ./jobs { Mode }
+import ./units { Profile }
 
 const deadline_range = 24  // A job is due less than this many intervals after that's decided.
 
@@ -122,7 +124,7 @@ fn Morning.forget_promises(edit self) {
 
 fn Morning.queue_job(edit self, name: Name) {
   added = random_appliance(edit @rng, name, @now())
-  @home.queue(added.name, added.deadline, added.mode, added.profile)
+  @home.queue(added.name, added.deadline, :fixed(added.mode, added.profile))
   @appliances.push(added)
 }
 

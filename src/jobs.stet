@@ -1,8 +1,9 @@
 // One appliance's job. Each of its runs is first planned, then offered to the appliance when that
 // calls in, and then confirmed as started. An offered or started run is said to be released.
-import ./board { does_work }
+import ./board { does_work, left_out }
+import ./charges { Charge, is_steady }
 import ./rejection { Rejection }
-import ./runs { Run, total_draw }
+import ./runs { energy_of, Run, total_draw }
 import ./units { horizon, Interval, interval_minutes, Name, Profile, Watts }
 
 // The longest job, in intervals. It's two days, which is a slow charge of a large car.
@@ -13,28 +14,44 @@ const pausable_part_length = 15 / interval_minutes
 
 pub type Mode = continuous | pausable
 
+// What a job is queued to do.
+pub type Work = fixed(mode: Mode, profile: Profile) | flexible(Charge)
+
 pub data Job {
   name: Name,
   deadline: Interval,         // The job has to end by the start of this interval.
   parts: List<Profile>,       // The work that hasn't been released yet, cut wherever it may pause.
-  plan: List<Run> = [],       // A run for each part, or none at all if they don't fit.
+  plan: List<Run> = [],       // A run for each part or for none, or as much of the charge as fits.
   offer: Run? = none,         // The appliance has permission for this, and hasn't confirmed it yet.
   started: List<Run> = [],    // Even those that are over, since the clock may turn out to be wrong.
   has_started: Bool = false,  // Older saved jobs have this, though their ended runs are gone.
+  charge: Charge? = none,     // A flexible job's unreleased energy, which it has in place of parts.
 }
 
-pub fn Job.new(name: Name, deadline: Interval, mode: Mode, profile: Profile) -> Job {
-  claim is_as_queued(result, name, deadline, mode, profile) and result.plan.is_empty()
+pub fn Job.new(name: Name, deadline: Interval, work: Work) -> Job {
+  claim is_as_queued(result, name, deadline, work) and result.plan.is_empty()
 
-  parts: List<Profile> = match mode {
-    :continuous => [profile]
-    :pausable => profile.chunks(pausable_part_length).map(chunk => copy chunk)
+  parts: List<Profile> = match work {
+    :fixed(:continuous, profile) => [profile]
+    :fixed(:pausable, profile) => profile.chunks(pausable_part_length).map(chunk => copy chunk)
+    :flexible(charge) => return Job { name, deadline, parts: [], charge }
   }
 
   Job { name, deadline, parts }
 }
 
-pub fn Job.is_unfit(self) -> Bool { @plan.is_empty() and not @parts.is_empty() }
+// Whether any of its work has no place.
+pub fn Job.is_unfit(self) -> Bool {
+  (@plan.is_empty() and not @parts.is_empty()) or @short_wh() > 0
+}
+
+// The energy that a flexible job has no place for. It's 0 for any other job.
+pub fn Job.short_wh(self) -> Int {
+  claim result == missing_energy(self).ceil_div(12)
+
+  charge = @charge else return 0
+  units.watt_hours(max(charge.energy - runs.energy(@plan), 0))
+}
 
 pub fn Job.is_due(self, now: Interval) -> Bool { @plan.first()?.start == now + 1 }
 
@@ -62,8 +79,14 @@ pub fn Job.ask(edit self, now: Interval) -> Run? {
   claim every at: Int { job_draw(self, at) == job_draw(old self, at) }
 
   if @offer is none and @is_due(now) {
-    @offer = @plan.remove(0)
-    _ = @parts.remove(0)
+    next = @plan.remove(0)
+    if edit @charge is some(charge) {
+      charge.energy -= next.profile.sum()
+    } else {
+      _ = @parts.remove(0)
+    }
+
+    @offer = next
   }
 
   run = try @offer
@@ -93,7 +116,12 @@ pub fn Job.advance(edit self, now: Interval) {
 
   if @offer is some(run) and run.start < now {
     // The run goes back in the plan, so that the next replan sees that this job had a place.
-    @parts.insert(0, run.profile)
+    if edit @charge is some(charge) {
+      charge.energy += run.profile.sum()
+    } else {
+      @parts.insert(0, run.profile)
+    }
+
     @plan.insert(0, run)
     @offer = none
   }
@@ -115,10 +143,10 @@ pub type Status =
   | unfit(Obstacle)
 
 pub fn Job.status(self, limit: Watts, now: Interval, earliest_start: Interval) -> Status {
-  // Work that has no place is always reported.
-  claim (result is :unfit(_)) == (@plan.size == 0 and @parts.size > 0)
+  // A job that has work left and no plan is always reported.
+  claim (result is :unfit(_)) == (@plan.size == 0 and (@parts.size > 0 or missing_energy(self) > 0))
 
-  if @is_unfit() { return :unfit(@obstacle(limit, earliest_start)) }
+  if @plan.is_empty() and @is_unfit() { return :unfit(@obstacle(limit, earliest_start)) }
   if @offer is some(run) { return :offered(run.start) }
   if @under_way(now).last() is some(run) { return :running(run.end()) }
 
@@ -127,6 +155,11 @@ pub fn Job.status(self, limit: Watts, now: Interval, earliest_start: Interval) -
 }
 
 fn Job.obstacle(self, limit: Watts, earliest_start: Interval) -> Obstacle {
+  if @charge is some(charge) {
+    if charge.least > limit { return :too_much_power }
+    return if @free_from(earliest_start) >= @deadline { :too_little_time } else { :no_room }
+  }
+
   if @parts.any(part => part.any(watts => watts > limit)) { return :too_much_power }
 
   soonest_end = @free_from(earliest_start) + @parts.sum(part => part.size)
@@ -152,8 +185,30 @@ pub spec fn was_given(job: Job, start: Interval, now: Int) -> Bool {
     or any run in job.started { run.start == start and run.start + run.profile.size > now }
 }
 
-// Whether the job has a planned run for each part that it has left, and so isn't unfit.
-pub spec fn is_placed(job: Job) -> Bool { job.plan.size == job.parts.size }
+// The watt-intervals that a flexible job has no place for.
+pub spec fn missing_energy(job: Job) -> Int {
+  if job.charge is some(charge) { max(charge.energy - energy_of(job.plan), 0) } else { 0 }
+}
+
+// The watt-intervals that a flexible job asked for: those it has confirmed, those on offer, and
+// those that haven't been released. Nothing changes this total.
+pub spec fn asked_energy(job: Job) -> Int {
+  charge = job.charge else return 0
+  energy_of(job.started) + offered_energy(job) + charge.energy
+}
+
+pub spec fn offered_energy(job: Job) -> Int {
+  if job.offer is some(run) { run.profile.sum() } else { 0 }
+}
+
+// Whether a flexible job's released runs suit its charger, and aren't needlessly over its energy.
+pub spec fn is_well_charged(job: Job) -> Bool {
+  charge = job.charge else return true
+  job.parts.is_empty()
+    and charge.energy + charge.least > 0
+    and (every run in job.started { is_steady(run, charge) })
+    and if job.offer is some(run) { is_steady(run, charge) } else { true }
+}
 
 // Whether all of the job's released runs end by the start of that interval.
 pub spec fn is_free_by(job: Job, at: Int) -> Bool {
@@ -163,9 +218,9 @@ pub spec fn is_free_by(job: Job, at: Int) -> Bool {
 
 pub spec fn released_in_time(job: Job) -> Bool { is_free_by(job, job.deadline) }
 
-// Whether the job's plan, if it has one, does all of its remaining work, and no run of it is late.
+// Whether the job's plan, if it has one, does its remaining work, and no run of it is late.
 pub spec fn is_in_time(job: Job) -> Bool {
-  (job.plan.is_empty() or does_work(job.plan, job.parts, none, job.deadline))
+  (job.plan.is_empty() or does_work(job.plan, job.parts, job.charge, job.deadline))
     and released_in_time(job)
 }
 
@@ -189,16 +244,13 @@ pub spec fn has_missed_start(job: Job, now: Int) -> Bool {
 }
 
 // Whether the job has just this work to do, and has done none of it.
-pub spec fn is_as_queued(
-  job: Job,
-  name: Name,
-  deadline: Interval,
-  mode: Mode,
-  profile: Profile,
-) -> Bool {
+pub spec fn is_as_queued(job: Job, name: Name, deadline: Interval, work: Work) -> Bool {
   job.name == name
     and job.deadline == deadline
-    and is_cut_from(job.parts, mode, profile)
+    and match work {
+      :fixed(mode, profile) => is_cut_from(job.parts, mode, profile) and job.charge is none
+      :flexible(charge) => job.parts.is_empty() and job.charge == charge
+    }
     and job.offer is none
     and job.started.is_empty()
     and not job.has_started
@@ -224,6 +276,12 @@ pub spec fn carries_on(before: Job, after: Job, now: Int) -> Bool {
     and (keeps_work(before, after) or confirms_offer(before, after))
 }
 
+// Whether a job that had a place still has one, and a flexible job is no shorter of energy.
+pub spec fn keeps_place(before: Job, after: Job) -> Bool {
+  left_out(after.plan, after.parts, after.charge)
+    <= left_out(before.plan, before.parts, before.charge)
+}
+
 // A started run stays, whatever the clock says.
 spec fn keeps_started(before: Job, after: Job) -> Bool {
   every run in before.started { after.started.has(run) }
@@ -234,11 +292,19 @@ spec fn keeps_offer(before: Job, after: Job, now: Int) -> Bool {
   before.offer is not some(run) or after.offer == run or after.started.has(run) or run.start < now
 }
 
-// Nothing has been started, and the same parts are still to be started, in the same order.
+// Nothing has been started, and the same parts are still to be started, in the same order. For a
+// flexible job it's the same energy, at the same powers.
 spec fn keeps_work(before: Job, after: Job) -> Bool {
-  unstarted(after) == unstarted(before)
+  after.started == before.started
     and after.has_started == before.has_started
-    and every run in after.started { before.started.has(run) }
+    and if before.charge is some(was) {
+      after.charge is some(charge)
+        and charge.least == was.least
+        and charge.most == was.most
+        and charge.energy + offered_energy(after) == was.energy + offered_energy(before)
+    } else {
+      after.charge is none and unstarted(after) == unstarted(before)
+    }
 }
 
 spec fn unstarted(job: Job) -> [Profile] {
@@ -265,5 +331,8 @@ pub spec fn has_advanced(before: Job, after: Job, now: Int) -> Bool {
     and keeps_started(before, after)
     and keeps_work(before, after)
     and after.offer == if before.offer is some(run) and run.start >= now { run } else { none }
-    and (after.offer != before.offer or (after.plan == before.plan and after.parts == before.parts))
+    and (after.offer != before.offer
+      or (after.plan == before.plan
+        and after.parts == before.parts
+        and after.charge == before.charge))
 }

@@ -1,8 +1,11 @@
 // Parses a line into a request. README.md lists the commands.
 import time
-import ./jobs { Mode }
+import ./charges { Charge }
+import ./jobs { Mode, Work }
 import ./rejection { Rejection }
-import ./units { horizon, Interval, interval_minutes, Name, Profile, Watts }
+import ./units { horizon, Interval, interval_minutes, intervals_per_hour, Name, Profile, Watts }
+
+const max_watt_hours = 1_000_000
 
 pub type Request = query(Query) | command(Command)
 
@@ -11,7 +14,7 @@ pub type Query = limit | jobs | plan(Name) | report
 pub type Command =
   | set_limit(Watts)
   | forecast(start: Interval, profile: Profile)
-  | queue(name: Name, deadline: Interval, mode: Mode, profile: Profile)
+  | queue(name: Name, deadline: Interval, work: Work)
   | set_deadline(name: Name, deadline: Interval)
   | cancel(Name)
   | ask(Name)
@@ -26,14 +29,8 @@ pub fn parse(line: [u8]) -> Request {
     ["LIMIT", watts] => :command(:set_limit(parse_watts(watts)))
     ["FORECAST", start, ..] =>
       :command(:forecast(parse_interval_start(start), parse_profile(words[2..], horizon)))
-    ["QUEUE", name, deadline, mode, ..] => :command(
-      :queue(
-        parse_name(name),
-        parse_deadline(deadline),
-        parse_mode(mode),
-        parse_profile(words[4..], jobs.max_length),
-      )
-    )
+    ["QUEUE", name, deadline, mode, ..] =>
+      :command(:queue(parse_name(name), parse_deadline(deadline), parse_work(mode, words[4..])))
     ["DEADLINE", name, deadline] =>
       :command(:set_deadline(parse_name(name), parse_deadline(deadline)))
     ["CANCEL", name] => :command(:cancel(parse_name(name)))
@@ -55,6 +52,24 @@ fn is_command(word: Str) -> Bool {
 }
 
 fn parse_name(word: Str) -> Name { Name.of(word) else fail Rejection.bad_name }
+
+fn parse_work(mode: Str, values: [Str]) -> Work {
+  if mode == "flexible" { return :flexible(parse_charge(values)) }
+  :fixed(parse_mode(mode), parse_profile(values, jobs.max_length))
+}
+
+fn parse_charge(values: [Str]) -> Charge {
+  [energy_word, least_word, most_word] = values else fail Rejection.bad_arguments
+  watt_hours = energy_word.parse_digits(10) else fail Rejection.bad_energy
+  if not (1 <= watt_hours <= max_watt_hours) { fail Rejection.bad_energy }
+
+  (least, most) = (parse_watts(least_word), parse_watts(most_word))
+  if not (1 <= least <= most) { fail Rejection.bad_watts }
+
+  energy = watt_hours * intervals_per_hour
+  if energy > most * jobs.max_length { fail Rejection.too_long }
+  Charge { energy, least, most }
+}
 
 fn parse_mode(word: Str) -> Mode { Mode.from_name(word) else fail Rejection.bad_arguments }
 

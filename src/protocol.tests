@@ -17,7 +17,7 @@ expect parse("FORECAST 1970-01-01T01:00:00Z 1x10080 1x5") fails :too_long
 expect parse("FORECAST 1970-01-01T01:00:00Z 1x5 1x9223372036854775805") fails :too_long
 
 expect parse("QUEUE car 1970-01-01T01:04:59Z pausable 7x5")
-  == :command(:queue("car", 12, :pausable, [7]))
+  == :command(:queue("car", 12, :fixed(:pausable, [7])))
 
 type StepLength = Int where 1 <= it <= 12
 type Steps = List<(Watts, StepLength)> where it.size < 48  // With one more, they can last two days.
@@ -29,7 +29,7 @@ test "a job is read as it was sent" (mode: Mode, first: (Watts, StepLength), mor
     for _ in 0..length { profile.push(watts) }
   }
 
-  expect parse(line) == :command(:queue("car", 12, mode, profile))
+  expect parse(line) == :command(:queue("car", 12, :fixed(mode, profile)))
 }
 
 expect parse([0xff]) fails :unknown_command
@@ -38,3 +38,30 @@ expect parse("QUEUE car 1970-01-01T01:00:00Z sometimes 7x5") fails :bad_argument
 expect parse("QUEUE car 1970-01-01T01:00:00Z pausable") fails :bad_arguments
 expect parse("QUEUE car 1970-01-01T01:00:00Z pausable 7x2885") fails :too_long
 expect parse("CANCEL") fails :bad_arguments
+
+fn parse_flexible(values: Str) -> Request {
+  parse("QUEUE car 1970-01-01T01:00:00Z flexible {values}")
+}
+
+expect parse_flexible("9000 1400 7200")
+  == :command(:queue("car", 12, :flexible(Charge { energy: 108_000, least: 1400, most: 7200 })))
+
+test "a flexible job may ask for anything up to the limits" {
+  expect parse_flexible(each("1 1 1", "48000 1000 1000", "1000000 1000000 1000000")) is :command(_)
+}
+
+test "a flexible job is refused for the first thing that's wrong with it" {
+  for values in ["", "9000 1400", "0 0", "9000 1400 7200 1", "2000x30"] {
+    expect parse_flexible(values) fails :bad_arguments
+  }
+
+  for energy in ["0", "1000001", "-1", "+1", "1.5", "99999999999999999999"] {
+    expect parse_flexible("{energy} {each("1400 7200", "0 x")}") fails :bad_energy
+  }
+
+  for powers in ["0 7200", "0 0", "7200 1400", "2 1", "x 1", "1 -1", "1 1000001"] {
+    expect parse_flexible("9000 {powers}") fails :bad_watts
+  }
+
+  expect parse_flexible("48001 1000 1000") fails :too_long
+}

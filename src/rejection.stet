@@ -4,9 +4,10 @@ pub type Rejection =
   | forbidden      // An appliance may act only on its own job.
   | bad_arguments  // There are too many or too few, or a keyword is wrong.
   | bad_watts
+  | bad_energy
   | bad_time  // It isn't RFC 3339, or it's a start that falls partway through an interval.
   | bad_step  // It isn't WATTSxMINUTES, for a whole number of intervals.
-  | too_long  // The steps add up to more time than is allowed.
+  | too_long  // The steps, or the energy at its most power, take more time than is allowed.
   | too_far   // The forecast reaches past the horizon.
   | bad_name
   | no_such_job

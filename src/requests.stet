@@ -3,7 +3,7 @@ import time
 import ./access
 import ./energy
 import ./household { Household, is_sound }
-import ./jobs { is_placed, Job }
+import ./jobs { Job, keeps_place }
 import ./protocol { Command, Query }
 import ./runs { Run }
 import ./units { Interval }
@@ -22,7 +22,7 @@ spec fn leaves_others_alone(before: Household, after: Household, caller: Text) -
 }
 
 spec fn is_kept(before: Job, after: Job) -> Bool {
-  after == Job { ..before, plan: after.plan } and (is_placed(after) or not is_placed(before))
+  after == Job { ..before, plan: after.plan } and keeps_place(before, after)
 }
 
 pub fn run(edit home: Household, command: Command) -> Text {
@@ -34,9 +34,8 @@ pub fn run(edit home: Household, command: Command) -> Text {
       Household.set_limit(_, limit) called and succeeds == (Household.set_limit returned _)
     :forecast(start, profile) => Household.update_forecast(_, start, profile) called
       and succeeds == (Household.update_forecast returned _)
-    :queue(name, deadline, mode, profile) => Household.queue(
-      _, name, deadline, mode, profile,
-    ) called and succeeds == (Household.queue returned _)
+    :queue(name, deadline, work) =>
+      Household.queue(_, name, deadline, work) called and succeeds == (Household.queue returned _)
     :set_deadline(name, deadline) => Household.set_deadline(_, name, deadline) called
       and succeeds == (Household.set_deadline returned _)
     :cancel(name) => Household.cancel(_, name) called and succeeds == (Household.cancel returned _)
@@ -63,8 +62,8 @@ pub fn run(edit home: Household, command: Command) -> Text {
       home.update_forecast(start, profile)
       "OK"
     }
-    :queue(name, deadline, mode, profile) => {
-      home.queue(name, deadline, mode, profile)
+    :queue(name, deadline, work) => {
+      home.queue(name, deadline, work)
       "OK {status_text(home, home.job(name))}"
     }
     :set_deadline(name, deadline) => {
@@ -77,7 +76,7 @@ pub fn run(edit home: Household, command: Command) -> Text {
     }
     :ask(name) => {
       offer = home.ask(name) else return "OK {status_text(home, home.job(name))}"
-      "OK go {run_text(offer)}"
+      "OK go {run_text(home.job(name), offer)}"
     }
     :confirm_start(name, start) => {
       home.confirm_start(name, start)
@@ -114,13 +113,13 @@ fn job_text(home: Household, job: Job) -> Text {
 }
 
 fn plan_lines(job: Job, now: Interval) -> List<Text> {
-  var lines = job.under_way(now).map(run => "started {run_text(run)}")
-  if job.offer is some(run) { lines.push("offered {run_text(run)}") }
-  lines + job.plan.map(run => "planned {run_text(run)}")
+  var lines = job.under_way(now).map(run => "started {run_text(job, run)}")
+  if job.offer is some(run) { lines.push("offered {run_text(job, run)}") }
+  lines + job.plan.map(run => "planned {run_text(job, run)}")
 }
 
 fn status_text(home: Household, job: Job) -> Text {
-  match home.status(job) {
+  status: Text = match home.status(job) {
     :waiting(start) => "waiting {time_text(start)}"
     :offered(start) => "offered {time_text(start)}"
     :running(end) => "running {time_text(end)}"
@@ -128,8 +127,14 @@ fn status_text(home: Household, job: Job) -> Text {
     :finishing => "finishing"
     :unfit(obstacle) => "unfit {obstacle.name}"
   }
+
+  short_wh = job.short_wh()
+  if short_wh > 0 { "{status} short_wh={short_wh}" } else { status }
 }
 
-fn run_text(run: Run) -> Text { "{time_text(run.start)} {time_text(run.end())}" }
+fn run_text(job: Job, run: Run) -> Text {
+  span = "{time_text(run.start)} {time_text(run.end())}"
+  if job.charge is none { span } else { "{span} {run.profile[0]}" }
+}
 
 fn time_text(interval: Interval) -> Text { time.Timestamp.of(units.start_of(interval)).text() }

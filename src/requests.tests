@@ -329,3 +329,91 @@ test "jobs that run together don't count the same sun twice" {
   expect home.at("10:55", "QUEUE heater 12:00 continuous 2000x60") == "OK waiting 11:00"
   expect home.at("10:55", "REPORT") == "OK grid_wh=1000 solar_wh=3000 unfit=0"
 }
+
+// ## Flexible jobs
+
+// It's 08:00, the limit is 9 kW, and this much sun is spare from 10:00 to 14:00.
+fn home_with_sun(watts: Int) -> Household {
+  var home = Household()
+  expect home.at("08:00", "LIMIT 9000") == "OK"
+  expect home.at("08:00", "FORECAST 10:00 {watts}x240") == "OK"
+  home
+}
+
+// The lines for this many runs of 15 minutes, from that hour on.
+fn quarters(hour: Int, count: Size, watts: Int) -> Text {
+  times = List.filled_by(count + 1, n => "{(hour + n / 4).zero_pad(2)}:{(n % 4 * 15).zero_pad(2)}")
+  List.filled_by(count, n => "planned {times[n]} {times[n + 1]} {watts}").join("\n")
+}
+
+test "a flexible job takes the first sun, at the sun's power" {
+  var home = home_with_sun(3000)
+  expect home.at("08:00", "QUEUE car 18:00 flexible 9000 1400 7200") == "OK waiting 10:00"
+  expect home.at("08:00", "PLAN car") == "OK 12\n{quarters(10, 12, 3000)}"
+  expect home.at("08:00", "REPORT") == "OK grid_wh=0 solar_wh=9000 unfit=0"
+}
+
+test "a flexible job buys the rest as late as it can" {
+  var home = home_with_sun(3000)
+  expect home.at("08:00", "QUEUE car 18:00 flexible 15000 1400 7200") == "OK waiting 10:00"
+  expect home.at("08:00", "PLAN car")
+    == "OK 18\n{quarters(10, 16, 3000)}\nplanned 17:20 17:35 7200\nplanned 17:35 17:45 7200"
+  expect home.at("08:00", "REPORT") == "OK grid_wh=3000 solar_wh=12000 unfit=0"
+}
+
+test "a flexible job draws its least in sun that's weaker than that" {
+  var home = home_with_sun(1000)
+  expect home.at("08:00", "QUEUE car 18:00 flexible 2800 1400 7200") == "OK waiting 12:00"
+  expect home.at("08:00", "PLAN car") == "OK 8\n{quarters(12, 8, 1400)}"
+  expect home.at("08:00", "REPORT") == "OK grid_wh=800 solar_wh=2000 unfit=0"
+}
+
+test "a flexible job that needs very little gets one run at its least, and then finishes" {
+  var home = home_with_sun(0)
+  expect home.at("08:00", "QUEUE car 18:00 flexible 100 1400 7200") == "OK waiting 17:40"
+  expect home.at("08:00", "PLAN car") == "OK 1\nplanned 17:40 17:45 1400"
+  expect home.at("17:35", "ASK car") == "OK go 17:40 17:45 1400"
+  expect home.at("17:35", "STARTED car 17:40") == "OK"
+  expect home.at("17:45", "ASK car") == "OK finishing"
+  expect home.at("17:45", "DONE car") == "OK"
+}
+
+test "a flexible job that's short of time gets what there is, and is reported" {
+  var home = home_with_sun(0)
+  expect home.at("23:00", "QUEUE car 2027-06-02T07:00:00Z flexible 57600 1400 7200")
+    == "OK waiting 23:05 short_wh=600"
+  expect home.at("23:00", "REPORT") == "OK grid_wh=57000 solar_wh=0 unfit=1"
+  expect home.at("23:00", "ASK car") == "OK go 23:05 23:20 7200"
+  expect home.at("23:00", "JOBS") == "OK 1\ncar 2027-06-02T07:00 offered 23:05 short_wh=600"
+  expect home.at("23:00", "DEADLINE car 2027-06-02T07:05:00Z") == "OK offered 23:05"
+  expect home.at("23:00", "REPORT") == "OK grid_wh=57600 solar_wh=0 unfit=0"
+}
+
+test "a flexible job with no planned run says why, and rounds up what it's short of" {
+  var home = home_with_sun(0)
+  expect home.at("08:00", "QUEUE a 08:05 flexible 5 9001 9001")
+    == "OK unfit too_much_power short_wh=5"
+  expect home.at("08:00", "QUEUE b 08:05 flexible 5 9000 9001")
+    == "OK unfit too_little_time short_wh=5"
+  expect home.at("08:00", "QUEUE c 08:10 flexible 700 1 7999") == "OK waiting 08:05 short_wh=34"
+  expect home.at("08:00", "QUEUE d 08:10 flexible 5 1002 1002") == "OK unfit no_room short_wh=5"
+  expect home.at("08:00", "ASK c") == "OK go 08:05 08:10 7999"
+  expect home.at("08:00", "ASK c") == "OK go 08:05 08:10 7999"
+  expect home.at("08:05", "ASK c") == "OK unfit too_little_time short_wh=34"
+}
+
+test "a released run keeps its power through clouds, and counts only if it's confirmed" {
+  var home = home_with_sun(3000)
+  _ = home.at("08:00", "QUEUE car 18:00 flexible 9000 1400 7200")
+  expect home.at("09:55", "ASK car") == "OK go 10:00 10:15 3000"
+  is_confirmed = each(true, false)
+  if is_confirmed { expect home.at("09:55", "STARTED car 10:00") == "OK" }
+
+  expect home.at("09:55", "FORECAST 10:00 0x240") == "OK"
+  stage = if is_confirmed { "started" } else { "offered" }
+  expect home.at("10:04", "PLAN car").lines()[1] == "{stage} 10:00 10:15 3000"
+  expect home.at("10:04", "LIMIT 2999") fails :already_released
+
+  _ = home.at("10:05", "JOBS")
+  expect runs.energy(home.job("car").plan) == 12 * if is_confirmed { 8250 } else { 9000 }
+}

@@ -2,7 +2,7 @@
 import ./board { Board, does_work, planned_draw, suits, Task }
 import ./forecast { Forecast }
 import ./jobs {
-  has_advanced, is_ahead, is_free_by, is_in_time, is_placed, Job, job_draw, released_draw,
+  has_advanced, is_ahead, is_free_by, is_in_time, Job, job_draw, keeps_place, released_draw,
   released_in_time,
 }
 import ./planner
@@ -55,7 +55,7 @@ pub spec fn leaves_room(queue: [Job], plan: [Run], limit: Int) -> Bool {
 
 // Whether one of the queue's jobs has a plan that it could still follow.
 pub spec fn can_follow(queue: [Job], job: Job, limit: Int, now: Int) -> Bool {
-  does_work(job.plan, job.parts, none, job.deadline)
+  does_work(job.plan, job.parts, job.charge, job.deadline)
     and is_ahead(job, now)
     and leaves_room(queue, job.plan, limit)
 }
@@ -65,10 +65,9 @@ pub spec fn all_can_follow(queue: [Job], limit: Int, now: Int) -> Bool {
   every job in queue { job.plan.is_empty() or can_follow(queue, job, limit, now) }
 }
 
-// Whether each job that had a place still has one, though it may have moved.
+// Whether all of the work that had a place still has one, though it may have moved.
 pub spec fn keeps_places(before: [Job], after: [Job]) -> Bool {
-  before.size <= after.size
-    and every i in 0..before.size { not is_placed(before[i]) or is_placed(after[i]) }
+  before.size <= after.size and every i in 0..before.size { keeps_place(before[i], after[i]) }
 }
 
 // Brings each job up to this interval. Their plans may then be out of date, so replan next.
@@ -95,7 +94,7 @@ pub fn replan(edit queue: List<Job>, limit: Watts, forecast: Forecast, now: Now)
   // A job that could follow its plan still has a place, and each new plan can be followed in turn.
   claim if is_prompt(now) {
     all_can_follow(queue, limit, now.interval) and every i, job in old queue {
-      if can_follow(old queue, job, limit, now.interval) { is_placed(queue[i]) }
+      if can_follow(old queue, job, limit, now.interval) { keeps_place(job, queue[i]) }
     }
   }
 
@@ -150,7 +149,9 @@ fn set_plans(edit queue: List<Job>, plans: [List<Run>]) {
 }
 
 fn task_for(job: Job, now: Now) -> Task {
-  claim result.parts == job.parts and result.deadline == job.deadline
+  claim result.parts == job.parts
+    and result.charge == job.charge
+    and result.deadline == job.deadline
   claim is_free_by(job, result.earliest) and (result.earliest > now.interval or not is_prompt(now))
   claim if is_prompt(now) and is_ahead(job, now.interval) and job.plan.first() is some(next) {
     result.earliest <= next.start
@@ -158,7 +159,12 @@ fn task_for(job: Job, now: Now) -> Task {
 
   // A job that's already due in the next interval has had its notice.
   earliest = if job.is_due(now.interval) { now.interval + 1 } else { now.earliest_start }
-  Task { parts: job.parts, earliest: job.free_from(earliest), deadline: job.deadline }
+  Task {
+    parts: job.parts,
+    earliest: job.free_from(earliest),
+    deadline: job.deadline,
+    charge: job.charge,
+  }
 }
 
 pub fn released_runs(queue: [Job]) -> List<Run> {

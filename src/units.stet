@@ -18,6 +18,14 @@ fn is_name(text: Str) -> Bool {
 pub const interval_minutes = 5
 const interval_seconds = interval_minutes * 60
 
+// Energy is counted in watt-intervals, and shown in watt-hours.
+pub const intervals_per_hour = 60 / interval_minutes
+
+// This rounds up, so that 0 means none at all.
+pub fn watt_hours(watt_intervals: Int) -> Int { watt_intervals.ceil_div(intervals_per_hour) }
+
+expect [0, 1, 12, 13].map(n => watt_hours(n)) == [0, 1, 1, 2]
+
 // How many intervals the server looks ahead, after the current one. It's a week.
 pub const horizon = 7 * 24 * 60 / interval_minutes
 
