@@ -14,6 +14,11 @@ pub data Task {
 
 pub fn Task.is_flexible(self) -> Bool { @charge is not none }
 
+// The most that a flexible task could draw in an interval, if this much power were left there.
+pub fn Task.usable(self, at: Interval, watts: Int) -> Int {
+  if @earliest <= at < @deadline and @charge is some(charge) { charge.usable(watts) } else { 0 }
+}
+
 // How much of the work the plan leaves out: a number of parts, or else of watt-intervals.
 pub spec fn left_out(plan: [Run], parts: [Profile], charge: Charge?) -> Int {
   if charge is some(wanted) {
@@ -151,6 +156,14 @@ pub fn Board.unbook(edit self, index: Size) {
   removed = load_of(@plans[index], @first, @load.size)
   @load = List.filled_by(@load.size, i => @load[i] - removed[i])
   @plans[index] = []
+}
+
+// Gives a task a plan that's known to fit, in place of any that it has.
+pub fn Board.rebook(edit self, index: Size, take plan: List<Run>) {
+  claim same_problem(self, old self) and @plans == (old @plans).with_item_at(index, old plan)
+
+  @unbook(index)
+  if not plan.is_empty() and not @book(index, plan) { panic("a task fits where it had room") }
 }
 
 fn is_valid(plan: [Run], task: Task, from: Interval, until: Interval) -> Bool {

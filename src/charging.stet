@@ -7,35 +7,61 @@ import ./runs { Run }
 import ./units { Interval, Watts }
 
 // The most that the task could draw in each interval of the board.
-fn rooms_of(board: Board, task: Task, charge: Charge) -> List<Int> {
-  List.filled_by(board.load.size, i => {
-    is_in_time = task.earliest <= board.first + i < task.deadline
-    if is_in_time { charge.usable(board.limit - board.load[i]) } else { 0 }
-  })
+fn rooms_of(board: Board, task: Task) -> List<Int> {
+  List.filled_by(board.load.size, i => task.usable(board.first + i, board.limit - board.load[i]))
 }
 
 // The most energy that there's room for.
-pub fn capacity(board: Board, task: Task, charge: Charge) -> Int {
-  rooms_of(board, task, charge).sum()
-}
+pub fn capacity(board: Board, task: Task) -> Int { rooms_of(board, task).sum() }
+
+fn charge_of(task: Task) -> Charge { task.charge else panic("the task is flexible") }
+
+// The energy that a plan needs, if it's to leave no more than this much out.
+pub fn energy_for(task: Task, shortfall: Int) -> Int { charge_of(task).energy - shortfall }
 
 // Returns the plan for this much energy that ends first, or none if there's no room for it all.
-pub fn soonest(board: Board, task: Task, charge: Charge, energy: Int) -> List<Run>? {
-  slots = rooms_of(board, task, charge).map(room => Slot { room, free: room })
-  cut_into_runs(board.first, try draws.cheapest(slots, charge.least, energy))
+pub fn soonest(board: Board, task: Task, energy: Int) -> List<Run>? {
+  slots = rooms_of(board, task).map(room => Slot { room, free: room })
+  cut_into_runs(board.first, try draws.cheapest(slots, charge_of(task).least, energy))
 }
 
 // Returns the plan that leaves the most of the task's margin, and then buys the least. `sun` has an
 // item for each interval on the board.
-pub fn cheapest(board: Board, sun: [Watts], task: Task, charge: Charge, energy: Int) -> List<Run>? {
+pub fn cheapest(board: Board, sun: [Watts], task: Task, energy: Int) -> List<Run>? {
   var slots = List<Slot>(), total = 0
-  for i, room in rooms_of(board, task, charge) {
+  for i, room in rooms_of(board, task) {
     if total >= energy and board.first + i >= task.deadline - margin { break }
     slots.push(Slot { room, free: (sun[i] - board.load[i]).clamp(0, room) })
     total += room
   }
 
-  cut_into_runs(board.first, try draws.cheapest(slots, charge.least, energy))
+  cut_into_runs(board.first, try draws.cheapest(slots, charge_of(task).least, energy))
+}
+
+// Returns the plan that takes the least from what another flexible task could draw. Of those, it's
+// the latest, which leaves the early room to tasks that are due sooner.
+pub fn aside_for(board: Board, task: Task, energy: Int, other: Task) -> List<Run>? {
+  (rooms, theirs) = (rooms_of(board, task), rooms_of(board, other))
+
+  // Power is free if the other can't use it. Where it can, try to leave it at least its least.
+  var slots = List.filled_by(rooms.size, i => {
+    if theirs[i] == 0 { return Slot { room: rooms[i], free: rooms[i] } }
+    left = board.limit - board.load[i]
+    room = task.usable(board.first + i, left - charge_of(other).least)
+    Slot { room, free: min(left - theirs[i], room) }
+  })
+
+  // If that's not enough, take over as few intervals as possible, and fill those.
+  var total = slots.sum(slot => slot.room), by_gain = List.filled_by(rooms.size, i => Size(i))
+  by_gain.sort_by_int(i => slots[i].room - rooms[i])
+  for i in by_gain {
+    if total >= energy { break }
+    total += rooms[i] - slots[i].room
+    slots[i] = Slot { room: rooms[i], free: rooms[i] }
+  }
+
+  backward = try draws.cheapest(slots.reversed(), charge_of(task).least, energy)
+  cut_into_runs(board.first, backward.reversed())
 }
 
 // `powers` has an item for each interval from `first` on.

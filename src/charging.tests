@@ -10,7 +10,7 @@ fn powers_of(plan: List<Run>?, size: Size) -> List<Int>? { runs.load_of(try plan
 
 fn cheapest_powers(energy: Int, fixed_load: [Int], sun: [Watts]) -> List<Int>? {
   board = board_with(fixed_load)
-  powers_of(cheapest(board, sun, board.tasks[0], charger, energy), sun.size)
+  powers_of(cheapest(board, sun, board.tasks[0], energy), sun.size)
 }
 
 test "a run lasts while the power stays the same, for up to three intervals" {
@@ -24,9 +24,9 @@ test "a run lasts while the power stays the same, for up to three intervals" {
 
 test "there's no room where less than the least power is left" {
   board = board_with([0, 0, 50, 51, 70, 20])
-  expect capacity(board, board.tasks[0], charger) == 100
-  expect powers_of(soonest(board, board.tasks[0], charger, 75), 6) == [0, 50, 10, 0, 0, 15]
-  expect soonest(board, board.tasks[0], charger, 101) is none
+  expect capacity(board, board.tasks[0]) == 100
+  expect powers_of(soonest(board, board.tasks[0], 75), 6) == [0, 50, 10, 0, 0, 15]
+  expect soonest(board, board.tasks[0], 101) is none
 }
 
 test "only the sun that others leave is taken" {

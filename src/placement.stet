@@ -12,6 +12,7 @@ pub const margin = 3
 
 // What's wrong with a place. Costs are compared field by field, so the worst fault comes first.
 pub data Cost {
+  taken: Int = 0,  // The energy that it takes from a flexible task which it's making way for.
   margin_used: Int = 0,
   grid: Int = 0,   // The energy that's bought, in watt-intervals.
   haste: Int = 0,  // How early the runs that buy are. They're better held, in case more sun comes.
@@ -22,6 +23,7 @@ pub Cost is Ordered
 
 fn Cost.plus(self, other: Cost) -> Cost {
   Cost {
+    taken: @taken + other.taken,
     margin_used: @margin_used + other.margin_used,
     grid: @grid + other.grid,
     haste: @haste + other.haste,
@@ -60,6 +62,25 @@ pub fn soonest(board: Board, task: Task) -> List<Run>? {
 // Returns the plan with the lowest cost, or none if the task doesn't fit. `sun` has an item for
 // each interval on the board.
 pub fn cheapest(board: Board, sun: [Watts], task: Task) -> List<Run>? {
+  best_by(board, task, (part, start) => cost_of(board, sun, part, start, task.deadline))
+}
+
+// Returns the plan that takes the least from what a flexible task could draw. Of those, it's the
+// latest that keeps its margin, which leaves the early room to tasks that are due sooner.
+pub fn aside_for(board: Board, task: Task, other: Task) -> List<Run>? {
+  best_by(board, task, (part, start) => {
+    var taken = 0
+    for i, watts in part {
+      left = board.limit - board.load[start + i - board.first]
+      taken += other.usable(start + i, left) - other.usable(start + i, left - watts)
+    }
+
+    late = margin_used(start + part.size, task.deadline)
+    Cost { taken, margin_used: late, haste: board.end() - start }
+  })
+}
+
+fn best_by(board: Board, task: Task, price: fn([Watts], Interval) -> Cost) -> List<Run>? {
   slack = slack_of(board, task)
   if slack < 0 { return none }
 
@@ -73,7 +94,7 @@ pub fn cheapest(board: Board, sun: [Watts], task: Task) -> List<Run>? {
     for delay in 0..=slack {
       start = undelayed + delay
       if best[delay] is some(before) and fits(board, part, start) {
-        cost = before.plus(cost_of(board, sun, part, start, task.deadline))
+        cost = before.plus(price(part, start))
         if lowest.map(other => cost < other) else true {
           lowest = cost
           starts.push(start)

@@ -13,6 +13,9 @@ import ./units { Watts }
 // would fit by themselves share it equally. Trying every order of five tasks takes 325.
 const search_budget = 4_000
 
+// How much work one replan may take to move tasks out of the way of flexible ones. It's shared too.
+const make_room_budget = 300_000_000
+
 // How many times one replan may go round the tasks at its end, and how much work that may take. The
 // largest queue gets five rounds.
 const max_rounds = 50
@@ -115,7 +118,7 @@ fn waiting_for_room(board: Board, by_priority: [Size], previous: [List<Run>]) ->
 
 fn least_shortfall(board: Board, task: Task) -> Int {
   charge = task.charge else return task.shortfall(placement.soonest(board, task) else [])
-  max(charge.energy - charging.capacity(board, task, charge), 0)
+  max(charge.energy - charging.capacity(board, task), 0)
 }
 
 fn find_places(edit board: Board, by_priority: [Size], previous: [List<Run>]) {
@@ -124,8 +127,9 @@ fn find_places(edit board: Board, by_priority: [Size], previous: [List<Run>]) {
 
   goals = waiting_for_room(board, by_priority, previous)
   for goal in goals {
+    var budget = make_room_budget / goals.size
     if board.tasks[goal.index].is_flexible() {
-      _ = sharing.top_up(edit board, goal)
+      sharing.make_room(edit board, goal, edit budget)
       continue
     }
 
@@ -185,8 +189,8 @@ fn book_soonest(edit board: Board, goal: Goal) -> Bool {
   book_for(
     edit board,
     goal,
-    if task.charge is some(charge) {
-      charging.soonest(board, task, charge, charge.energy - goal.shortfall)
+    if task.is_flexible() {
+      charging.soonest(board, task, charging.energy_for(task, goal.shortfall))
     } else {
       placement.soonest(board, task)
     },
@@ -255,8 +259,7 @@ fn improve(edit board: Board, sun: [Watts], goal: Goal) -> Bool {
 
   if is_better_timed or score(board, sun) < to_beat { return true }
 
-  board.unbook(index)
-  if not board.book(index, before) { panic("a task fits where it just was") }
+  board.rebook(index, before)
   false
 }
 
@@ -312,8 +315,8 @@ fn book_cheapest(edit board: Board, sun: [Watts], goal: Goal) -> Bool {
   book_for(
     edit board,
     goal,
-    if task.charge is some(charge) {
-      charging.cheapest(board, sun, task, charge, charge.energy - goal.shortfall)
+    if task.is_flexible() {
+      charging.cheapest(board, sun, task, charging.energy_for(task, goal.shortfall))
     } else {
       placement.cheapest(board, sun, task)
     },

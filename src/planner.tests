@@ -281,3 +281,67 @@ test "a flexible task that's due early gets the morning's sun" {
   board = replanned([steady(9, 3, 20), steady(9, 1, 20), flexible(18, 2, 10, 8)], [], sun: sun)
   expect board.plans[2] == [run_at(1, [9, 9])]
 }
+
+// ## Making room
+
+test "a task leaves the sun, so that a flexible one gets its energy" {
+  board =
+    replanned([steady(6, 3, 20), flexible(40, 2, 10, 4)], [[run_at(0, [6, 6, 6])]], sun: [9; 4])
+  expect shortfalls(board) == [0, 0]
+}
+
+test "a task that can't give a flexible one more room isn't moved for it" {
+  board = replanned([steady(6, 2, 9), flexible(99, 2, 10, 9)], [[run_at(2, [6, 6])]])
+  expect board.plans[0] == [run_at(2, [6, 6])] and shortfalls(board) == [0, 21]
+}
+
+test "a task moves on, so that another can take its place and leave room for a flexible one" {
+  tasks = [steady(10, 2, 4), flexible(20, 2, 10, 20), flexible(20, 2, 10, 2)]
+  board = replanned(tasks, [[run_at(0, [10, 10])], [run_at(2, [10, 10])]])
+  expect shortfalls(board) == [0, 0, 0]
+}
+
+test "three flexible tasks take turns at power that's enough for two" {
+  expect shortfalls(replanned(List.filled(3, flexible(20, 5, 5, 6)), [])) == [0, 0, 0]
+}
+
+test "a flexible task leaves enough for another's least power, so that none goes unused" {
+  expect shortfalls(replanned(List.filled(2, flexible(30, 3, 9, 6)), [])) == [0, 0]
+}
+
+// Every plan that's within the limit, for a task of one part.
+fn all_starts(task: Task) -> List<List<Run>> {
+  part = task.parts[0]
+  List.filled_by(max(task.deadline - part.size + 1, 0), start => [run_at(start, part)])
+}
+
+// The most energy that the flexible task can get beside the other, wherever that one starts.
+fn most_beside(other: Task, charge: Charge, deadline: Interval) -> Int? {
+  all_starts(other)
+    .map(placed => {
+      rooms = runs.load_of(placed, 0, deadline).map(watts => limit - watts)
+      rooms.sum(room => if room < charge.least { 0 } else { min(room, charge.most) })
+    })
+    .max()
+}
+
+fn random_charge(edit rng: random.Rng, most_energy: Int) -> Charge {
+  least = 1 + rng.below(6)
+  Charge { energy: 1 + rng.below(most_energy), least, most: least + rng.below(6) }
+}
+
+test "beside one other task, a flexible one gets all the energy that any plan could give it" {
+  var rng = random.new(each(0..500))
+  other = Task {
+    parts: [List.filled_by(1 + rng.below(6), _ => Watts(rng.below(11)))],
+    earliest: 0,
+    deadline: 6 + rng.below(8),
+  }
+
+  (charge, deadline) = (random_charge(edit rng, 80), 1 + rng.below(12))
+  car = Task { parts: [], earliest: 0, deadline, charge }
+  most = most_beside(other, charge, deadline) else panic("the other task fits")
+
+  board = planned([other, car], limit, List.filled_by(14, _ => Watts(rng.below(11))))
+  expect shortfalls(board) == [0, max(charge.energy - most, 0)]
+}

@@ -1,6 +1,7 @@
 // Gets flexible tasks their energy. Unlike other tasks, they can keep or get just some of it.
 import ./board { Board, Goal, keeps_places, planned_draw, Task }
 import ./charging
+import ./placement
 import ./runs { Run }
 
 // The last plans, without each flexible run that isn't possible beside all of them.
@@ -27,19 +28,74 @@ fn can_stay(board: Board, load: [Int], task: Task, run: Run) -> Bool {
 pub fn top_up(edit board: Board, goal: Goal) -> Bool {
   claim keeps_places(old board, board)
 
-  task = board.tasks[goal.index]
-  charge = task.charge else panic("only a flexible task is topped up")
-  before = copy board.plans[goal.index]
+  (task, before) = (board.tasks[goal.index], copy board.plans[goal.index])
   board.unbook(goal.index)
 
-  energy = min(charge.energy - goal.shortfall, charging.capacity(board, task, charge))
-  plan = charging.soonest(board, task, charge, energy) else panic("there's room for that much")
+  energy = min(charging.energy_for(task, goal.shortfall), charging.capacity(board, task))
+  plan = charging.soonest(board, task, energy) else panic("there's room for that much")
   is_more = task.shortfall(plan) < task.shortfall(before)
-  if not board.book(goal.index, if is_more { plan } else { before }) {
-    panic("a task fits in the room that was found for it")
+  board.rebook(goal.index, if is_more { plan } else { before })
+  is_more
+}
+
+// Which tasks move when room is being made.
+type Movers =
+  | helpful   // Just those that leave more room by moving.
+  | harmless  // Also any that leave as much, since one of the others may need their place.
+
+// Tops up a flexible task, and moves others out of its way while it's short and the budget lasts.
+pub fn make_room(edit board: Board, goal: Goal, edit budget: Int) {
+  claim keeps_places(old board, board)
+
+  _ = top_up(edit board, goal)
+  for movers in Movers.all {
+    if board.shortfall(goal.index) <= goal.shortfall or budget <= 0 { return }
+
+    var trial = copy board
+    trial.unbook(goal.index)
+    clear_way(edit trial, goal, movers, edit budget)
+    _ = top_up(edit trial, goal)
+    if trial.shortfall(goal.index) < board.shortfall(goal.index) { board = trial }
+  }
+}
+
+// The tasks that are due last move first, since they have the most places to go.
+fn clear_way(edit board: Board, goal: Goal, movers: Movers, edit budget: Int) {
+  claim keeps_places(old board, board)
+
+  wanting = copy board.tasks[goal.index]
+  last_first = List
+    .filled_by(board.tasks.size, i => Size(i))
+    .filter(i => board.is_booked(i))
+    .sorted_by(i => -board.tasks[i].deadline)
+
+  for index in last_first {
+    if movers is :helpful and board.plans[index][0].start >= wanting.deadline { continue }
+
+    room = charging.capacity(board, wanting)
+    if room >= charging.energy_for(wanting, goal.shortfall) or budget <= 0 { return }
+    budget -= work_to_move(board, index)
+    step_aside(edit board, index, wanting, if movers is :helpful { room + 1 } else { room })
+  }
+}
+
+// Moves a task, if that leaves room for at least this much of the other's energy.
+fn step_aside(edit board: Board, index: Size, other: Task, least_room: Int) {
+  claim keeps_places(old board, board)
+
+  (task, before) = (board.tasks[index], copy board.plans[index])
+  board.unbook(index)
+  found = if task.is_flexible() {
+    charging.aside_for(board, task, charging.energy_for(task, task.shortfall(before)), other)
+  } else {
+    placement.aside_for(board, task, other)
   }
 
-  is_more
+  is_better = found is some(plan)
+    and task.shortfall(plan) <= task.shortfall(before)
+    and board.book(index, plan)
+    and charging.capacity(board, other) >= least_room
+  if not is_better { board.rebook(index, before) }
 }
 
 // Moving a flexible task takes about as long as moving one with this many intervals of work.
