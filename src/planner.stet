@@ -61,11 +61,6 @@ pub fn plan(edit board: Board, sun: [Watts], previous: [List<Run>]) {
 
 // ## Meeting deadlines
 
-// Whether the list has each task that has any work.
-spec fn lists_all_work(board: Board, indexes: [Size]) -> Bool {
-  every i in 0..board.tasks.size { left_by(board, i, []) == 0 or indexes.has(i) }
-}
-
 // The old plans go first, so that no task loses its place to another.
 fn book_previous(edit board: Board, by_priority: [Size], previous: [List<Run>]) {
   proved require is_blank(board) and previous.size == board.tasks.size
@@ -122,28 +117,41 @@ fn least_shortfall(board: Board, task: Task) -> Int {
 }
 
 fn find_places(edit board: Board, by_priority: [Size], previous: [List<Run>]) {
-  proved require lists_all_work(board, by_priority)
   claim keeps_places(old board, board)
 
   goals = waiting_for_room(board, by_priority, previous)
   for goal in goals {
-    var budget = make_room_budget / goals.size
+    var work = make_room_budget / goals.size
     if board.tasks[goal.index].is_flexible() {
-      sharing.make_room(edit board, goal, edit budget)
-      continue
+      sharing.make_room(edit board, goal, edit work)
+    } else if not book_soonest(edit board, goal) {
+      var search = Search { budget: search_budget / goals.size }
+      var trial = fit_among_fixed(board, by_priority, goal, edit search) else continue
+      if sharing.restore(edit trial, board, by_priority, edit work) { board = trial }
     }
-
-    if book_soonest(edit board, goal) { continue }
-
-    var repacked = board.emptied(), search = Search { budget: search_budget / goals.size }
-    wanted = by_priority.filter(i => i == goal.index or board.is_booked(i))
-    if not pack(edit repacked, wanted, edit search) {
-      search.may_jump.extend(wanted)
-      if not pack(edit repacked, wanted, edit search) { continue }
-    }
-
-    board = repacked
   }
+}
+
+// Returns a board with a place for this task, and for the others that had one and aren't flexible.
+fn fit_among_fixed(board: Board, by_priority: [Size], goal: Goal, edit search: Search) -> Board? {
+  claim if result is some(trial) { same_problem(trial, board) }
+
+  var trial = board.emptied()
+  wanted = by_priority.filter(i => {
+    not board.tasks[i].is_flexible() and (i == goal.index or board.is_booked(i))
+  })
+
+  // With the flexible tasks gone, it may fit where the others are now.
+  if by_priority.any(i => board.tasks[i].is_flexible()) {
+    for index in wanted { trial.rebook(index, board.plans[index]) }
+
+    if book_soonest(edit trial, goal) { return trial }
+    trial = board.emptied()
+  }
+
+  if pack(edit trial, wanted, edit search) { return trial }
+  search.may_jump.extend(wanted)
+  if pack(edit trial, wanted, edit search) { trial } else { none }
 }
 
 type Search {

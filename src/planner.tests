@@ -325,6 +325,11 @@ fn most_beside(other: Task, charge: Charge, deadline: Interval) -> Int? {
     .max()
 }
 
+fn random_task(edit rng: random.Rng) -> Task {
+  part = List.filled_by(1 + rng.below(6), _ => Watts(rng.below(11)))
+  Task { parts: [part], earliest: 0, deadline: 6 + rng.below(8) }
+}
+
 fn random_charge(edit rng: random.Rng, most_energy: Int) -> Charge {
   least = 1 + rng.below(6)
   Charge { energy: 1 + rng.below(most_energy), least, most: least + rng.below(6) }
@@ -332,16 +337,25 @@ fn random_charge(edit rng: random.Rng, most_energy: Int) -> Charge {
 
 test "beside one other task, a flexible one gets all the energy that any plan could give it" {
   var rng = random.new(each(0..500))
-  other = Task {
-    parts: [List.filled_by(1 + rng.below(6), _ => Watts(rng.below(11)))],
-    earliest: 0,
-    deadline: 6 + rng.below(8),
-  }
-
+  other = random_task(edit rng)
   (charge, deadline) = (random_charge(edit rng, 80), 1 + rng.below(12))
   car = Task { parts: [], earliest: 0, deadline, charge }
   most = most_beside(other, charge, deadline) else panic("the other task fits")
 
   board = planned([other, car], limit, List.filled_by(14, _ => Watts(rng.below(11))))
   expect shortfalls(board) == [0, max(charge.energy - most, 0)]
+}
+
+test "a flexible task makes room for a newer one exactly when it would lose no energy" {
+  var rng = random.new(each(0..500))
+  other = random_task(edit rng)
+  (charge, deadline) = (random_charge(edit rng, 80), 1 + rng.below(12))
+  car = Task { parts: [], earliest: 0, deadline, charge }
+  most = most_beside(other, charge, deadline) else panic("the other task fits")
+
+  sun = List.filled_by(14, _ => Watts(rng.below(11)))
+  alone = planned([car], limit, sun)
+  board = replanned([car, other], alone.plans, sun: sun)
+  expect board.shortfall(0) == alone.shortfall(0)
+  expect board.is_booked(1) == (most >= charge.energy - alone.shortfall(0))
 }

@@ -1,4 +1,5 @@
 import ./times
+import ./units { Name, Watts }
 
 // Sends a request at a time of day, and returns the reply.
 fn Household.at(edit self, time_of_day: Str, request: Str) -> Text {
@@ -416,4 +417,45 @@ test "a released run keeps its power through clouds, and counts only if it's con
 
   _ = home.at("10:05", "JOBS")
   expect runs.energy(home.job("car").plan) == 12 * if is_confirmed { 8250 } else { 9000 }
+}
+
+// The limit is 7,200 W, and the car has asked for this much by 10:05.
+fn home_with_car(watt_hours: Int) -> Household {
+  var home = Household()
+  expect home.at("08:00", "LIMIT 7200") == "OK"
+  expect home.at("08:00", "QUEUE car 10:05 flexible {watt_hours} 1400 7200") == "OK waiting 08:20"
+  home
+}
+
+fn Household.powers_of(self, name: Name) -> List<Watts> {
+  @job(name).plan.flat_map(run => run.profile)
+}
+
+test "a flexible job lowers its power to make room for another" {
+  var home = home_with_car(10400)
+  expect home.at("08:00", "QUEUE dishes 10:05 continuous 2000x120") == "OK waiting 08:05"
+  expect home.at("08:00", "JOBS") == "OK 2\ncar 10:05 waiting 08:05\ndishes 10:05 waiting 08:05"
+  expect home.powers_of("car") == List.filled(24, Watts(5200))
+}
+
+test "a flexible job gives up no energy for a newer job" {
+  var home = home_with_car(10500)
+  expect home.at("08:00", "QUEUE dishes 10:05 continuous 2000x120") == "OK unfit no_room"
+  expect home.at("08:00", "ASK car") == "OK waiting 08:20"
+}
+
+test "a lower limit costs the flexible job its energy first, and a higher one gives it back" {
+  var home = home_with_car(10400)
+  dishes = "dishes 10:05 waiting 08:05"
+  _ = home.at("08:00", "QUEUE dishes 10:05 continuous 2000x120")
+
+  expect home.at("08:00", "LIMIT 5000") == "OK"
+  expect home.at("08:00", "JOBS") == "OK 2\ncar 10:05 waiting 08:05 short_wh=4400\n{dishes}"
+  expect home.powers_of("car") == List.filled(24, Watts(3000))
+
+  expect home.at("08:00", "LIMIT 3000") == "OK"
+  expect home.at("08:00", "JOBS") == "OK 2\ncar 10:05 unfit no_room short_wh=10400\n{dishes}"
+
+  expect home.at("08:00", "LIMIT 7200") == "OK"
+  expect home.at("08:00", "JOBS") == "OK 2\ncar 10:05 waiting 08:05\n{dishes}"
 }

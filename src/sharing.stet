@@ -1,5 +1,5 @@
 // Gets flexible tasks their energy. Unlike other tasks, they can keep or get just some of it.
-import ./board { Board, Goal, keeps_places, planned_draw, Task }
+import ./board { Board, Goal, keeps_places, planned_draw, same_problem, Task }
 import ./charging
 import ./placement
 import ./runs { Run }
@@ -57,6 +57,24 @@ pub fn make_room(edit board: Board, goal: Goal, edit budget: Int) {
     _ = top_up(edit trial, goal)
     if trial.shortfall(goal.index) < board.shortfall(goal.index) { board = trial }
   }
+}
+
+// Books the flexible tasks again, on a board where the others have been rearranged. Returns whether
+// every task then has a place for all that it had one for before.
+pub fn restore(edit board: Board, before: Board, by_priority: [Size], edit budget: Int) -> Bool {
+  claim same_problem(board, old board)
+  claim if result and same_problem(before, old board) { keeps_places(before, board) }
+
+  flexible = by_priority.filter(i => board.tasks[i].is_flexible() and before.is_booked(i))
+  for index in flexible { _ = board.book(index, before.plans[index]) }
+
+  for index in flexible {
+    goal = Goal { index, shortfall: before.shortfall(index) }
+    if not board.is_booked(index) { make_room(edit board, goal, edit budget) }
+    if board.shortfall(index) > goal.shortfall { return false }
+  }
+
+  every i in 0..before.tasks.size { board.shortfall(i) <= before.shortfall(i) }
 }
 
 // The tasks that are due last move first, since they have the most places to go.
