@@ -1,6 +1,7 @@
 // Plays random mornings minute by minute. The appliances keep their own record of what they were
 // told to draw, and the rules are checked against that record, and not against the server's plan.
 import random
+import ./charges { Charge }
 import ./energy
 import ./jobs { Mode }
 import ./units { Profile }
@@ -20,6 +21,8 @@ type Appliance {
   confirmed: Size = 0,         // How many items of its profile it has agreed to draw so far.
   started: List<Run> = [],     // The runs that it has confirmed. No clock can undo those.
   unconfirmed: Run? = none,    // Its permission, until that's confirmed or lapses.
+  charge: Charge? = none,      // What a flexible job asked for. Its mode and profile aren't used.
+  most_short: Int? = none,     // What the server has said that it's short of.
 }
 
 fn random_appliance(edit rng: random.Rng, name: Name, now: Interval) -> Appliance {
@@ -31,6 +34,15 @@ fn random_appliance(edit rng: random.Rng, name: Name, now: Interval) -> Applianc
     profile: random_profile(edit rng, length),
     is_reliable: rng.below(4) > 0,
   }
+}
+
+fn random_charge(edit rng: random.Rng) -> Charge {
+  least = 1 + rng.below(8)
+  Charge { energy: 12 * (1 + rng.below(7)), least, most: least + rng.below(6) }
+}
+
+fn drawn_by(some_runs: [Run]) -> Int {
+  some_runs.flat_map(run => run.profile).sum(watts => Int(watts))
 }
 
 fn random_profile(edit rng: random.Rng, size: Size) -> Profile {
@@ -45,7 +57,15 @@ fn Appliance.is_idle(self, now: Interval) -> Bool {
   @unconfirmed is none and @started.all(run => run.start + run.profile.size <= now)
 }
 
-fn Appliance.is_done(self, now: Interval) -> Bool { @confirmed == @profile.size and @is_idle(now) }
+fn Appliance.is_done(self, now: Interval) -> Bool {
+  charge = @charge else return @confirmed == @profile.size and @is_idle(now)
+  drawn_by(@started) >= charge.energy and @is_idle(now)
+}
+
+fn Appliance.forget_promise(edit self) {
+  @was_promised = false
+  @most_short = none
+}
 
 // What it may draw, counting a permission that it can still confirm.
 fn Appliance.permitted(self) -> List<Run> {
@@ -61,8 +81,14 @@ fn Appliance.call_in(edit self, edit home: Household, edit rng: random.Rng) {
   run = home.ask(@name) else return
 
   // It's given the next piece of its work, in time, and after what it's already running.
-  length = if @mode is :continuous { @profile.size } else { min(3, @profile.size - @confirmed) }
-  expect run.profile == @profile[@confirmed..@confirmed + length]
+  if @charge is some(charge) {
+    expect charge.least <= run.profile[0] <= charge.most and drawn_by(@started) < charge.energy
+    expect run.profile.size <= 3 and run.profile.all(watts => watts == run.profile[0])
+  } else {
+    length = if @mode is :continuous { @profile.size } else { min(3, @profile.size - @confirmed) }
+    expect run.profile == @profile[@confirmed..@confirmed + length]
+  }
+
   expect home.now.interval < run.start and run.end() <= @deadline
   expect @started.all(earlier => earlier.end() <= run.start)
   expect @unconfirmed is none or @unconfirmed == run
@@ -73,12 +99,12 @@ fn Appliance.call_in(edit self, edit home: Household, edit rng: random.Rng) {
   home.confirm_start(@name, run.start)
   @unconfirmed = none
   @started.push(run)
-  @confirmed += length
+  @confirmed += run.profile.size
 }
 
 fn Appliance.check(edit self, home: Household) {
   job = home.job(@name)  // This fails if the job has been lost.
-  has_place = home.status(job) is not :unfit(_)
+  has_place = home.status(job) is not :unfit(_) and job.short_wh() == 0
   if @is_reliable and @was_promised { expect has_place }
   @was_promised = has_place
 
@@ -86,14 +112,31 @@ fn Appliance.check(edit self, home: Household) {
   if home.now.interval >= @deadline and not @is_done(home.now.interval) { expect not has_place }
 
   expect job.deadline == @deadline and job.started == @started and job.offer == @unconfirmed
+  if @charge is some(charge) { return @check_energy(home, charge) }
+
   to_come = @profile[@confirmed + (@unconfirmed?.profile.size else 0)..]
   expect job.plan.flat_map(run => run.profile) == if has_place { to_come } else { [] }
+}
+
+// Each watt-hour is confirmed, offered, planned or reported as short, and just once.
+fn Appliance.check_energy(edit self, home: Household, charge: Charge) {
+  job = home.job(@name)
+  all = @permitted() + job.plan
+  expect every i in 1..all.size { all[i - 1].end() <= all[i].start }
+  expect drawn_by(all) < charge.energy + charge.least
+
+  short = max(charge.energy - drawn_by(all), 0)
+  expect job.short_wh() == (short + 11) / 12
+  expect (home.status(job) is :unfit(_)) == (short > 0 and job.plan.is_empty())
+  if @is_reliable and @most_short is some(most) { expect short <= most }
+  @most_short = short
 }
 
 // ## What happens in a morning
 
 type Morning {
   rng: random.Rng,
+  has_chargers: Bool = false,  // Whether about half of the jobs are flexible.
   home: Household = Household(),
   minute: Int = 0,           // What the clock says.
   limit_from: Interval = 0,  // When the limit was last set.
@@ -119,12 +162,20 @@ fn Morning.bought(self, load: [Int]) -> Int {
 }
 
 fn Morning.forget_promises(edit self) {
-  for edit appliance in @appliances { appliance.was_promised = false }
+  for edit appliance in @appliances { appliance.forget_promise() }
 }
 
 fn Morning.queue_job(edit self, name: Name) {
-  added = random_appliance(edit @rng, name, @now())
-  @home.queue(added.name, added.deadline, :fixed(added.mode, added.profile))
+  var added = random_appliance(edit @rng, name, @now())
+  if @has_chargers and @rng.below(2) == 0 { added.charge = random_charge(edit @rng) }
+
+  work: Work = if added.charge is some(charge) {
+    :flexible(charge)
+  } else {
+    :fixed(added.mode, added.profile)
+  }
+
+  @home.queue(added.name, added.deadline, work)
   @appliances.push(added)
 }
 
@@ -180,9 +231,7 @@ fn Morning.move_deadline(edit self, index: Size) {
   }
 
   // Only this job can lose its place, and only if that place is now too late.
-  if @home.job(appliance.name).plan.any(run => run.end() > deadline) {
-    appliance.was_promised = false
-  }
+  if @home.job(appliance.name).plan.any(run => run.end() > deadline) { appliance.forget_promise() }
 
   @home.set_deadline(appliance.name, deadline)
   appliance.deadline = deadline
@@ -262,18 +311,28 @@ fn Morning.play_minute(edit self, new_name: Name) {
   @appliances.retain(appliance => not appliance.is_done(now))
 }
 
-test "appliances that do as they're told stay within the limit and meet their deadlines" {
-  var morning = Morning { rng: random.new(each(0..300)) }
-  is_clock_steady = each(true, false)
-  morning.home.set_limit(10)
+fn Morning.play(edit self, is_clock_steady: Bool) {
+  @home.set_limit(10)
   for turn in 0..240 {
-    morning.play_minute("job-{turn}")
-    morning.move_clock(match morning.rng.below(60) {
-      0..=2 if not is_clock_steady => -1 - morning.rng.below(12)
-      3 if not is_clock_steady => 2 + morning.rng.below(30)
+    @play_minute("job-{turn}")
+    @move_clock(match @rng.below(60) {
+      0..=2 if not is_clock_steady => -1 - @rng.below(12)
+      3 if not is_clock_steady => 2 + @rng.below(30)
       else => 1
     })
   }
+}
 
+test "appliances that do as they're told stay within the limit and meet their deadlines" {
+  var morning = Morning { rng: random.new(each(0..300)) }
+  morning.play(each(true, false))
   expect morning.finished > 0
+}
+
+test "chargers among them draw what they can, and get every watt-hour that isn't reported" {
+  var morning = Morning { rng: random.new(each(0..150)), has_chargers: true }
+  morning.play(each(true, false))
+
+  // In a crowded morning, chargers that are short can take all of the power and never finish.
+  expect morning.finished > 0 or morning.appliances.any(appliance => appliance.confirmed > 0)
 }

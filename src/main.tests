@@ -223,6 +223,48 @@ test "when the limit is lowered as an appliance asks, only one of them succeeds"
   })
 }
 
+test "when two chargers are queued at once, no power is given to both" {
+  with_server(() => {
+    expect send("controller", "LIMIT 6000") == "OK"
+    replies = simulate(only: [], () => tasks.map(["heater", "car"], name => {
+      send(name, "QUEUE {name} 12:00 flexible 4000 1400 7200")
+    }))
+
+    expect replies.sorted() == ["OK waiting 11:00 short_wh=2000", "OK waiting 11:05"]
+    expect send("controller", "REPORT") == "OK grid_wh=6000 solar_wh=0 unfit=1"
+  })
+}
+
+test "a flexible job's confirmed run and the rest of its energy survive clouds and a power cut" {
+  with_server(() => {
+    set_clock("08:00")
+    expect send("controller", "LIMIT 9000") == "OK"
+    expect send("controller", "FORECAST 10:00 3000x240") == "OK"
+    expect send("car", "QUEUE car 18:00 flexible 9000 1400 7200") == "OK waiting 10:00"
+    expect send("heater", "QUEUE dishes 18:00 flexible 9000 1400 7200") == "ERR forbidden"
+
+    set_clock("09:55")
+    expect send("car", "ASK car") == "OK go 10:00 10:15 3000"
+    expect send("car", "STARTED car 10:00") == "OK"
+    expect send("controller", "FORECAST 10:00 0x240") == "OK"
+    power_loss()
+    start([])
+
+    // The planned runs add up to 8,250 Wh.
+    expect send("car", "PLAN car").lines() == [
+      "OK 7",
+      "started 10:00 10:15 3000",
+      "planned 16:35 16:40 5400",
+      "planned 16:40 16:55 7200",
+      "planned 16:55 17:10 7200",
+      "planned 17:10 17:25 7200",
+      "planned 17:25 17:40 7200",
+      "planned 17:40 17:45 7200",
+    ]
+    expect send("controller", "LIMIT 2999") == "ERR already_released"
+  })
+}
+
 // This runs many times, with a crash, a power cut or a bad disk at each write and sync in turn.
 test "whatever fails, the job is kept, and so is each step that was confirmed" {
   with_server(() => {
