@@ -117,7 +117,7 @@ fn step_aside(edit board: Board, index: Size, other: Task, least_room: Int) {
 }
 
 // Moving a flexible task takes about as long as moving one with this many intervals of work.
-const flexible_length = 100
+const flexible_length = 25
 
 // A move tries each interval of the task's work in each interval of the board.
 pub fn work_to_move(board: Board, index: Size) -> Int {

@@ -1,5 +1,6 @@
 // Runs the built server at its largest: a full queue of the longest jobs, and a week's forecast
 // with a step for every interval. Then it checks that the queue is still there after a restart.
+// It does the same with a full queue of the largest flexible jobs.
 import exec
 import net
 import settings
@@ -25,13 +26,15 @@ fn connect(port: net.Port) -> net.Conn {
   client
 }
 
-fn with_server<E>(port: net.Port, work: fn(net.Conn) fails E) {
+fn with_server<E>(port: net.Port, folder: Str, work: fn(net.Conn) fails E) {
   program = Env.get("PROGRAM") else panic("PROGRAM isn't set")
   command = exec.any_program("env", [
     "TOKENS=controller:{token}",
     copy Str(program),
     "--listen",
     "127.0.0.1:{port}",
+    "--data",
+    copy folder,
   ])
   :started(server) = exec.start(command, exec.Start { output: :pipe, error: :inherit })
     else panic("the server didn't start")
@@ -59,10 +62,30 @@ fn fill(client: net.Conn) {
   _ = request(client, "LIMIT 1000000")
 }
 
+// The week has room for about half of this energy, so the rest is looked for at each replan.
+fn fill_with_flexible(client: net.Conn) {
+  deadline = time.format(Clock.now() + 168h)
+  for n in 0..job_count {
+    _ = request(client, "QUEUE car-{n} {deadline} flexible 1000000 {1 + n * 60} {21_000 + n}")
+  }
+
+  _ = request(client, "FORECAST {time.format(Clock.now().round_down(5m))} {steps(2016, 300_000)}")
+  _ = request(client, "LIMIT 300000")
+}
+
+fn check_flexible(client: net.Conn) {
+  jobs = request(client, "JOBS", 1 + job_count)
+  if jobs.count(" short_wh=") != 50 { panic("the room that there is hasn't been used") }
+
+  // All of them fit under the highest limit.
+  _ = request(client, "LIMIT 1000000")
+  if not request(client, "REPORT").ends_with(" unfit=0\n") { panic("a flexible job is short") }
+}
+
 fn main() {
   port = settings.port("PORT") else panic("PORT isn't set")
-  with_server(port, client => fill(client))
-  with_server(port, client => {
+  with_server(port, "data", client => fill(client))
+  with_server(port, "data", client => {
     if request(client, "JOBS", 1 + job_count).count(" waiting ") != job_count {
       panic("a job was lost, or has no place")
     }
@@ -72,4 +95,7 @@ fn main() {
     _ = request(client, "ASK job-0")
     _ = request(client, "CANCEL job-1")
   })
+
+  with_server(port, "flexible", client => fill_with_flexible(client))
+  with_server(port, "flexible", client => check_flexible(client))
 }
