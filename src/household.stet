@@ -3,7 +3,8 @@ import server/store
 import ./forecast { Forecast, is_updated }
 import ./jobs {
   carries_on, has_missed_start, is_as_queued, is_confirmed, is_in_time, is_up_to_date,
-  is_well_charged, Job, keeps_place, may_draw, released_in_time, Status, was_given, Work,
+  is_well_charged, Job, keeps_place, may_draw, missing_energy, released_in_time, Status, was_given,
+  Work,
 }
 import ./rejection { Rejection }
 import ./runs { Run }
@@ -38,6 +39,14 @@ pub type Household {
   // **Places are kept,** through clouds and newer jobs. Each exception claims who keeps theirs.
   claim every method except [advance, set_limit, set_deadline, cancel, complete] {
     if is_sound(old self) { keeps_places(old @jobs, @jobs) }
+  }
+  // **Energy is kept.** Neither clouds nor a newer job leave a flexible job any shorter.
+  claim every method except [advance, set_limit, set_deadline, cancel, complete] {
+    if is_sound(old self) {
+      every i, job in old @jobs {
+        @jobs.get(i) is some(later) and missing_energy(later) <= missing_energy(job)
+      }
+    }
   }
   // **Jobs keep their work, and released runs stay put.** The exceptions claim it of other jobs.
   claim every method except [cancel, complete] {
@@ -261,6 +270,14 @@ pub fn Household.ask(edit self, name: Name) -> Run? {
   claim if succeeds and result is some(run) { run.start == @now.interval + 1 }
   claim if (old self).job(name) returns job and job.offer?.start == @now.interval + 1 {
     succeeds and result == job.offer
+  }
+
+  // **Charging power.** A charger is never told to draw under its least or over its most.
+  claim if is_sound(old self)
+      and succeeds
+      and result is some(run)
+      and (old self).job(name).charge is some(charge) {
+    run.profile.size > 0 and every watts in run.profile { charge.least <= watts <= charge.most }
   }
 
   // What it's told to run is held for it, and so counts toward the limit.

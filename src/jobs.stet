@@ -15,7 +15,9 @@ const pausable_part_length = 15 / interval_minutes
 pub type Mode = continuous | pausable
 
 // What a job is queued to do.
-pub type Work = fixed(mode: Mode, profile: Profile) | flexible(Charge)
+pub type Work = fixed(mode: Mode, profile: Profile) | flexible(NewCharge)
+
+pub type NewCharge = Charge where it.energy > 0
 
 pub data Job {
   name: Name,
@@ -47,7 +49,9 @@ pub fn Job.is_unfit(self) -> Bool {
 
 // The energy that a flexible job has no place for. It's 0 for any other job.
 pub fn Job.short_wh(self) -> Int {
-  claim result == missing_energy(self).ceil_div(12)
+  // It's whatever was asked for and isn't confirmed, offered or planned, rounded up.
+  spec given = energy_of(@started) + offered_energy(self) + energy_of(@plan)
+  claim result == if @charge is none { 0 } else { max(asked_energy(self) - given, 0).ceil_div(12) }
 
   charge = @charge else return 0
   units.watt_hours(max(charge.energy - runs.energy(@plan), 0))
@@ -210,6 +214,15 @@ pub spec fn is_well_charged(job: Job) -> Bool {
     and if job.offer is some(run) { is_steady(run, charge) } else { true }
 }
 
+// A flexible job's runs are never over its energy by as much as an interval at its least.
+pub proof fn excess_is_small(job: Job) {
+  require is_in_time(job) and is_well_charged(job)
+  claim if job.charge is some(charge) {
+    energy_of(job.started) + offered_energy(job) + energy_of(job.plan)
+      < asked_energy(job) + charge.least
+  }
+}
+
 // Whether all of the job's released runs end by the start of that interval.
 pub spec fn is_free_by(job: Job, at: Int) -> Bool {
   (every run in job.started { run.start + run.profile.size <= at })
@@ -274,6 +287,7 @@ pub spec fn carries_on(before: Job, after: Job, now: Int) -> Bool {
     and keeps_started(before, after)
     and keeps_offer(before, after, now)
     and (keeps_work(before, after) or confirms_offer(before, after))
+    and asked_energy(after) == asked_energy(before)
 }
 
 // Whether a job that had a place still has one, and a flexible job is no shorter of energy.
@@ -328,6 +342,7 @@ pub spec fn has_advanced(before: Job, after: Job, now: Int) -> Bool {
   after.name == before.name
     and after.deadline == before.deadline
     and is_up_to_date(after, now)
+    and (is_well_charged(after) or not is_well_charged(before))
     and keeps_started(before, after)
     and keeps_work(before, after)
     and after.offer == if before.offer is some(run) and run.start >= now { run } else { none }

@@ -1,6 +1,6 @@
 // Plans all of the tasks together. Finding the best plan is NP-hard, so this is a bounded search.
 import ./board {
-  Board, Goal, has_room, keeps_places, left_by, planned_draw, same_problem, suits, Task, unplaced,
+  Board, can_stand, Goal, keeps_places, left_by, planned_draw, same_problem, Task, unplaced,
 }
 import ./charging
 import ./forecast
@@ -20,13 +20,6 @@ const make_room_budget = 300_000_000
 // largest queue gets five rounds.
 const max_rounds = 50
 const settle_budget = 600_000_000
-
-// Whether a task's last plan is still possible, beside the last plans of all the others.
-pub spec fn can_stand(board: Board, previous: [List<Run>], index: Int) -> Bool {
-  0 <= index < board.tasks.size == previous.size
-    and suits(previous[index], board.tasks[index], board.first, board.first + board.load.size)
-    and has_room(board, previous, previous[index])
-}
 
 spec fn is_blank(board: Board) -> Bool {
   every plan in board.plans { plan.is_empty() }
