@@ -1,7 +1,7 @@
 # Notes
 
 ## Open questions for the owner
-- **When a lower limit hits only some of a flexible job's runs, may another job take the room of the rest?** The ticket says that energy loses its place only as a job does, and also that flexible jobs come after the others. Today each run that still fits keeps its energy, even if a job that the same limit displaced is then unfit. Only the energy of the other runs comes after that job.
+- **When a flexible job loses the place of just some runs, may another job take the room of the rest?** The ticket says that its energy loses its place only as a job does. A pausable job that misses one start loses its whole place, so a flexible one does too. A job that lost its place at the same time then goes first, and can leave the car shorter than the lost runs alone would. A job that had no place can't.
 
 ## Rules that must always hold
 1. From the current interval on, my started, offered and planned runs together never exceed the household's power limit. If the clock goes back to before a lowered limit, the limit and the released runs both stand, and no load is added where it's exceeded.
@@ -24,7 +24,7 @@ Rule 5 is kept by a search that goes round the jobs up to 50 times at each repla
 ## Other rules
 - The limit and the forecast are what's left for the queued jobs. The controller allows for the rest of the house.
 - The plan trusts a job's declared draw, and reuses its power once that draw has ended or its permission has lapsed.
-- When not every job fits, those with a place keep it, those that have just lost theirs come next, and then those that had none. Within each group, flexible jobs come after the others, and then the earlier deadline wins. A flexible job's energy is grouped run by run, so the same job can be in all three.
+- When not every job fits, those with a place keep it, those that have just lost theirs come next, and then those that had none. Within each group, flexible jobs come after the others, and then the earlier deadline wins. The energy that a flexible job was already short of is in the last group.
 - The search is bounded, and may miss a place that exists, or room for some of a flexible job's energy.
 - A job's 15 spare minutes hold no power. Another job may take it, so one lost start can leave the first job unfit.
 - Among equally cheap places, a run that the sun covers takes the first, and any other takes the last, in case the forecast improves. If a job has both kinds, holding comes first. A replan that frees an earlier place may leave a covered run where it is.

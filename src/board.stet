@@ -113,13 +113,6 @@ pub spec fn has_room(board: Board, plans: [List<Run>], plan: [Run]) -> Bool {
   }
 }
 
-// Whether a task's last plan is still possible, beside the last plans of all the others.
-pub spec fn can_stand(board: Board, previous: [List<Run>], index: Int) -> Bool {
-  0 <= index < board.tasks.size == previous.size
-    and suits(previous[index], board.tasks[index], board.first, board.first + board.load.size)
-    and has_room(board, previous, previous[index])
-}
-
 pub fn Board.new(limit: Watts, first: Interval, fixed_load: [Int], tasks: [Task]) -> Board {
   plans = List.filled(tasks.size, List<Run>())
   Board { limit, first, fixed_load, load: fixed_load, tasks, plans }

@@ -1,6 +1,6 @@
 // Plans all of the tasks together. Finding the best plan is NP-hard, so this is a bounded search.
 import ./board {
-  Board, can_stand, Goal, keeps_places, left_by, planned_draw, same_problem, Task, unplaced,
+  Board, Goal, has_room, keeps_places, left_by, planned_draw, same_problem, suits, Task, unplaced,
 }
 import ./charging
 import ./forecast
@@ -20,6 +20,13 @@ const make_room_budget = 300_000_000
 // largest queue gets five rounds.
 const max_rounds = 50
 const settle_budget = 600_000_000
+
+// Whether a task's last plan is still possible, beside the last plans of all the others.
+pub spec fn can_stand(board: Board, previous: [List<Run>], index: Int) -> Bool {
+  0 <= index < board.tasks.size == previous.size
+    and suits(previous[index], board.tasks[index], board.first, board.first + board.load.size)
+    and has_room(board, previous, previous[index])
+}
 
 spec fn is_blank(board: Board) -> Bool {
   every plan in board.plans { plan.is_empty() }
@@ -42,7 +49,7 @@ pub fn plan(edit board: Board, sun: [Watts], previous: [List<Run>]) {
     .sorted_by(i => (board.tasks[i].is_flexible(), board.tasks[i].deadline))
 
   // Deadlines come first, so places are found without looking at the sun.
-  book_previous(edit board, by_priority, sharing.standing_runs(board, previous))
+  book_previous(edit board, by_priority, previous)
   find_places(edit board, by_priority, previous)
   placed = by_priority.filter(i => board.is_booked(i))
   follow_sun(edit board, sun, placed)

@@ -263,11 +263,11 @@ test "energy that missed its start goes before a new task, and energy that had n
   expect shortfalls(replanned([flexible(40, 2, 10, 3), steady(10, 1, 3)], previous)) == [20, 0]
 }
 
-test "under a lower limit, a flexible task keeps the runs that still fit, and yields the others" {
+test "under a lower limit, a flexible task comes after the others that have lost their places" {
   tasks = [flexible(8, 4, 10, 3), steady(4, 1, 1), steady(4, 1, 2), steady(4, 1, 3)]
   four: List<Run> = [run_at(0, [4])]
   board = replanned(tasks, [[run_at(0, [4]), run_at(2, [4])], four, four, four], power: 6)
-  expect shortfalls(board) == [2, 0, 0, 1]
+  expect shortfalls(board) == [8, 0, 0, 0]
 }
 
 test "a flexible task leaves the sun that another needs whole, and takes the rest" {

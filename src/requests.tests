@@ -459,3 +459,13 @@ test "a lower limit costs the flexible job its energy first, and a higher one gi
   expect home.at("08:00", "LIMIT 7200") == "OK"
   expect home.at("08:00", "JOBS") == "OK 2\ncar 10:05 waiting 08:05\n{dishes}"
 }
+
+test "when both have missed their start, the flexible job comes after the other" {
+  var home = Household()
+  expect home.at("08:00", "LIMIT 7200") == "OK"
+  expect home.at("08:00", "QUEUE dishes 09:30 continuous 2000x60") == "OK waiting 08:15"
+  expect home.at("08:00", "QUEUE car 09:30 flexible 9000 1400 7200")
+    == "OK waiting 08:05 short_wh=800"
+  expect home.at("08:25", "JOBS")
+    == "OK 2\ndishes 09:30 waiting 08:30\ncar 09:30 waiting 08:30 short_wh=3800"
+}

@@ -40,7 +40,7 @@ pub fn load_of(runs: [Run], first: Interval, size: Size) -> List<Int> {
   load
 }
 
-pub fn add_run(edit load: [Int], first: Interval, run: Run) {
+fn add_run(edit load: [Int], first: Interval, run: Run) {
   claim every i in 0..load.size { load[i] == (old load)[i] + draw(run, first + i) }
 
   offset = run.start - first

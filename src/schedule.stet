@@ -1,5 +1,5 @@
 // Turns the jobs into tasks for the planner, and gives them their new plans.
-import ./board { Board, can_stand, does_work, planned_draw, suits, Task }
+import ./board { Board, does_work, planned_draw, suits, Task }
 import ./forecast { Forecast }
 import ./jobs {
   has_advanced, is_ahead, is_free_by, is_in_time, Job, job_draw, keeps_place, released_draw,
@@ -112,7 +112,7 @@ pub fn replan(edit queue: List<Job>, limit: Watts, forecast: Forecast, now: Now)
 
   prove every i, job in queue {
     if is_prompt(now) and can_follow(queue, job, limit, now.interval) {
-      can_stand(board, previous, i)
+      planner.can_stand(board, previous, i)
     }
   } by {
     prove suits(job.plan, tasks[i], now.interval, now.interval + size)

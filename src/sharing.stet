@@ -1,64 +1,7 @@
-// Gets flexible tasks their energy. Unlike other tasks, they can keep or get just some of it.
-import ./board { Board, can_stand, Goal, keeps_places, planned_draw, same_problem, suits, Task }
+// Gets flexible tasks their energy. Unlike other tasks, they can get just some of it.
+import ./board { Board, Goal, keeps_places, same_problem, Task }
 import ./charging
 import ./placement
-import ./runs { Run, total_draw }
-
-// The last plans, without each flexible run that isn't possible beside all of them.
-pub fn standing_runs(board: Board, previous: [List<Run>]) -> List<List<Run>> {
-  claim result.size == previous.size
-  claim every i in 0..previous.size {
-    if can_stand(board, previous, i) { result[i] == previous[i] and can_stand(board, result, i) }
-  }
-
-  load = load_with(board, previous)
-  var standing = List<List<Run>>()
-  for index, plan in previous {
-    invariant standing.size == index
-    invariant every at: Int {
-      planned_draw(standing, at) <= planned_draw(previous[..index], at)
-    }
-
-    invariant every i in 0..index {
-      if can_stand(board, previous, i) { standing[i] == previous[i] }
-    }
-
-    standing.push(runs_that_stay(board, load, board.tasks[index], plan))
-  }
-
-  standing
-}
-
-fn load_with(board: Board, plans: [List<Run>]) -> List<Int> {
-  claim result.size == board.load.size
-  claim every i in 0..result.size {
-    result[i] == board.fixed_load[i] + planned_draw(plans, board.first + i)
-  }
-
-  var load = copy board.fixed_load
-  for plan in plans {
-    for run in plan { runs.add_run(edit load, board.first, run) }
-  }
-
-  load
-}
-
-fn runs_that_stay(board: Board, load: [Int], task: Task, plan: [Run]) -> List<Run> {
-  require load.size == board.load.size
-  claim every at: Int { total_draw(result, at) <= total_draw(plan, at) }
-  claim if suits(plan, task, board.first, board.first + load.size) and every i in 0..load.size {
-    total_draw(plan, board.first + i) == 0 or load[i] <= board.limit
-  } {
-    result == plan
-  }
-
-  if not task.is_flexible() { return plan }
-  plan.filter(run => {
-    max(task.earliest, board.first) <= run.start
-      and run.end() <= min(task.deadline, board.end())
-      and every at in run.start..run.end() { load[at - board.first] <= board.limit }
-  })
-}
 
 // Gives a flexible task as much of its goal as there's room for. Returns whether it gained any.
 pub fn top_up(edit board: Board, goal: Goal) -> Bool {
