@@ -127,6 +127,13 @@ pub fn Board.is_booked(self, index: Size) -> Bool { not @plans[index].is_empty()
 
 pub fn Board.shortfall(self, index: Size) -> Int { @tasks[index].shortfall(@plans[index]) }
 
+// Whether each task has a place for as much as it had one for before.
+pub fn Board.keeps_all_of(self, before: Board) -> Bool {
+  claim if result and same_problem(before, self) { keeps_places(before, self) }
+
+  every i in 0..before.tasks.size { @shortfall(i) <= before.shortfall(i) }
+}
+
 // Gives a task this plan, or returns false if the plan would break a rule.
 pub fn Board.book(edit self, index: Size, take plan: List<Run>) -> Bool {
   require index < @plans.size and @plans[index].is_empty()

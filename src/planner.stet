@@ -13,7 +13,7 @@ import ./units { Watts }
 // would fit by themselves share it equally. Trying every order of five tasks takes 325.
 const search_budget = 4_000
 
-// How much work one replan may take to move tasks out of the way of flexible ones. It's shared too.
+// How much work one search may take to move tasks out of the way of flexible ones. It's shared too.
 const make_room_budget = 300_000_000
 
 // How many times one replan may go round the tasks at its end, and how much work that may take. The
@@ -233,6 +233,31 @@ fn follow_sun(edit board: Board, sun: [Watts], by_priority: [Size]) {
   // Flexible tasks went last, but one that's due early may need sun that the others can do without.
   by_deadline = by_priority.sorted_by(i => board.tasks[i].deadline)
   if by_deadline != by_priority { try_afresh(edit board, sun, by_deadline, :cheapest) }
+
+  // One flexible task alone never spreads out for another, whether to keep margins or to share sun.
+  flexible = by_priority.filter(i => board.tasks[i].is_flexible())
+  if flexible.size < 2 { return }
+  try_shares(edit board, sun, flexible, List.filled(sun.size, board.limit))
+  try_shares(edit board, sun, flexible, sun)
+}
+
+// Books the flexible tasks again, each with a share of the power under the ceiling held for it.
+// Keeps the result if they all fit and it's better.
+fn try_shares(edit board: Board, sun: [Watts], flexible: [Size], ceiling: [Watts]) {
+  claim keeps_places(old board, board)
+
+  to_beat = score(board, sun)
+  if to_beat == (0, 0) { return }
+
+  goals = flexible.map(index => Goal { index, shortfall: board.shortfall(index) })
+  var fresh = copy board
+  sharing.share_out(edit fresh, goals, ceiling, make_room_budget)
+  for goal in goals {
+    fresh.unbook(goal.index)
+    if not book_cheapest(edit fresh, sun, goal) { return }
+  }
+
+  if score(fresh, sun) < to_beat and fresh.keeps_all_of(board) { board = fresh }
 }
 
 // Goes round the tasks until none can do better.

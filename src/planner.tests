@@ -282,6 +282,17 @@ test "a flexible task that's due early gets the morning's sun" {
   expect board.plans[2] == [run_at(1, [9, 9])]
 }
 
+test "flexible tasks spread out, to share sun that neither could use up in half the time" {
+  first_most = each(4, 7)
+  tasks = [flexible(24, 1, first_most, 20), flexible(24, 1, each(3, 4), 20)]
+  expect replanned(tasks, [], sun: [6; 8]).load[..8] == [6; 8]
+}
+
+test "flexible tasks spread out, so that each keeps its margin" {
+  board = replanned([flexible(40, 1, 8, 11), flexible(40, 1, each(5, 6), 11)], [])
+  expect board.load[..11] == [10, 10, 10, 10, 10, 10, 10, 10, 0, 0, 0]
+}
+
 // ## Making room
 
 test "a task leaves the sun, so that a flexible one gets its energy" {

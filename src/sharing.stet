@@ -2,6 +2,7 @@
 import ./board { Board, Goal, keeps_places, same_problem, Task }
 import ./charging
 import ./placement
+import ./units { Watts }
 
 // Gives a flexible task as much of its goal as there's room for. Returns whether it gained any.
 pub fn top_up(edit board: Board, goal: Goal) -> Bool {
@@ -53,7 +54,25 @@ pub fn restore(edit board: Board, before: Board, by_priority: [Size], edit budge
     if board.shortfall(index) > goal.shortfall { return false }
   }
 
-  every i in 0..before.tasks.size { board.shortfall(i) <= before.shortfall(i) }
+  board.keeps_all_of(before)
+}
+
+// Replaces these flexible tasks' plans with as much as they can get together, if they keep their
+// margins and the whole load stays under the ceiling. That has an item for each interval.
+pub fn share_out(edit board: Board, goals: [Goal], ceiling: [Watts], budget: Int) {
+  claim same_problem(board, old board)
+
+  for goal in goals { board.unbook(goal.index) }
+
+  taken = List.filled_by(ceiling.size, i => board.load[i] + max(board.limit - ceiling[i], 0))
+  early = board.tasks.map(task => Task { ..task, deadline: task.deadline - placement.margin })
+  var draft = Board(board.limit, board.first, taken, early)
+  for goal in goals {
+    var work = budget / goals.size
+    make_room(edit draft, goal, edit work)
+  }
+
+  for goal in goals { board.rebook(goal.index, draft.plans[goal.index]) }
 }
 
 // The tasks that are due last move first, since they have the most places to go.
