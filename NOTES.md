@@ -1,7 +1,7 @@
 # Notes
 
 ## Open questions for the owner
-- **When a flexible job loses the place of just some runs, may another job take the room of the rest?** The ticket says that its energy loses its place only as a job does. A pausable job that misses one start loses its whole place, so a flexible one does too. A job that lost its place at the same time then goes first, and can leave the car shorter than the lost runs alone would. A job that had no place can't.
+- **What should become of an unconfirmed permission whose power is outside a `CHARGE`'s new range?** The ticket leaves `ASK` unchanged, but repeating that permission would break rule 10. Taking it back could overload the house, since the car may be about to draw it. So the `CHARGE` is accepted, the permission holds its power until it's confirmed or lapses, and `ASK` answers with the job's status instead of repeating it. A car that doesn't confirm it misses that start.
 
 ## Rules that must always hold
 1. From the current interval on, my started, offered and planned runs together never exceed the household's power limit. If the clock goes back to before a lowered limit, the limit and the released runs both stand, and no load is added where it's exceeded.
@@ -16,8 +16,10 @@
 10. My charger is never told to draw less than its least or more than its most.
 11. Every watt-hour I asked for is confirmed, offered, planned or reported as short, and none is counted twice.
 12. Neither clouds nor a newer job can make my car shorter of energy.
+13. Energy that my car has already had is never planned again because I changed its charge.
+14. Sending the same `CHARGE` twice asks for no more energy than sending it once.
 
-Rule 4 has exceptions. A job can still lose its place, and is then reported, if it misses its start, its deadline is brought forward or the limit is lowered. A clock that was wrongly ahead counts as a missed start. If the clock goes back so far that a place is over a week ahead, the job is replanned within the week, or reported and kept. A flexible job's energy can lose its place in just the same ways.
+Rule 4 has exceptions. A job can still lose its place, and is then reported, if it misses its start, its deadline is brought forward or the limit is lowered. A clock that was wrongly ahead counts as a missed start. If the clock goes back so far that a place is over a week ahead, the job is replanned within the week, or reported and kept. A flexible job's energy can lose its place in the same ways, and also if its own `CHARGE` leaves a planned run outside the new range.
 
 Rule 5 is kept by a search that goes round the jobs up to 50 times at each replan. A queue with more than about 500 hours of work may get fewer rounds, and the largest gets five, which it could use up.
 
@@ -25,12 +27,15 @@ Rule 5 is kept by a search that goes round the jobs up to 50 times at each repla
 - The limit and the forecast are what's left for the queued jobs. The controller allows for the rest of the house.
 - The plan trusts a job's declared draw, and reuses its power once that draw has ended or its permission has lapsed.
 - When not every job fits, those with a place keep it, those that have just lost theirs come next, and then those that had none. Within each group, flexible jobs come after the others, and then the earlier deadline wins. The energy that a flexible job was already short of is in the last group.
+- A flexible job that loses the place of some runs loses its whole place, and a job of another mode that lost its place at the same time goes first. A slightly short charge is better than unwashed dishes.
+- Energy that a `CHARGE` adds competes for room like energy that the job was already short of. What it had a place for, and still wants, goes before any work that had none.
+- A `CHARGE` leaves started and offered runs as they are, even at a power outside the new range, and they count in full toward the new total. If they already reach it, nothing more is planned. An offer stops counting if it lapses.
 - The search is bounded, and may miss a place that exists, or room for some of a flexible job's energy.
 - A job's 15 spare minutes hold no power. Another job may take it, so one lost start can leave the first job unfit.
 - Among equally cheap places, a run that the sun covers takes the first, and any other takes the last, in case the forecast improves. If a job has both kinds, holding comes first. A replan that frees an earlier place may leave a covered run where it is.
 - A flexible job changes its times and powers to make room for another job, if it loses no energy by that. Other jobs move for its energy too, if they keep their places, even out of the sun or into their spare minutes.
 - A flexible job takes sun as early as it can, and buys as late as it can. Sun that's weaker than its least means buying, so it takes the strongest of that, and the last among equals.
-- A flexible job's runs add up to its energy. They're over, by less than five minutes at its least, only where no exact plan was found that leaves as much time to spare and buys as little.
+- A flexible job's runs add up to its energy. They're over, by less than five minutes at its least, only where no exact plan was found that leaves as much time to spare and buys as little. After a `CHARGE`, the runs that were already released can be over by more.
 - A job isn't given a new start that's less than two minutes away.
 - A pausable job that stops fitting partway through finishes its released runs, and is then kept as unfit.
 - A deadline in the past is taken, and its job is unfit. But one that's before the end of a released run is refused, even if that run is over. A job that's due after the coming week is planned within that week, and moves later as time passes. While that week has no room for it, it's unfit.
