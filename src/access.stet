@@ -13,6 +13,7 @@ pub fn allows(caller: Str, request: Request) -> Bool {
       :query(:plan(name)) => name == caller
       :command(:queue(name, _, _) | :set_deadline(name, _) | :cancel(name)) => name == caller
       :command(:ask(name) | :confirm_start(name, _) | :complete(name)) => name == caller
+      :command(:set_charge(name, _)) => name == caller
       else => false
     }
   }
@@ -26,5 +27,6 @@ fn job_named_in(request: Request) -> Name? {
     :query(:plan(name)) => name
     :command(:queue(name, _, _) | :set_deadline(name, _) | :cancel(name)) => name
     :command(:ask(name) | :confirm_start(name, _) | :complete(name)) => name
+    :command(:set_charge(name, _)) => name
   }
 }

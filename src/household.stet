@@ -3,8 +3,8 @@ import server/store
 import ./forecast { Forecast, is_updated }
 import ./jobs {
   carries_on, has_missed_start, is_as_queued, is_confirmed, is_in_time, is_up_to_date,
-  is_well_charged, Job, keeps_place, may_draw, missing_energy, released_in_time, Status, was_given,
-  Work,
+  is_well_charged, Job, keeps_place, may_draw, missing_energy, NewCharge, released_in_time, Status,
+  was_given, Work,
 }
 import ./rejection { Rejection }
 import ./runs { Run }
@@ -225,6 +225,12 @@ pub fn Household.set_deadline(edit self, name: Name, deadline: Interval) {
   if @jobs[index].released().any(run => run.end() > deadline) { fail Rejection.already_released }
 
   @jobs[index].deadline = deadline
+  schedule.replan(edit @jobs, @limit, @forecast, @now)
+}
+
+pub fn Household.set_charge(edit self, name: Name, wanted: NewCharge) {
+  index = @index_of(name)
+  @jobs[index].set_charge(wanted)
   schedule.replan(edit @jobs, @limit, @forecast, @now)
 }
 

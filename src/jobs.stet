@@ -76,6 +76,15 @@ pub fn Job.free_from(self, earliest: Interval) -> Interval {
   max(@released().map(run => run.end()).max() else earliest, earliest)
 }
 
+// `wanted` has the total for the whole job. The plan may no longer suit it, so replan next. It's
+// left here so that the replan sees how much energy had a place.
+pub fn Job.set_charge(edit self, wanted: NewCharge) {
+  if @charge is none { fail Rejection.not_flexible }
+
+  // This can be below zero, so that an offer that lapses gives back only what's still wanted.
+  @charge = Charge { ..wanted, energy: wanted.energy - runs.energy(@released()) }
+}
+
 // Returns the run that the appliance may start in the next interval, if there is one. Asking again
 // gives the same run, but only before its start, since a late start would shift its whole draw.
 pub fn Job.ask(edit self, now: Interval) -> Run? {

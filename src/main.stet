@@ -23,6 +23,7 @@ claim never uses Household.set_limit except [requests.run]
 claim never uses Household.update_forecast except [requests.run]
 claim never uses Household.queue except [requests.run]
 claim never uses Household.set_deadline except [requests.run]
+claim never uses Household.set_charge except [requests.run]
 claim never uses Household.cancel except [requests.run]
 claim never uses Household.ask except [requests.run]
 claim never uses Household.confirm_start except [requests.run]

@@ -237,10 +237,7 @@ test "when two chargers are queued at once, no power is given to both" {
 
 test "a flexible job's confirmed run and the rest of its energy survive clouds and a power cut" {
   with_server(() => {
-    set_clock("08:00")
-    expect send("controller", "LIMIT 9000") == "OK"
-    expect send("controller", "FORECAST 10:00 3000x240") == "OK"
-    expect send("car", "QUEUE car 18:00 flexible 9000 1400 7200") == "OK waiting 10:00"
+    queue_car_for_ten()
     expect send("heater", "QUEUE dishes 18:00 flexible 9000 1400 7200") == "ERR forbidden"
 
     set_clock("09:55")
@@ -262,6 +259,54 @@ test "a flexible job's confirmed run and the rest of its energy survive clouds a
       "planned 17:40 17:45 7200",
     ]
     expect send("controller", "LIMIT 2999") == "ERR already_released"
+  })
+}
+
+// It's 08:00, and the car has asked for 9,000 Wh of the sun that's spare from 10:00.
+fn queue_car_for_ten() {
+  set_clock("08:00")
+  expect send("controller", "LIMIT 9000") == "OK"
+  expect send("controller", "FORECAST 10:00 3000x240") == "OK"
+  expect send("car", "QUEUE car 18:00 flexible 9000 1400 7200") == "OK waiting 10:00"
+}
+
+fn watt_hours_planned_for_car() -> Int {
+  var watt_seconds = 0
+  for line in send("car", "PLAN car").lines() {
+    ["planned", from, until, watts] = line.words().list() else continue
+    length = times.moment_at(until) - times.moment_at(from)
+    watt_seconds += length.seconds() * (watts.to_int() else panic("a run's power is a number"))
+  }
+
+  watt_seconds / 3600
+}
+
+test "the car can change its own charge, and the dishwasher can't" {
+  with_server(() => {
+    queue_car_for_ten()
+    expect send("dishes", "CHARGE car 9000 1400 2000") == "ERR forbidden"
+    expect send("controller", "REPORT") == "OK grid_wh=0 solar_wh=9000 unfit=0"
+    expect send("car", "CHARGE car 9000 1400 2000") == "OK waiting 10:00"
+    expect send("controller", "REPORT") == "OK grid_wh=1000 solar_wh=8000 unfit=0"
+  })
+}
+
+test "what the car has had counts toward a new total, through a repeat and a power cut" {
+  with_server(() => {
+    queue_car_for_ten()
+    set_clock("09:55")
+    expect send("car", "ASK car") == "OK go 10:00 10:15 3000"
+    expect send("car", "STARTED car 10:00") == "OK"
+
+    set_clock("10:05")
+    for _ in 0..2 {
+      expect send("controller", "CHARGE car 12000 1400 7200") == "OK running 10:15"
+      expect watt_hours_planned_for_car() == 11_250
+    }
+
+    power_loss()
+    start([])
+    expect watt_hours_planned_for_car() == 11_250
   })
 }
 

@@ -1,7 +1,7 @@
 // Parses a line into a request. README.md lists the commands.
 import time
 import ./charges { Charge }
-import ./jobs { Mode, Work }
+import ./jobs { Mode, NewCharge, Work }
 import ./rejection { Rejection }
 import ./units { horizon, Interval, interval_minutes, intervals_per_hour, Name, Profile, Watts }
 
@@ -16,6 +16,7 @@ pub type Command =
   | forecast(start: Interval, profile: Profile)
   | queue(name: Name, deadline: Interval, work: Work)
   | set_deadline(name: Name, deadline: Interval)
+  | set_charge(name: Name, charge: NewCharge)
   | cancel(Name)
   | ask(Name)
   | confirm_start(name: Name, start: Interval)
@@ -33,6 +34,7 @@ pub fn parse(line: [u8]) -> Request {
       :command(:queue(parse_name(name), parse_deadline(deadline), parse_work(mode, words[4..])))
     ["DEADLINE", name, deadline] =>
       :command(:set_deadline(parse_name(name), parse_deadline(deadline)))
+    ["CHARGE", name, ..] => :command(:set_charge(parse_name(name), parse_charge(words[2..])))
     ["CANCEL", name] => :command(:cancel(parse_name(name)))
     ["ASK", name] => :command(:ask(parse_name(name)))
     ["STARTED", name, start] =>
@@ -48,7 +50,7 @@ pub fn parse(line: [u8]) -> Request {
 
 fn is_command(word: Str) -> Bool {
   word is "LIMIT" | "FORECAST" | "QUEUE" | "DEADLINE" | "CANCEL" | "JOBS" | "PLAN" | "ASK"
-    | "STARTED" | "DONE" | "REPORT"
+    | "STARTED" | "DONE" | "REPORT" | "CHARGE"
 }
 
 fn parse_name(word: Str) -> Name { Name.of(word) else fail Rejection.bad_name }

@@ -65,3 +65,21 @@ test "a flexible job is refused for the first thing that's wrong with it" {
 
   expect parse_flexible("48001 1000 1000") fails :too_long
 }
+
+expect parse("CHARGE car 9000 1400 7200")
+  == :command(:set_charge("car", Charge { energy: 108_000, least: 1400, most: 7200 }))
+
+expect parse("CHARGE") fails :bad_arguments
+
+fn rejection_of(line: Str) -> Rejection? {
+  _ = parse(line) catch e { return e }
+  none
+}
+
+test "a new charge is checked as a new flexible job is" {
+  name = each("car", "Car")
+  energy = each("", "0", "48000", "48001", "1000001")
+  values = "{energy} {each("", "0", "1000", "1001")} {each("", "x", "1000", "1000 1")}"
+  expect rejection_of("CHARGE {name} {values}")
+    == rejection_of("QUEUE {name} 1970-01-01T01:00:00Z flexible {values}")
+}

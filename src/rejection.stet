@@ -11,6 +11,7 @@ pub type Rejection =
   | too_far   // The forecast reaches past the horizon.
   | bad_name
   | no_such_job
+  | not_flexible
   | already_queued  // That appliance already has a job.
   | queue_full
   | already_released  // It conflicts with a run that an appliance has been given permission for.

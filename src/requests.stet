@@ -38,6 +38,8 @@ pub fn run(edit home: Household, command: Command) -> Text {
       Household.queue(_, name, deadline, work) called and succeeds == (Household.queue returned _)
     :set_deadline(name, deadline) => Household.set_deadline(_, name, deadline) called
       and succeeds == (Household.set_deadline returned _)
+    :set_charge(name, charge) =>
+      Household.set_charge(_, name, charge) called and succeeds == (Household.set_charge returned _)
     :cancel(name) => Household.cancel(_, name) called and succeeds == (Household.cancel returned _)
     :ask(name) => Household.ask(_, name) called and succeeds == (Household.ask returned _)
     :confirm_start(name, start) => Household.confirm_start(_, name, start) called
@@ -68,6 +70,10 @@ pub fn run(edit home: Household, command: Command) -> Text {
     }
     :set_deadline(name, deadline) => {
       home.set_deadline(name, deadline)
+      "OK {status_text(home, home.job(name))}"
+    }
+    :set_charge(name, charge) => {
+      home.set_charge(name, charge)
       "OK {status_text(home, home.job(name))}"
     }
     :cancel(name) => {

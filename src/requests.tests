@@ -469,3 +469,112 @@ test "when both have missed their start, the flexible job comes after the other"
   expect home.at("08:25", "JOBS")
     == "OK 2\ndishes 09:30 waiting 08:30\ncar 09:30 waiting 08:30 short_wh=3800"
 }
+
+// ## Changing a charge
+
+// The car has asked for this much by 18:00, and 3 kW of sun is spare from 10:00 to 14:00.
+fn home_with_waiting_car(watt_hours: Int = 9000) -> Household {
+  var home = home_with_sun(3000)
+  expect home.at("08:00", "QUEUE car 18:00 flexible {watt_hours} 1400 7200") == "OK waiting 10:00"
+  home
+}
+
+// The same, once the car has permission for its first 750 Wh.
+fn home_with_offered_car(watt_hours: Int = 9000) -> Household {
+  var home = home_with_waiting_car(watt_hours)
+  expect home.at("09:55", "ASK car") == "OK go 10:00 10:15 3000"
+  home
+}
+
+test "a charge can be raised and lowered, and its job keeps its deadline and its position" {
+  var home = home_with_waiting_car()
+  expect home.at("08:00", "CHARGE car 15000 1400 7200") == "OK waiting 10:00"
+  expect home.at("08:00", "REPORT") == "OK grid_wh=3000 solar_wh=12000 unfit=0"
+  expect home.at("08:00", "CHARGE car 6000 1400 7200") == "OK waiting 10:00"
+  expect home.at("08:00", "PLAN car") == "OK 8\n{quarters(10, 8, 3000)}"
+  expect home.at("08:00", "REPORT") == "OK grid_wh=0 solar_wh=6000 unfit=0"
+
+  expect home.at("08:00", "QUEUE dishes 09:30 continuous 2000x60") == "OK waiting 08:15"
+  expect home.at("08:00", "CHARGE car 9000 1400 7200") == "OK waiting 10:00"
+  expect home.at("08:00", "JOBS") == "OK 2\ncar 18:00 waiting 10:00\ndishes 09:30 waiting 08:15"
+}
+
+test "a charger that's turned down buys what it can no longer take from the sun" {
+  var home = home_with_waiting_car()
+  expect home.at("08:00", "CHARGE car 9000 1400 2000") == "OK waiting 10:00"
+  expect home.at("08:00", "PLAN car")
+    == "OK 18\n{quarters(10, 16, 2000)}\nplanned 17:15 17:30 2000\nplanned 17:30 17:45 2000"
+  expect home.at("08:00", "REPORT") == "OK grid_wh=1000 solar_wh=8000 unfit=0"
+}
+
+test "a job that's finishing goes on if it's given more energy" {
+  var home = home_with_offered_car(750)
+  expect home.at("09:55", "STARTED car 10:00") == "OK"
+  expect home.at("10:20", "ASK car") == "OK finishing"
+  expect home.at("10:20", "CHARGE car 1750 1400 2000") == "OK paused 10:25"
+  expect home.at("10:20", "PLAN car") == "OK 2\nplanned 10:25 10:40 2000\nplanned 10:40 10:55 2000"
+}
+
+test "a total that the car has already had ends its charge, and all that it had still counts" {
+  var home = home_with_offered_car()
+  expect home.at("09:55", "STARTED car 10:00") == "OK"
+  expect home.at("10:05", "CHARGE car {each(1, 750)} 1400 2000") == "OK running 10:15"
+  expect home.at("10:05", "PLAN car") == "OK 1\nstarted 10:00 10:15 3000"
+  expect home.at("10:20", "ASK car") == "OK finishing"
+  expect home.at("10:20", "CHARGE car 1000 1400 7200") == "OK paused 10:25"
+  expect home.at("10:20", "PLAN car") == "OK 1\nplanned 10:25 10:30 3000"
+}
+
+test "an offer counts toward a new total until it lapses" {
+  var home = home_with_offered_car()
+  (total, beside_offer) = each((12000, 11250), (500, 0))
+  expect home.at("09:56", "CHARGE car {total} 1400 7200") == "OK offered 10:00"
+  expect runs.energy(home.job("car").plan) == 12 * beside_offer
+  expect home.at("10:05", "JOBS") == "OK 1\ncar 18:00 waiting 10:10"
+  expect runs.energy(home.job("car").plan) == 12 * total
+}
+
+test "a narrower range can leave a job short" {
+  var home = home_with_sun(0)
+  _ = home.at("08:00", "QUEUE car 10:05 flexible 7200 1400 7200")
+  expect home.at("08:00", "CHARGE car 7200 1400 3000") == "OK waiting 08:05 short_wh=1200"
+  expect home.at("08:00", "REPORT") == "OK grid_wh=6000 solar_wh=0 unfit=1"
+  expect home.at("08:00", "CHARGE car 6000 1400 3000") == "OK waiting 08:05"
+  expect home.at("08:00", "REPORT") == "OK grid_wh=6000 solar_wh=0 unfit=0"
+  expect home.at("08:00", "CHARGE car 6000 9001 9001") == "OK unfit too_much_power short_wh=6000"
+}
+
+test "a job that had no place gets only the room that a smaller charge doesn't need" {
+  var home = home_with_car(10500)
+  expect home.at("08:00", "QUEUE dishes 10:05 continuous 2000x120") == "OK unfit no_room"
+  expect home.at("08:00", "CHARGE car 10401 1000 7200") == "OK waiting 08:20"
+  expect home.at("08:00", "ASK dishes") == "OK unfit no_room"
+  expect home.at("08:00", "CHARGE car 10400 1000 7200") == "OK waiting 08:05"
+  expect home.at("08:00", "ASK dishes") == "OK go 08:05 10:05"
+}
+
+test "added energy takes no job's place, and comes after another job that had none" {
+  var home = home_with_sun(0)
+  (least, status) = each((1400, "waiting 08:05"), (7200, "unfit no_room"))
+  _ = home.at("08:00", "QUEUE car 10:05 flexible 7200 {least} 7200")
+  expect home.at("08:00", "QUEUE dishes 10:05 continuous 2000x120") == "OK {status}"
+  expect home.at("08:00", "CHARGE car 18000 1400 {each(7100, 9000)}")
+    == "OK waiting 08:05 short_wh=4000"
+  expect home.at("08:00", "ASK dishes") == "OK go 08:05 10:05"
+}
+
+test "a charge that's refused changes nothing" {
+  var home = home_with_waiting_car()
+  before = copy home
+  expect home.at("08:00", "CHARGE car 9000") fails :bad_arguments
+  expect home.at("08:00", "CHARGE car 0 1400 7200") fails :bad_energy
+  expect home.at("08:00", "CHARGE car 9000 7200 1400") fails :bad_watts
+  expect home.at("08:00", "CHARGE car 48001 1000 1000") fails :too_long
+  expect home.at("08:00", "CHARGE bike 500 100 200") fails :no_such_job
+  expect home == before
+
+  _ = home.at("08:00", "QUEUE dishes 18:00 {each("continuous", "pausable")} 2000x60")
+  with_dishes = copy home
+  expect home.at("08:00", "CHARGE dishes 2000 1000 2000") fails :not_flexible
+  expect home == with_dishes
+}
