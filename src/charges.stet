@@ -34,7 +34,7 @@ pub fn Charge.accepts(self, plan: [Run]) -> Bool {
   plan.all(run => @can_draw(run)) and runs.energy(plan) < @energy + @least
 }
 
-fn Charge.can_draw(self, run: Run) -> Bool {
+pub fn Charge.can_draw(self, run: Run) -> Bool {
   claim result == is_steady(run, self)
 
   first = run.profile.first() else return false

@@ -1,5 +1,6 @@
 // Everything that the server knows about the household, and each way in which that can change.
 import server/store
+import ./charges { is_steady }
 import ./forecast { Forecast, is_updated }
 import ./jobs {
   carries_on, has_missed_start, is_as_queued, is_confirmed, is_in_time, is_up_to_date,
@@ -272,9 +273,13 @@ pub fn Household.ask(edit self, name: Name) -> Run? {
     fails and identical(self, old self)
   }
 
-  // Permission is only ever for the next interval. Until then, asking again gives the same run.
+  // Permission is only ever for the next interval. Until then, asking again gives the same run, if
+  // its power is still in range.
   claim if succeeds and result is some(run) { run.start == @now.interval + 1 }
-  claim if (old self).job(name) returns job and job.offer?.start == @now.interval + 1 {
+  claim if (old self).job(name) returns job
+      and job.offer is some(run)
+      and run.start == @now.interval + 1
+      and (job.charge is not some(charge) or is_steady(run, charge)) {
     succeeds and result == job.offer
   }
 

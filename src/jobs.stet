@@ -103,6 +103,10 @@ pub fn Job.ask(edit self, now: Interval) -> Run? {
   }
 
   run = try @offer
+
+  // An offer from before the range changed holds its power, since the charger may have heard of it.
+  // But the charger isn't told again to draw what it no longer can.
+  if @charge is some(charge) and not charge.can_draw(run) { return none }
   if run.start == now + 1 { run } else { none }
 }
 

@@ -534,6 +534,26 @@ test "an offer counts toward a new total until it lapses" {
   expect runs.energy(home.job("car").plan) == 12 * total
 }
 
+test "an offer is repeated only while its power is in the charger's range" {
+  var home = home_with_offered_car()
+  expect home.at("09:56", "CHARGE car 9000 {each("1400 2999", "3001 7200")}") == "OK offered 10:00"
+  expect home.at("09:56", "ASK car") == "OK offered 10:00"
+  expect home.at("09:57", "CHARGE car 9000 3000 3000") == "OK offered 10:00"
+  expect home.at("09:57", "ASK car") == "OK go 10:00 10:15 3000"
+}
+
+test "an offer that's outside the new range holds its power until it's confirmed or lapses" {
+  var home = home_with_offered_car()
+  expect home.at("09:56", "CHARGE car 9000 1400 2000") == "OK offered 10:00"
+  expect home.at("09:56", "LIMIT 2999") fails :already_released
+  if each(true, false) {
+    expect home.at("09:57", "STARTED car 10:00") == "OK"
+    expect home.at("10:10", "ASK car") == "OK go 10:15 10:30 2000"
+  } else {
+    expect home.at("10:05", "ASK car") == "OK go 10:10 10:25 2000"
+  }
+}
+
 test "a narrower range can leave a job short" {
   var home = home_with_sun(0)
   _ = home.at("08:00", "QUEUE car 10:05 flexible 7200 1400 7200")
