@@ -22,6 +22,7 @@ type Appliance {
   started: List<Run> = [],     // The runs that it has confirmed. No clock can undo those.
   unconfirmed: Run? = none,    // Its permission, until that's confirmed or lapses.
   charge: Charge? = none,      // What a flexible job asked for. Its mode and profile aren't used.
+  earlier: List<Run> = [],     // What it had permission for when its charge last changed.
   most_short: Int? = none,     // What the server has said that it's short of.
 }
 
@@ -72,6 +73,10 @@ fn Appliance.permitted(self) -> List<Run> {
   if @unconfirmed is some(run) { @started + [run] } else { @started }
 }
 
+fn Appliance.is_from_earlier(self, some_runs: [Run]) -> Bool {
+  some_runs.all(run => @earlier.has(run))
+}
+
 fn Appliance.see_time(edit self, now: Interval) {
   if @unconfirmed is some(run) and run.start < now { @unconfirmed = none }
 }
@@ -82,7 +87,8 @@ fn Appliance.call_in(edit self, edit home: Household, edit rng: random.Rng) {
 
   // It's given the next piece of its work, in time, and after what it's already running.
   if @charge is some(charge) {
-    expect charge.least <= run.profile[0] <= charge.most and drawn_by(@started) < charge.energy
+    expect charge.least <= run.profile[0] <= charge.most
+    expect drawn_by(@started) < charge.energy or @is_from_earlier(@started + [run])
     expect run.profile.size <= 3 and run.profile.all(watts => watts == run.profile[0])
   } else {
     length = if @mode is :continuous { @profile.size } else { min(3, @profile.size - @confirmed) }
@@ -123,7 +129,7 @@ fn Appliance.check_energy(edit self, home: Household, charge: Charge) {
   job = home.job(@name)
   all = @permitted() + job.plan
   expect every i in 1..all.size { all[i - 1].end() <= all[i].start }
-  expect drawn_by(all) < charge.energy + charge.least
+  expect drawn_by(all) < charge.energy + charge.least or @is_from_earlier(all)
 
   short = max(charge.energy - drawn_by(all), 0)
   expect job.short_wh() == (short + 11) / 12
@@ -136,7 +142,8 @@ fn Appliance.check_energy(edit self, home: Household, charge: Charge) {
 
 type Morning {
   rng: random.Rng,
-  has_chargers: Bool = false,  // Whether about half of the jobs are flexible.
+  has_chargers: Bool = false,     // Whether about half of the jobs are flexible.
+  has_new_charges: Bool = false,  // Whether their energies and ranges change.
   home: Household = Household(),
   minute: Int = 0,           // What the clock says.
   limit_from: Interval = 0,  // When the limit was last set.
@@ -237,6 +244,29 @@ fn Morning.move_deadline(edit self, index: Size) {
   appliance.deadline = deadline
 }
 
+fn Morning.change_charge(edit self, index: Size) {
+  wanted = random_charge(edit @rng)
+  edit appliance = @appliances[index]
+  if appliance.charge is none {
+    expect @home.set_charge(appliance.name, wanted) fails :not_flexible
+    return
+  }
+
+  // If its planned powers are still in range, it keeps as much of that energy as it still wants.
+  plan = @home.job(appliance.name).plan
+  is_in_range = plan.all(run => wanted.least <= run.profile[0] <= wanted.most)
+  kept = drawn_by(appliance.permitted()) + if is_in_range { drawn_by(plan) } else { 0 }
+
+  appliance.charge = wanted
+  appliance.earlier = appliance.permitted()
+  appliance.forget_promise()
+  for _ in 0..1 + @rng.below(2) {
+    @home.set_charge(appliance.name, wanted)
+    appliance.check(@home)
+    expect appliance.most_short is some(short) and short <= max(wanted.energy - kept, 0)
+  }
+}
+
 fn Morning.cancel_job(edit self, index: Size) {
   appliance = @appliances[index]
   if appliance.is_idle(@now()) {
@@ -298,6 +328,7 @@ fn Morning.play_minute(edit self, new_name: Name) {
     24..=27 if has_jobs => @move_deadline(@rng.below(@appliances.size))
     28 if has_jobs => @cancel_job(@rng.below(@appliances.size))
     29..=30 if has_jobs => @finish_early(@rng.below(@appliances.size))
+    31..=46 if has_jobs and @has_new_charges => @change_charge(@rng.below(@appliances.size))
     else => {}
   }
 
@@ -334,5 +365,11 @@ test "chargers among them draw what they can, and get every watt-hour that isn't
   morning.play(each(true, false))
 
   // In a crowded morning, chargers that are short can take all of the power and never finish.
+  expect morning.finished > 0 or morning.appliances.any(appliance => appliance.confirmed > 0)
+}
+
+test "chargers whose charges change get no watt-hour twice, and cost nobody else a place" {
+  var morning = Morning { rng: random.new(each(0..150)), has_chargers: true, has_new_charges: true }
+  morning.play(each(true, false))
   expect morning.finished > 0 or morning.appliances.any(appliance => appliance.confirmed > 0)
 }

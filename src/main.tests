@@ -310,6 +310,45 @@ test "what the car has had counts toward a new total, through a repeat and a pow
   })
 }
 
+test "when a charge is changed twice as the car asks, its run is counted once" {
+  with_server(() => {
+    queue_car_for_ten()
+    set_clock("09:55")
+    change = "CHARGE car 12000 1400 2000"
+    replies = simulate(
+      only: [],
+      () => tasks.all(
+        () => send("controller", change),
+        () => (send("car", "ASK car"), send("car", change)),
+      ),
+    )
+
+    (by_controller, (asked, by_car)) = replies
+    expect by_car == "OK offered 10:00"
+    expect (by_controller, asked, watt_hours_planned_for_car()) is (
+      "OK waiting 10:00",
+      "OK go 10:00 10:15 2000",
+      11_500,
+    ) | ("OK offered 10:00", "OK go 10:00 10:15 3000", 11_250)
+  })
+}
+
+test "whatever fails, a new charge is saved if it was confirmed, and is safe to send again" {
+  with_server(() => {
+    queue_car_for_ten()
+    set_clock("09:55")
+    expect send("car", "ASK car") == "OK go 10:00 10:15 3000"
+    reply = simulate(() => send("car", "CHARGE car 12000 1400 7200"))
+    power_loss()
+    start([])
+
+    planned = watt_hours_planned_for_car()
+    expect planned == 11_250 or (planned == 8250 and not reply.starts_with("OK"))
+    expect send("car", "CHARGE car 12000 1400 7200") == "OK offered 10:00"
+    expect watt_hours_planned_for_car() == 11_250
+  })
+}
+
 // This runs many times, with a crash, a power cut or a bad disk at each write and sync in turn.
 test "whatever fails, the job is kept, and so is each step that was confirmed" {
   with_server(() => {

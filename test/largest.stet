@@ -77,6 +77,11 @@ fn check_flexible(client: net.Conn) {
   jobs = request(client, "JOBS", 1 + job_count)
   if jobs.count(" short_wh=") != 50 { panic("the room that there is hasn't been used") }
 
+  // The first job has a place for all of its energy, and keeps it when it asks for a little less.
+  if request(client, "CHARGE car-0 999999 1 1000000").contains(" short_wh=") {
+    panic("a smaller charge cost a job its place")
+  }
+
   // All of them fit under the highest limit.
   _ = request(client, "LIMIT 1000000")
   if not request(client, "REPORT").ends_with(" unfit=0\n") { panic("a flexible job is short") }
