@@ -16,16 +16,29 @@ pub fn Charge.usable(self, watts: Int) -> Int {
   if watts < @least { 0 } else { min(watts, @most) }
 }
 
-// Whether the run has one power, which the charger can draw, and lasts 5 to 15 minutes.
+// Whether the run has one power, and lasts 5 to 15 minutes.
+pub spec fn is_level(run: Run) -> Bool {
+  1 <= run.profile.size <= 3 and every watts in run.profile { watts == run.profile[0] }
+}
+
+// Whether the run is level, at a power that the charger can draw.
 pub spec fn is_steady(run: Run, charge: Charge) -> Bool {
-  1 <= run.profile.size <= 3 and every watts in run.profile {
-    watts == run.profile[0] and charge.least <= watts <= charge.most
-  }
+  is_level(run) and every watts in run.profile { charge.least <= watts <= charge.most }
 }
 
 // Whether the charger can draw each run, and any excess is less than an interval at its least.
 pub spec fn is_charged_by(charge: Charge, plan: [Run]) -> Bool {
   (every run in plan { is_steady(run, charge) }) and energy_of(plan) < charge.energy + charge.least
+}
+
+// Even the smallest run is too much for a charge that needs no more energy.
+pub proof fn plan_needs_energy(charge: Charge, plan: [Run]) {
+  claim if is_charged_by(charge, plan) and plan.size > 0 { charge.energy > 0 }
+
+  if is_charged_by(charge, plan) and plan.size > 0 {
+    prove charge.least <= plan[0].profile[0] <= plan[0].profile.sum()
+    prove plan[0].profile.sum() <= energy_of(plan)
+  }
 }
 
 pub fn Charge.accepts(self, plan: [Run]) -> Bool {

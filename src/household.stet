@@ -1,14 +1,14 @@
 // Everything that the server knows about the household, and each way in which that can change.
 import server/store
-import ./charges { is_steady }
+import ./charges { is_charged_by, is_steady }
 import ./forecast { Forecast, is_updated }
 import ./jobs {
-  carries_on, has_missed_start, is_as_queued, is_confirmed, is_in_time, is_up_to_date,
-  is_well_charged, Job, keeps_place, may_draw, missing_energy, NewCharge, released_in_time, Status,
-  was_given, Work,
+  asks_for, carries_on, has_missed_start, is_as_queued, is_confirmed, is_in_time, is_up_to_date,
+  is_well_formed, Job, keeps_place, may_draw, missing_energy, NewCharge, offered_energy,
+  released_in_time, Status, was_given, Work,
 }
 import ./rejection { Rejection }
-import ./runs { Run }
+import ./runs { energy_of, Run }
 import ./schedule {
   all_can_follow, is_prompt, is_within, keeps_places, leaves_room, Now, same_but_for_plans,
   total_load, total_released,
@@ -38,11 +38,11 @@ pub type Household {
     if is_sound(old self) { is_sound(self) }
   }
   // **Places are kept,** through clouds and newer jobs. Each exception claims who keeps theirs.
-  claim every method except [advance, set_limit, set_deadline, cancel, complete] {
+  claim every method except [advance, set_limit, set_deadline, set_charge, cancel, complete] {
     if is_sound(old self) { keeps_places(old @jobs, @jobs) }
   }
   // **Energy is kept.** Neither clouds nor a newer job leave a flexible job any shorter.
-  claim every method except [advance, set_limit, set_deadline, cancel, complete] {
+  claim every method except [advance, set_limit, set_deadline, set_charge, cancel, complete] {
     if is_sound(old self) {
       every i, job in old @jobs {
         @jobs.get(i) is some(later) and missing_energy(later) <= missing_energy(job)
@@ -50,7 +50,7 @@ pub type Household {
     }
   }
   // **Jobs keep their work, and released runs stay put.** The exceptions claim it of other jobs.
-  claim every method except [cancel, complete] {
+  claim every method except [set_charge, cancel, complete] {
     if is_sound(old self) { all_carry_on(old @jobs, @jobs, @now.interval) }
   }
   claim every method except [cancel, complete, set_deadline] {
@@ -64,10 +64,10 @@ pub type Household {
 
 pub Household is store.Row
 
-// No run ends late or is wrong for its charger, each plan can still be followed, and no two jobs
-// share a name.
+// No run ends late or has the wrong shape, each plan can still be followed, and no two jobs share a
+// name.
 pub spec fn is_sound(home: Household) -> Bool {
-  (every job in home.jobs { is_in_time(job) and is_well_charged(job) })
+  (every job in home.jobs { is_in_time(job) and is_well_formed(job) })
     and all_can_follow(home.jobs, home.limit, home.now.interval)
     and is_prompt(home.now)
     and has_unique_names(home.jobs)
@@ -230,9 +230,47 @@ pub fn Household.set_deadline(edit self, name: Name, deadline: Interval) {
 }
 
 pub fn Household.set_charge(edit self, name: Name, wanted: NewCharge) {
+  // Any flexible job takes any charge. Nothing else changes but plans.
+  claim if position(name, old @jobs) is some(i) and (old @jobs)[i].charge is not none {
+    succeeds
+      and @jobs.get(i) is some(job)
+      and asks_for(job, wanted)
+      and same_but_for_plans(
+        (old @jobs).with_item_at(i, Job { ..(old @jobs)[i], charge: job.charge }),
+        @jobs,
+      )
+  } else {
+    fails and identical(self, old self)
+  }
+
+  // **What the car has had isn't planned again.** If that's enough, nothing is planned.
+  claim if succeeds and is_sound(old self) and position(name, old @jobs) is some(i) {
+    left = wanted.energy - energy_of((old @jobs)[i].started) - offered_energy((old @jobs)[i])
+    @jobs[i].plan.is_empty() or (left > 0 and energy_of(@jobs[i].plan) < left + wanted.least)
+  }
+
+  // **A repeat asks for nothing more,** whatever has been released in between.
+  claim if position(name, old @jobs) is some(i) and asks_for((old @jobs)[i], wanted) {
+    same_but_for_plans(old @jobs, @jobs)
+  }
+
+  // Only that job can lose its place, and only if its plan doesn't suit the new charge.
+  claim if is_sound(old self) {
+    every i, job in old @jobs {
+      keeps_place(Job { ..job, charge: @jobs[i].charge }, @jobs[i])
+        or (job.name == name
+          and @jobs[i].charge is some(charge)
+          and not is_charged_by(charge, job.plan))
+    }
+  }
+
   index = @index_of(name)
   @jobs[index].set_charge(wanted)
+  prove every at: Int { total_load(@jobs, at) == total_load(old @jobs, at) }
   schedule.replan(edit @jobs, @limit, @forecast, @now)
+  proof if @jobs[index].charge is some(charge) {
+    charges.plan_needs_energy(charge, @jobs[index].plan)
+  }
 }
 
 pub fn Household.cancel(edit self, name: Name) {

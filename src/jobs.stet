@@ -1,7 +1,7 @@
 // One appliance's job. Each of its runs is first planned, then offered to the appliance when that
 // calls in, and then confirmed as started. An offered or started run is said to be released.
 import ./board { does_work, left_out }
-import ./charges { Charge, is_steady }
+import ./charges { Charge, is_level, is_steady }
 import ./rejection { Rejection }
 import ./runs { energy_of, Run, total_draw }
 import ./units { horizon, Interval, interval_minutes, Name, Profile, Watts }
@@ -79,6 +79,13 @@ pub fn Job.free_from(self, earliest: Interval) -> Interval {
 // `wanted` has the total for the whole job. The plan may no longer suit it, so replan next. It's
 // left here so that the replan sees how much energy had a place.
 pub fn Job.set_charge(edit self, wanted: NewCharge) {
+  claim succeeds == (old @charge is not none)
+  claim if succeeds {
+    asks_for(self, wanted) and self == Job { ..old self, charge: @charge }
+  } else {
+    self == old self
+  }
+
   if @charge is none { fail Rejection.not_flexible }
 
   // This can be below zero, so that an offer that lapses gives back only what's still wanted.
@@ -100,6 +107,7 @@ pub fn Job.ask(edit self, now: Interval) -> Run? {
     }
 
     @offer = next
+    return @offer
   }
 
   run = try @offer
@@ -208,7 +216,7 @@ pub spec fn missing_energy(job: Job) -> Int {
 }
 
 // The watt-intervals that a flexible job asked for: those it has confirmed, those on offer, and
-// those that haven't been released. Nothing changes this total.
+// those that haven't been released. Only a new charge changes this total.
 pub spec fn asked_energy(job: Job) -> Int {
   charge = job.charge else return 0
   energy_of(job.started) + offered_energy(job) + charge.energy
@@ -218,7 +226,24 @@ pub spec fn offered_energy(job: Job) -> Int {
   if job.offer is some(run) { run.profile.sum() } else { 0 }
 }
 
+// Whether it's a flexible job with this total and this range.
+pub spec fn asks_for(job: Job, wanted: Charge) -> Bool {
+  job.charge is some(charge)
+    and charge.least == wanted.least
+    and charge.most == wanted.most
+    and asked_energy(job) == wanted.energy
+}
+
+// Whether a flexible job has no parts, and its released runs are level.
+pub spec fn is_well_formed(job: Job) -> Bool {
+  if job.charge is none { return true }
+  job.parts.is_empty()
+    and (every run in job.started { is_level(run) })
+    and if job.offer is some(run) { is_level(run) } else { true }
+}
+
 // Whether a flexible job's released runs suit its charger, and aren't needlessly over its energy.
+// Only a new charge can make this false, since it leaves those runs as they are.
 pub spec fn is_well_charged(job: Job) -> Bool {
   charge = job.charge else return true
   job.parts.is_empty()
@@ -227,9 +252,10 @@ pub spec fn is_well_charged(job: Job) -> Bool {
     and if job.offer is some(run) { is_steady(run, charge) } else { true }
 }
 
-// A flexible job's runs are never over its energy by as much as an interval at its least.
+// A flexible job's runs are never over its energy by as much as an interval at its least, unless a
+// new charge is that far below its released runs, and then nothing more is planned.
 pub proof fn excess_is_small(job: Job) {
-  require is_in_time(job) and is_well_charged(job)
+  require is_in_time(job) and (is_well_charged(job) or not job.plan.is_empty())
   claim if job.charge is some(charge) {
     energy_of(job.started) + offered_energy(job) + energy_of(job.plan)
       < asked_energy(job) + charge.least
@@ -301,6 +327,7 @@ pub spec fn carries_on(before: Job, after: Job, now: Int) -> Bool {
     and keeps_offer(before, after, now)
     and (keeps_work(before, after) or confirms_offer(before, after))
     and asked_energy(after) == asked_energy(before)
+    and (is_well_charged(after) or not is_well_charged(before))
 }
 
 // Whether a job that had a place still has one, and a flexible job is no shorter of energy.
@@ -355,6 +382,7 @@ pub spec fn has_advanced(before: Job, after: Job, now: Int) -> Bool {
   after.name == before.name
     and after.deadline == before.deadline
     and is_up_to_date(after, now)
+    and (is_well_formed(after) or not is_well_formed(before))
     and (is_well_charged(after) or not is_well_charged(before))
     and keeps_started(before, after)
     and keeps_work(before, after)
