@@ -34,11 +34,6 @@ pub spec fn is_charged_by(charge: Charge, plan: [Run]) -> Bool {
 // Even the smallest run is too much for a charge that needs no more energy.
 pub proof fn plan_needs_energy(charge: Charge, plan: [Run]) {
   claim if is_charged_by(charge, plan) and plan.size > 0 { charge.energy > 0 }
-
-  if is_charged_by(charge, plan) and plan.size > 0 {
-    prove charge.least <= plan[0].profile[0] <= plan[0].profile.sum()
-    prove plan[0].profile.sum() <= energy_of(plan)
-  }
 }
 
 pub fn Charge.accepts(self, plan: [Run]) -> Bool {
