@@ -27,6 +27,8 @@ A car charger can vary its power, so it's queued as a *flexible* job. This asks 
 
 It's planned at the sun's own 1,500 W, in eleven lines such as `planned start end 1500`, and the report is `OK grid_wh=0 solar_wh=4000 unfit=0`.
 
+If a longer trip comes up, `CHARGE car 6000 1200 7200` makes that 6,000 Wh in all, counting whatever the car has had by then.
+
 ## The protocol
 A request is one line of words, and its reply is `OK …` or `ERR word`. A listing is `OK n` and then n lines. Times are RFC 3339, and are planned in five-minute intervals. A *step* such as `2000x30` is 2,000 W for 30 minutes, and its minutes are a multiple of five. A job goes by its appliance's name, so an appliance has one job at a time.
 
@@ -36,6 +38,7 @@ A request is one line of words, and its reply is `OK …` or `ERR word`. A listi
 | `QUEUE name deadline mode step…` | Adds a job. The mode is `continuous` or `pausable`. The deadline is rounded down to five minutes. | `OK status` |
 | `QUEUE name deadline flexible wh least most` | Adds a job that needs 1 to 1,000,000 watt-hours. In each interval it draws nothing, or from `least` to `most` watts. | `OK status` |
 | `DEADLINE name deadline` | Moves a job's deadline. | `OK status` |
+| `CHARGE name wh least most` | Gives a flexible job a new total energy and range of power, which are checked as in `QUEUE`. Its started and offered runs stay as they are, and count toward the total. A job of another mode gets `ERR not_flexible`. | `OK status` |
 | `CANCEL name` | Removes a job that isn't running or offered. | `OK` |
 | `ASK name` | Asks for permission to run. | `OK go start end`, or `OK status` |
 | `STARTED name start` | Confirms the permission with that start. | `OK` |
@@ -57,7 +60,7 @@ These are for the controller alone:
 | `waiting start`, `paused start` | Its first or next run is planned for then, but may move. |
 | `offered start` | It has permission, and hasn't confirmed its start. |
 | `running end` | It has confirmed a run that lasts until then. |
-| `finishing` | Its time is up, and it hasn't sent `DONE`. |
+| `finishing` | Its time is up, and it hasn't sent `DONE`. A flexible job goes on if `CHARGE` gives it more energy. |
 | `unfit reason` | It doesn't fit before its deadline, because of `too_much_power`, `too_little_time` or `no_room`. It's logged, kept, and tried again at each replan. |
 
 A flexible job's run has one power and lasts up to 15 minutes. Its watts come last, in `OK go start end watts` and in each line of `PLAN`. If there's no room for all of its energy, it gets what there is, and its status ends with ` short_wh=n` for the rest, rounded up. Its status is `unfit` only while it has energy left and no planned run.
@@ -67,13 +70,13 @@ src/rejection.stet lists the errors for a rejected request, which changes nothin
 ### What an appliance does
 1. Send `ASK` at least once a minute. The reply is `go` during the five minutes before the start.
 2. Send `STARTED`, and run from that start to that end. A permission lapses if it isn't confirmed within five minutes after its start, and its power goes to other jobs. So an appliance that can't stop should get its `OK` before it switches on.
-3. If it's pausable or flexible, each permission is for at most 15 minutes. Keep asking while it runs, and pause when there's no next one. A flexible run is drawn at the watts that came with it.
+3. If it's pausable or flexible, each permission is for at most 15 minutes. Keep asking while it runs, and pause when there's no next one. A flexible run is drawn at the watts that came with it. If a `CHARGE` puts those out of range, `ASK` doesn't repeat that permission, though it can still be confirmed until it lapses.
 4. Send `DONE`.
 
 ### How it plans
 Waiting jobs are replanned as each interval begins, and whenever the forecast, the limit or the queue changes. The planner first fits the jobs before their deadlines. Then it tries to leave each 15 minutes to spare, which is enough to retry a lost start if the power is still free, and then to buy as little as it can from the grid. What has to be bought is held as late as it can be, in case more sun is forecast. Its search is bounded, so it can miss the best plan, and `no_room` means only that it found none.
 
-A flexible job takes sun as early as it can, and buys as late as it can. It changes its times and powers to make room for another job, if it loses no energy by that, and it comes after the others when they compete for room. Its runs add up to its energy, or where its least power gets in the way, to less than five minutes at that power more.
+A flexible job takes sun as early as it can, and buys as late as it can. It changes its times and powers to make room for another job, if it loses no energy by that, and it comes after the others when they compete for room. Its runs add up to its energy, or where its least power gets in the way, to less than five minutes at that power more. Energy that a `CHARGE` adds takes no other job's place, and a narrower range can leave the job itself short.
 
 It takes up to 100 jobs of up to 48 hours, which for a flexible job is at its most power, and looks a week ahead. A replan takes a few milliseconds for ten jobs in a day, and 5 to 8 seconds and 35 MB at those limits. A full queue of flexible jobs takes up to 3 seconds.
 
@@ -86,22 +89,24 @@ These hold for a household (src/household.stet) that starts out empty, through a
 
 **Jobs**
 - A job is taken whether or not it fits, unless its name is in use or there are 100 already. It has the deadline and the work that it was queued with. That's one run if it can't be paused, runs of 15 minutes and a last one that may be shorter if it's pausable, and an energy and a range of power if it's flexible.
-- It keeps exactly that work through offers, lapses and replans, until each run is confirmed. Only its own `DEADLINE` moves its deadline, and only its own `CANCEL` or `DONE` removes it.
+- It keeps exactly that work through offers, lapses and replans, until each run is confirmed. Only its own `CHARGE` changes its work, only its own `DEADLINE` moves its deadline, and only its own `CANCEL` or `DONE` removes it.
 - An offered run stays where it is until it's confirmed, it lapses or its job is done. It has lapsed once its first interval is over. A started run stays where it is for as long as its job is kept, whatever the clock does.
 - A job's status is unfit exactly when it has work left and no plan.
 
 **Flexible jobs**
-- Each run that's planned, offered or started has one power, from the job's least to its most, and lasts 5 to 15 minutes.
-- What's reported as short is exactly the energy that was asked for, less that of the confirmed, offered and planned runs, rounded up. Those runs are never over by as much as five minutes at the least power.
-- Neither a forecast nor a newer job makes one any shorter. It can get shorter only in the four ways below.
+- Each run that's planned, offered or started has one power, and lasts 5 to 15 minutes. That power is from the job's least to its most while the run is planned, and whenever `ASK` gives it. Only a later `CHARGE` can leave a released run out of range.
+- What's reported as short is exactly the energy that was asked for, less that of the confirmed, offered and planned runs, rounded up. Those runs are never over by as much as five minutes at the least power, unless a `CHARGE` left the released ones that far over, and then none is planned.
+- Neither a forecast nor a newer job makes one any shorter. It can get shorter only in the ways below, or by asking for more.
+- After a `CHARGE`, the job asks for exactly that total and range. Its plan is only for what its confirmed and offered runs leave of the total, and is empty if they leave nothing.
+- A `CHARGE` with the total and range that the job already has changes nothing but plans, whatever has been released since they were set.
 
 **Deadlines**
 - A job's plan covers all of its remaining work, or some of it if the job is flexible. Its runs are in order, and come after the current interval and its released runs. No run ends after the deadline.
-- A job that has a place keeps one through forecasts, newer jobs, a higher limit and whatever other appliances do. It can lose it in just four ways: it misses a start, its own deadline is moved to before its plan ends, the limit is lowered below the planned load where it runs, or the clock is set back so far that its plan ends over a week ahead.
-- An appliance that asks when its next run is due, with no unconfirmed permission, gets that run. It gets it again if it asks again before the start, and never gets permission for any other interval than the next.
+- A job that has a place keeps one through forecasts, newer jobs, a higher limit and whatever other appliances do. It can lose it in just five ways: it misses a start, its own deadline is moved to before its plan ends, the limit is lowered below the planned load where it runs, the clock is set back so far that its plan ends over a week ahead, or its own `CHARGE` leaves its plan out of range or with too much energy.
+- An appliance that asks when its next run is due, with no unconfirmed permission, gets that run. It gets it again if it asks again before the start, unless a `CHARGE` has put it out of range, and never gets permission for any other interval than the next.
 
 **Commands and the report**
-- `FORECAST`, `DEADLINE`, `STARTED`, `CANCEL` and `DONE` are each accepted exactly when they're valid, and take effect. Apart from that they change only plans. A command that's refused changes nothing.
+- `FORECAST`, `DEADLINE`, `CHARGE`, `STARTED`, `CANCEL` and `DONE` are each accepted exactly when they're valid, and take effect. Apart from that they change only plans. A command that's refused changes nothing.
 - The report's energy is what the runs draw in the current interval and the week after it, and its grid energy is what the forecast leaves uncovered in each interval. Its count of jobs that are unfit or short is exact.
 
 **Who may do what** (src/talk.stet, src/access.stet and src/requests.stet)
@@ -117,11 +122,12 @@ These hold for a household (src/household.stet) that starts out empty, through a
 ### What's only tested
 - That the planner finds a place for a job that has none, which job goes first, that the plan follows the sun, and that what has to be bought is held back.
 - That a flexible job gets as much energy as there's room for, makes room for others, and is over its energy only where its least power gets in the way. Also that its runs are cut only where they have to be, and that its released runs don't overlap each other.
+- That a `CHARGE` for less energy, in a range that still covers the planned powers, keeps a place for all that had one and is still wanted.
 - That an appliance which calls every minute hears of its start in time, and that another's many connections don't keep it waiting.
 - Parsing, the wording of replies, and which status or reason a job is shown with, beyond whether it's unfit.
 - That the household is brought up to the clock before each request, and that confirmed changes survive a crash.
 
-src/household.tests plays 600 random mornings against the appliances' own records, with clouds, lost starts, new limits and deadlines, canceled jobs, early finishes and a clock that jumps both ways. It plays 300 more in which half of the jobs are flexible.
+src/household.tests plays 600 random mornings against the appliances' own records, with clouds, lost starts, new limits and deadlines, canceled jobs, early finishes and a clock that jumps both ways. It plays 300 more in which half of the jobs are flexible, and another 300 in which their charges change too.
 
 ## The code
 - **main, talk, state** start the server, handle connections and save the household.
