@@ -81,10 +81,10 @@ A flexible job takes sun as early as it can, and buys as late as it can. It chan
 It takes up to 100 jobs of up to 48 hours, which for a flexible job is at its most power, and looks a week ahead. A replan takes a few milliseconds for ten jobs in a day, and 5 to 8 seconds and 35 MB at those limits. A full queue of flexible jobs takes up to 3 seconds.
 
 ## What's proved
-These hold for a household (src/household.stet) that starts out empty, through any sequence of changes.
+These hold for a household (src/household.stet) that starts out empty, through any sequence of changes. A run is *released* once it's offered or started. A job has a *place* while its remaining work is planned. Keeping a place doesn't mean keeping its times: it may move out of the sun, or right up to the deadline.
 
 **Power**
-- Started, offered and planned runs together never exceed the limit, from the interval in which that limit was set on. No load is added to an earlier interval that's over it.
+- Started, offered and planned runs together never exceed the limit, in the interval in which it was set or any later one. If the clock goes back to before then, no load is added where the limit is exceeded.
 - A new limit is accepted exactly when it covers the started and offered runs from the current interval on.
 
 **Jobs**
@@ -96,13 +96,18 @@ These hold for a household (src/household.stet) that starts out empty, through a
 **Flexible jobs**
 - Each run that's planned, offered or started has one power, and lasts 5 to 15 minutes. That power is from the job's least to its most while the run is planned, and whenever `ASK` gives it. Only a later `CHARGE` can leave a released run out of range.
 - What's reported as short is exactly the energy that was asked for, less that of the confirmed, offered and planned runs, rounded up. Those runs are never over by as much as five minutes at the least power, unless a `CHARGE` left the released ones that far over, and then none is planned.
-- Neither a forecast nor a newer job makes one any shorter. It can get shorter only in the ways below, or by asking for more.
+- Neither a forecast nor a newer job makes one any shorter. It can get shorter only by asking for more, or in the five ways that a job can lose its place, below.
 - After a `CHARGE`, the job asks for exactly that total and range. Its plan is only for what its confirmed and offered runs leave of the total, and is empty if they leave nothing.
 - A `CHARGE` with the total and range that the job already has changes nothing but plans, whatever has been released since they were set.
 
 **Deadlines**
 - A job's plan covers all of its remaining work, or some of it if the job is flexible. Its runs are in order, and come after the current interval and its released runs. No run ends after the deadline.
-- A job that has a place keeps one through forecasts, newer jobs, a higher limit and whatever other appliances do. It can lose it in just five ways: it misses a start, its own deadline is moved to before its plan ends, the limit is lowered below the planned load where it runs, the clock is set back so far that its plan ends over a week ahead, or its own `CHARGE` leaves its plan out of range or with too much energy.
+- A job that has a place keeps one through forecasts, newer jobs, a higher limit and whatever other appliances do. It can lose it in just five ways:
+  - It misses a start, by not asking for it or not confirming it.
+  - Its own deadline is moved to before its plan ends.
+  - The limit is lowered below the planned load where it runs.
+  - The clock is set back so far that its plan ends over a week ahead.
+  - Its own `CHARGE` leaves its plan out of range, or with too much energy.
 - An appliance that asks when its next run is due, with no unconfirmed permission, gets that run. It gets it again if it asks again before the start, unless a `CHARGE` has put it out of range, and never gets permission for any other interval than the next.
 
 **Commands and the report**
@@ -111,10 +116,11 @@ These hold for a household (src/household.stet) that starts out empty, through a
 
 **Who may do what** (src/talk.stet, src/access.stet and src/requests.stet)
 - No request is carried out until the library has accepted the connection's token, and then only if that token's name may make it. The controller may make any, and an appliance just those that name its own job.
-- Nothing that an appliance may send changes the limit or the forecast, adds or removes another's job, or changes more of one than its planned times, and it can't take another's place. It can take room that a later job would need. Appliances share one plan, so its own planned times can tell it something about the others.
+- Nothing that an appliance may send changes the limit or the forecast, adds or removes another's job, or takes another's place. Of another's job, it can change only the planned times, and a flexible one's planned powers. It can also take room that a later job would need. Appliances share one plan, so its own planned times can tell it something about the others.
 
 ### Where the proofs stop
-- They begin with a parsed request and end with the values for its reply. They take it that the store gives back the household that was saved, and that the library checks tokens rightly.
+- They begin with a parsed request, and end before its reply is put together. They take it that the store gives back the household that was saved, and that the library checks tokens rightly.
+- They're about the runs on record, and not what an appliance really draws. A confirmed run counts in full, and a lapsed one not at all.
 - The planner's search isn't proved. Each place that it proposes is checked at run time against the limit, the deadline and a flexible job's powers and energy. So is each rearranged plan, for work that would lose its place, and the proofs rest on that check.
 - When the search lifts a job to move it, that it finds a place again is checked on every call. If it didn't, the request would end in a panic and save nothing, and in the replan that begins each interval, the server would stop.
 - Nothing is proved about a call that panics or runs out of time.
@@ -122,9 +128,10 @@ These hold for a household (src/household.stet) that starts out empty, through a
 ### What's only tested
 - That the planner finds a place for a job that has none, which job goes first, that the plan follows the sun, and that what has to be bought is held back.
 - That a flexible job gets as much energy as there's room for, makes room for others, and is over its energy only where its least power gets in the way. Also that its runs are cut only where they have to be, and that its released runs don't overlap each other.
-- That a `CHARGE` for less energy, in a range that still covers the planned powers, keeps a place for all that had one and is still wanted.
+- That a `CHARGE` for less energy leaves the job no shorter, if the new range still covers its planned powers.
 - That an appliance which calls every minute hears of its start in time, and that another's many connections don't keep it waiting.
-- Parsing, the wording of replies, and which status or reason a job is shown with, beyond whether it's unfit.
+- Parsing, which includes reading watt-hours and times, and refusing values that are out of bounds.
+- That replies show the right jobs, runs and numbers, and which status or reason a job has, beyond whether it's unfit.
 - That the household is brought up to the clock before each request, and that confirmed changes survive a crash.
 
 src/household.tests plays 600 random mornings against the appliances' own records, with clouds, lost starts, new limits and deadlines, canceled jobs, early finishes and a clock that jumps both ways. It plays 300 more in which half of the jobs are flexible, and another 300 in which their charges change too.
