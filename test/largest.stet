@@ -3,49 +3,15 @@
 // It does the same with a full queue of the largest flexible jobs.
 import exec
 import net
-import settings
 import time
+import ./driver { request, steps }
 
-const token = "a-token-for-this-test-only"
 const job_count = 100
 
-fn request(client: net.Conn, line: Str, reply_lines: Int = 1) -> Text {
-  client.add("{line}\n".bytes)
-  var reply = ""
-  while reply.count("\n") < reply_lines {
-    reply.add((client.next() else panic("the server hung up")).utf8_lossy())
-    if reply.starts_with("ERR") { panic("a request was rejected") }
-  }
-
-  reply
-}
-
-fn connect(port: net.Port) -> net.Conn {
-  client = net.connect("127.0.0.1", port)
-  _ = request(client, "AUTH {token}")
-  client
-}
-
-fn with_server<E>(port: net.Port, folder: Str, work: fn(net.Conn) fails E) {
-  program = Env.get("PROGRAM") else panic("PROGRAM isn't set")
-  command = exec.any_program("env", [
-    "TOKENS=controller:{token}",
-    copy Str(program),
-    "--listen",
-    "127.0.0.1:{port}",
-    "--data",
-    copy folder,
-  ])
-  :started(server) = exec.start(command, exec.Start { output: :pipe, error: :inherit })
-    else panic("the server didn't start")
-  if Exec.stream(server, :output)?.next() is none { panic("the server didn't start") }
-
-  work(connect(port))
+fn with_server<E>(folder: Str, work: fn(net.Conn) fails E) {
+  server = driver.start_server(folder)
+  work(driver.connect("controller"))
   if exec.stop(server, :term, 10s) is not :exited(0) { panic("the server didn't stop cleanly") }
-}
-
-fn steps(count: Size, most_watts: Int) -> Text {
-  List.filled_by(count, i => "{i * 7919 % most_watts}x5").join(" ")
 }
 
 fn fill(client: net.Conn) {
@@ -88,9 +54,8 @@ fn check_flexible(client: net.Conn) {
 }
 
 fn main() {
-  port = settings.port("PORT") else panic("PORT isn't set")
-  with_server(port, "data", client => fill(client))
-  with_server(port, "data", client => {
+  with_server("data", client => fill(client))
+  with_server("data", client => {
     if request(client, "JOBS", 1 + job_count).count(" waiting ") != job_count {
       panic("a job was lost, or has no place")
     }
@@ -101,6 +66,6 @@ fn main() {
     _ = request(client, "CANCEL job-1")
   })
 
-  with_server(port, "flexible", client => fill_with_flexible(client))
-  with_server(port, "flexible", client => check_flexible(client))
+  with_server("flexible", client => fill_with_flexible(client))
+  with_server("flexible", client => check_flexible(client))
 }
