@@ -1,0 +1,53 @@
+// Times the dishwasher's ASK on the built server, while another caller crowds it with requests.
+import net
+import tasks
+import time
+import ./driver { steps }
+
+// One caller sends the same line this many times at once, on each of its connections.
+pub data Crowd { caller: Text, line: Text, connections: Size, repeats: Size }
+
+pub Crowd is Shown {
+  fn text(self) -> Text { "{@repeats} x {@line} on each of {@connections} connections" }
+}
+
+// These lines fill the queue with the longest jobs, and with dishes that have to run for the hour
+// from `start`. The limit comes last, so there's just one slow replan.
+pub fn full_queue(start: Moment) -> List<Text> {
+  (today, next_week) = (time.format(start - 10m), time.format(start - 10m + 168h))
+  jobs = List.filled_by(99, n => {
+    mode = if n % 2 == 0 { "pausable" } else { "continuous" }
+    "QUEUE j{n} {next_week} {mode} {steps(576, 5000 + n)}"
+  })
+
+  jobs + [
+    "QUEUE dishes {time.format(start + 1h)} continuous 2000x60",
+    "FORECAST {today} {steps(2016, 1_000_000)}",
+    "LIMIT 1000000",
+  ]
+}
+
+pub fn permission_for(start: Moment) -> Text {
+  "OK go {time.Timestamp.of(start).text()} {time.Timestamp.of(start + 1h).text()}\n"
+}
+
+pub fn Crowd.connect(self) -> List<net.Conn> {
+  List.filled_by(@connections, _ => driver.connect(@caller))
+}
+
+// Sends the crowd's lines, and a moment later the ASK. Returns its reply, or none if that's late.
+pub fn Crowd.ask_behind(self, clients: [net.Conn], dishes: net.Conn, patience: Duration) -> Text? {
+  for client in clients { client.add("{@line}\n".repeat(@repeats).bytes) }
+
+  _ = tasks.sleep(200ms)
+  tasks.limit_waits(patience, () => driver.request(dishes, "ASK dishes")) catch _ { none }
+}
+
+// Each of j0's listings has a line for each of its 192 runs.
+pub fn Crowd.check_listings(self, clients: [net.Conn]) {
+  for client in clients {
+    if driver.read_lines(client, 193 * @repeats).count("planned") != 192 * @repeats {
+      panic("a query didn't get its listing")
+    }
+  }
+}
