@@ -6,7 +6,7 @@ import tasks
 import /test/crowds { Crowd }
 import /test/driver
 
-const crowd = Crowd { caller: "j0", line: "PLAN j0", connections: 150, repeats: 1 }
+const crowd = Crowd { caller: "j0", lines: ["PLAN j0"], connections: 150, repeats: 1 }
 
 fn main() {
   [folder] = Env.args() else panic("the argument is an empty folder")

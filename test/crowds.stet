@@ -4,11 +4,13 @@ import tasks
 import time
 import ./driver { steps }
 
-// One caller sends the same line this many times at once, on each of its connections.
-pub data Crowd { caller: Text, line: Text, connections: Size, repeats: Size }
+// One caller sends the same lines this many times at once, on each of its connections.
+pub data Crowd { caller: Text, lines: List<Text>, connections: Size, repeats: Size }
 
 pub Crowd is Shown {
-  fn text(self) -> Text { "{@repeats} x {@line} on each of {@connections} connections" }
+  fn text(self) -> Text {
+    "{@repeats} x {@lines.join(", ")} on {@connections} connections"
+  }
 }
 
 // These lines fill the queue with the longest jobs, and with dishes that have to run for the hour
@@ -37,7 +39,7 @@ pub fn Crowd.connect(self) -> List<net.Conn> {
 
 // Sends the crowd's lines, and a moment later the ASK. Returns its reply, or none if that's late.
 pub fn Crowd.ask_behind(self, clients: [net.Conn], dishes: net.Conn, patience: Duration) -> Text? {
-  for client in clients { client.add("{@line}\n".repeat(@repeats).bytes) }
+  for client in clients { client.add("{@lines.join("\n")}\n".repeat(@repeats).bytes) }
 
   _ = tasks.sleep(200ms)
   tasks.limit_waits(patience, () => driver.request(dishes, "ASK dishes")) catch _ { none }

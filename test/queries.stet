@@ -11,9 +11,22 @@ import ./driver
 
 const few_replans = 4
 
-const plans = [
-  Crowd { caller: "j0", line: "PLAN j0", connections: 150, repeats: 1 },
-  Crowd { caller: "j0", line: "PLAN j0", connections: 1, repeats: 30 },
+const plans: List<Crowd> = [
+  Crowd { caller: "j0", lines: ["PLAN j0"], connections: 150, repeats: 1 },
+  Crowd { caller: "j0", lines: ["PLAN j0"], connections: 1, repeats: 30 },
+]
+
+// Each kind of request that saves nothing: queries, so many that even quick ones add up, and
+// requests that are refused, early or late. Nobody reads their replies.
+const floods: List<Crowd> = [
+  Crowd {
+    caller: "controller",
+    lines: ["LIMIT", "JOBS", "REPORT"],
+    connections: 500,
+    repeats: 1000,
+  },
+  Crowd { caller: "controller", lines: ["REPORT"], connections: 1, repeats: 8000 },
+  Crowd { caller: "j0", lines: ["DONE j0", "JOBS", "PLAN"], connections: 150, repeats: 1000 },
 ]
 
 fn next_start() -> Moment { Clock.now().round_down(5m) + 5m }
@@ -55,7 +68,8 @@ fn try_each_crowd() -> Bool {
   start = next_start()
   home = earlier_household(start)
   patience = time_of_replan(home) * few_replans
-  for crowd in plans {
+  var is_late = false
+  for crowd in plans + floods {
     server = start_server(home)
     clients = crowd.connect()
     reply = crowd.ask_behind(clients, driver.connect("dishes"), patience)
@@ -66,13 +80,15 @@ fn try_each_crowd() -> Bool {
 
     if reply != crowds.permission_for(start) {
       Log.line("no permission within {patience}, behind {crowd}")
-      panic("an appliance was kept from asking in time")
+      is_late = true
+    } else if plans.has(crowd) {
+      crowd.check_listings(clients)
     }
 
-    crowd.check_listings(clients)
     kill(server)
   }
 
+  if is_late { panic("an appliance was kept from asking in time") }
   true
 }
 
