@@ -129,15 +129,15 @@ These hold for a household (src/household.stet) that starts out empty, through a
 - That the planner finds a place for a job that has none, which job goes first, that the plan follows the sun, and that what has to be bought is held back.
 - That a flexible job gets as much energy as there's room for, makes room for others, and is over its energy only where its least power gets in the way. Also that its runs are cut only where they have to be, and that its released runs don't overlap each other.
 - That a `CHARGE` for less energy leaves the job no shorter, if the new range still covers its planned powers.
-- That an appliance which calls every minute hears of its start in time, and that another's many connections don't keep it waiting.
+- That an appliance which calls every minute hears of its start in time, and that another's many connections or queries keep it waiting for no more than a few replans.
 - Parsing, which includes reading watt-hours and times, and refusing values that are out of bounds.
 - That replies show the right jobs, runs and numbers, and which status or reason a job has, beyond whether it's unfit.
-- That the household is brought up to the clock before each request, and that confirmed changes survive a crash.
+- That the household is brought up to the clock before each request, even when requests share one replan, and that confirmed changes survive a crash.
 
 src/household.tests plays 600 random mornings against the appliances' own records, with clouds, lost starts, new limits and deadlines, canceled jobs, early finishes and a clock that jumps both ways. It plays 300 more in which half of the jobs are flexible, and another 300 in which their charges change too.
 
 ## The code
-- **main, talk, state** start the server, handle connections and save the household.
+- **main, talk, state, catching_up** start the server, handle connections, save the household and bring it up to the clock.
 - **protocol, access, requests** parse a line, decide who may send it, and word its reply.
 - **household, jobs, charges, forecast, energy** hold the state and its rules. Nothing in them waits.
 - **schedule, planner, placement, board, runs** make the plan.

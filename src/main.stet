@@ -8,6 +8,7 @@ import tasks
 import server/config
 import server/listener
 import server/saved_state
+import ./catching_up
 import ./household { Household }
 import ./requests
 import ./state { database }
@@ -28,6 +29,9 @@ claim never uses Household.cancel except [requests.run]
 claim never uses Household.ask except [requests.run]
 claim never uses Household.confirm_start except [requests.run]
 claim never uses Household.complete except [requests.run]
+
+// No request replans for the clock by itself.
+claim never uses Household.advance except [catching_up.CatchUp.advanced]
 
 data Options is cli.Cli {
   listen: net.Address,  // where the controller and the appliances connect

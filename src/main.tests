@@ -199,6 +199,40 @@ test "reads keep up with the clock while no new plan can be saved" {
   })
 }
 
+test "a read isn't answered from an earlier replan, once that start has too little notice" {
+  with_server(() => {
+    queue_dishes_for_eleven()
+    set_disk_fault(:full)
+    for (time_of_day, plan) in [("11:00", "11:05 12:05"), ("11:03", "11:10 12:10")] {
+      set_clock(time_of_day)
+      expect send("dishes", "ASK dishes") == "ERR down"
+      plans = tasks.map(["dishes", "controller"], caller => send(caller, "PLAN dishes"))
+      expect plans == List.filled(2, "OK 1\nplanned {plan}")
+    }
+
+    set_disk_fault(:ok)
+    expect send("dishes", "DEADLINE dishes 12:05") == "OK unfit too_little_time"
+    expect send("dishes", "PLAN dishes") == "OK 0"
+  })
+}
+
+test "a read doesn't wait for the same caller's change to reach the disk" {
+  with_server(() => {
+    queue_dishes_for_eleven()
+    expect send_line("reader", "AUTH {token_of("dishes")}") == "OK"
+    set_disk_fault(:slow(2s))
+    replies = tasks.all(
+      () => send("dishes", "ASK dishes"),
+      () => {
+        wait(500ms)
+        send_line("reader", "PLAN dishes")
+      },
+    )
+
+    expect replies == ("OK go 11:00 12:00", "OK 1\nplanned 11:00 12:00")
+  })
+}
+
 test "of jobs that are queued at once for the last place, just one is released" {
   with_server(() => {
     expect send("controller", "LIMIT 5000") == "OK"

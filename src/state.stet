@@ -3,6 +3,7 @@ import tasks
 import server/rules
 import server/saved_state
 import server/store
+import ./catching_up { catch_up, CatchUp }
 import ./household { Household }
 import ./rejection { Rejection }
 import ./units
@@ -20,19 +21,16 @@ pub State is saved_state.Stored {
 pub const database = saved_state.Database<State>.new()
 
 // Returns the household as it stands now. This saves nothing, so it works when the disk is full.
-pub fn current() -> Household {
-  var home = database.state().household
-  home.advance(Clock.now())
-  home
-}
+pub fn current() -> Frozen<CatchUp> { catch_up(database.state().household, Clock.now()) }
 
 // Returns once the edits are on disk. If `apply` fails, they're discarded.
 pub fn change<T: Copy + Owned>(
   apply: pure fn(edit Household) -> T fails Rejection uses nothing,
 ) -> T {
+  // A change that's refused or can't be saved would otherwise throw its replan away.
+  caught_up = current()
   database.change(rules.no_caller(), (state, tx) => {
-    var home = copy state.household
-    home.advance(tx.now)
+    var home = caught_up.advanced(state.household, tx.now)
     value = apply(edit home)
     log_newly_unfit(state.household, home, edit tx)
 

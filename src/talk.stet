@@ -78,16 +78,22 @@ fn respond(caller: Str, line: [u8]) -> Text {
   if not access.allows(caller, request) { fail Rejection.forbidden }
 
   match request {
-    :query(query) => requests.answer(state.current(), query)
+    // Queries have turns of their own, so that they never wait for the disk.
+    :query(query) => in_turn("query {caller}", () => requests.answer(state.current().home, query))
     :command(command) =>
-      in_turn(caller, () => state.change(home => requests.run(edit home, command)))
+      in_turn("command {caller}", () => state.change(home => requests.run(edit home, command)))
   }
 }
 
-// Changes are made one after another, and any of them may replan. So each caller has just one in
-// line at a time, or its many connections could keep another appliance from asking in time.
-fn in_turn(caller: Str, change: fn() -> Text fails Rejection | error.Error) -> Text {
-  slots.run_when_free(caller, () => 1, forever, change) else fail error.new(503, code: "canceled")
+// Requests are carried out one after another. So just one with each key is in line at a time, or a
+// caller's many requests could keep another appliance from asking in time.
+fn in_turn(key: Str, work: fn() -> Text fails Rejection | error.Error) -> Text {
+  reply = slots.run_when_free(key, () => 1, forever, () => {
+    _ = tasks.sleep(0s)  // Work that never waits would give nobody else a turn.
+    work()
+  })
+
+  reply else fail error.new(503, code: "canceled")
 }
 
 pub fn send_goodbye(socket: net.Conn, reason: listener.EndReason) {
