@@ -1,8 +1,8 @@
 // These tests run the real main on a simulated network, disk and clock.
 import tasks
 import server/scenarios {
-  becomes_true, checkpoint, close, move_clock, power_loss, send_sigterm, set_disk_fault, start,
-  wait, write_bytes,
+  becomes_true, checkpoint, close, kill, move_clock, power_loss, send_sigterm, set_disk_fault,
+  start, wait, write_bytes,
 }
 import ./times
 
@@ -296,12 +296,12 @@ test "a flexible job's confirmed run and the rest of its energy survive clouds a
   })
 }
 
-// It's 08:00, and the car has asked for 9,000 Wh of the sun that's spare from 10:00.
-fn queue_car_for_ten() {
+// It's 08:00, and the car has asked for this much of the sun that's spare from 10:00.
+fn queue_car_for_ten(watt_hours: Int = 9000) {
   set_clock("08:00")
   expect send("controller", "LIMIT 9000") == "OK"
   expect send("controller", "FORECAST 10:00 3000x240") == "OK"
-  expect send("car", "QUEUE car 18:00 flexible 9000 1400 7200") == "OK waiting 10:00"
+  expect send("car", "QUEUE car 18:00 flexible {watt_hours} 1400 7200") == "OK waiting 10:00"
 }
 
 fn watt_hours_planned_for_car() -> Int {
@@ -380,6 +380,46 @@ test "whatever fails, a new charge is saved if it was confirmed, and is safe to 
     expect planned == 11_250 or (planned == 8250 and not reply.starts_with("OK"))
     expect send("car", "CHARGE car 12000 1400 7200") == "OK offered 10:00"
     expect watt_hours_planned_for_car() == 11_250
+  })
+}
+
+// The car has confirmed the one run that its 750 Wh take.
+fn start_short_charge() {
+  queue_car_for_ten(750)
+  set_clock("09:55")
+  expect send("car", "ASK car") == "OK go 10:00 10:15 3000"
+  expect send("car", "STARTED car 10:00") == "OK"
+}
+
+test "a DONE that crosses a larger charge is refused, through a repeat and a crash" {
+  with_server(() => {
+    start_short_charge()
+    set_clock("10:15")
+    expect send("car", "ASK car") == "OK finishing"
+    for _ in 0..2 {
+      expect send("controller", "CHARGE car 20000 1400 7200") == "OK paused 10:20"
+      expect send("car", "DONE car") == "ERR charge_changed"
+      expect watt_hours_planned_for_car() == 19_250
+    }
+
+    kill()
+    start([])
+    expect send("car", "DONE car") == "ERR charge_changed"
+    expect send("car", "CANCEL car") == "OK"
+  })
+}
+
+test "once the car has asked again, its DONE is taken, through a repeat and a crash" {
+  with_server(() => {
+    start_short_charge()
+    set_clock("10:05")
+    for request in ["CHARGE car 6000 1400 7200", "ASK car", "CHARGE car 6000 1400 7200"] {
+      expect send("car", request) == "OK running 10:15"
+    }
+
+    kill()
+    start([])
+    expect send("car", "DONE car") == "OK"
   })
 }
 

@@ -598,3 +598,16 @@ test "a charge that's refused changes nothing" {
   expect home.at("08:00", "CHARGE dishes 2000 1000 2000") fails :not_flexible
   expect home == with_dishes
 }
+
+test "a smaller charge doesn't hold up a DONE" {
+  var home = home_with_offered_car(750)
+  expect home.at("09:55", "STARTED car 10:00") == "OK"
+  expect home.at("10:05", "CHARGE car 500 1400 2000") == "OK running 10:15"
+  expect home.at("10:05", "DONE car") == "OK"
+}
+
+test "a car that hasn't started is told so, though its charge was raised" {
+  var home = home_with_waiting_car(750)
+  expect home.at("08:00", "CHARGE car 6000 1400 7200") == "OK waiting 10:00"
+  expect home.at("08:00", "DONE car") fails :not_started
+}
