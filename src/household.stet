@@ -3,9 +3,9 @@ import server/store
 import ./charges { is_charged_by, is_steady }
 import ./forecast { Forecast, is_updated }
 import ./jobs {
-  asks_for, carries_on, has_missed_start, is_as_queued, is_confirmed, is_in_time, is_up_to_date,
-  is_well_formed, Job, keeps_place, may_draw, missing_energy, NewCharge, offered_energy,
-  released_in_time, Status, was_given, Work,
+  asked_energy, asks_for, carries_on, has_missed_start, is_as_queued, is_confirmed, is_in_time,
+  is_up_to_date, is_well_formed, Job, keeps_place, may_draw, missing_energy, NewCharge,
+  offered_energy, released_in_time, Status, was_given, Work,
 }
 import ./rejection { Rejection }
 import ./runs { energy_of, Run }
@@ -61,6 +61,11 @@ pub type Household {
   claim every method except [set_limit] { @limit == old @limit }
   claim every method except [update_forecast] { identical(@forecast, old @forecast) }
   claim every method except [advance] { @now == old @now }
+  // **Added energy isn't thrown away.** Only a charge begins the wait for an ASK, and only an ASK
+  // ends it. The exceptions claim that of other jobs.
+  claim every method except [set_charge, ask, cancel, complete] {
+    every i, job in old @jobs { @jobs.get(i)?.is_raised == job.is_raised }
+  }
 
 pub Household is store.Row
 
@@ -230,13 +235,15 @@ pub fn Household.set_deadline(edit self, name: Name, deadline: Interval) {
 }
 
 pub fn Household.set_charge(edit self, name: Name, wanted: NewCharge) {
-  // Any flexible job takes any charge. Nothing else changes but plans.
+  // Any flexible job takes any charge. A higher total has to be asked about, and nothing else
+  // changes but plans.
   claim if position(name, old @jobs) is some(i) and (old @jobs)[i].charge is not none {
+    is_raised = (old @jobs)[i].is_raised or wanted.energy > asked_energy((old @jobs)[i])
     succeeds
       and @jobs.get(i) is some(job)
       and asks_for(job, wanted)
       and same_but_for_plans(
-        (old @jobs).with_item_at(i, Job { ..(old @jobs)[i], charge: job.charge }),
+        (old @jobs).with_item_at(i, Job { ..(old @jobs)[i], charge: job.charge, is_raised }),
         @jobs,
       )
   } else {
@@ -304,9 +311,12 @@ pub fn Household.ask(edit self, name: Name) -> Run? {
     succeeds and result == if next.start == @now.interval + 1 { some(next) } else { none }
   }
 
-  // Any other call is answered too, and changes no other job.
+  // Any other call is answered too, ends the wait after a higher total, and changes no other job.
   claim if position(name, old @jobs) is some(i) {
-    succeeds and @jobs.get(i) is some(job) and @jobs == (old @jobs).with_item_at(i, job)
+    succeeds
+      and @jobs.get(i) is some(job)
+      and not job.is_raised
+      and @jobs == (old @jobs).with_item_at(i, job)
   } else {
     fails and identical(self, old self)
   }
@@ -354,8 +364,10 @@ pub fn Household.confirm_start(edit self, name: Name, start: Interval) {
 
 // The appliance has switched off. If that's early, the rest of its power goes to other jobs.
 pub fn Household.complete(edit self, name: Name) {
-  // A job is removed if it has ever started, or has permission to.
+  // A job is removed if it has ever started, or has permission to, unless its total has been raised
+  // since it was last asked about.
   claim if position(name, old @jobs) is some(i)
+      and not (old @jobs)[i].is_raised
       and ((old @jobs)[i].has_started or (old @jobs)[i].offer is not none) {
     succeeds and same_but_for_plans((old @jobs).without(i), @jobs)
   } else {

@@ -24,6 +24,7 @@ type Appliance {
   charge: Charge? = none,      // What a flexible job asked for. Its mode and profile aren't used.
   earlier: List<Run> = [],     // What it had permission for when its charge last changed.
   most_short: Int? = none,     // What the server has said that it's short of.
+  has_news: Bool = false,      // Its total was raised, and it hasn't called in since.
 }
 
 fn random_appliance(edit rng: random.Rng, name: Name, now: Interval) -> Appliance {
@@ -83,6 +84,7 @@ fn Appliance.see_time(edit self, now: Interval) {
 
 fn Appliance.call_in(edit self, edit home: Household, edit rng: random.Rng) {
   if not @is_reliable and rng.below(3) > 0 { return }
+  @has_news = false
   run = home.ask(@name) else return
 
   // It's given the next piece of its work, in time, and after what it's already running.
@@ -108,7 +110,27 @@ fn Appliance.call_in(edit self, edit home: Household, edit rng: random.Rng) {
   @confirmed += run.profile.size
 }
 
+// Sends DONE, and returns whether that removed the job.
+fn Appliance.finish(self, edit home: Household) -> Bool {
+  if @confirmed == 0 and @unconfirmed is none {
+    expect home.complete(@name) fails :not_started
+  } else if @has_news {
+    expect home.complete(@name) fails :charge_changed
+  } else {
+    home.complete(@name)
+    return true
+  }
+
+  false
+}
+
 fn Appliance.check(edit self, home: Household) {
+  // Whatever has happened since its total was raised, a DONE now wouldn't throw that energy away.
+  if @has_news {
+    var trial = copy home
+    _ = @finish(edit trial)
+  }
+
   job = home.job(@name)  // This fails if the job has been lost.
   has_place = home.status(job) is not :unfit(_) and job.short_wh() == 0
   if @is_reliable and @was_promised { expect has_place }
@@ -247,7 +269,7 @@ fn Morning.move_deadline(edit self, index: Size) {
 fn Morning.change_charge(edit self, index: Size) {
   wanted = random_charge(edit @rng)
   edit appliance = @appliances[index]
-  if appliance.charge is none {
+  before = copy appliance.charge else {
     expect @home.set_charge(appliance.name, wanted) fails :not_flexible
     return
   }
@@ -257,6 +279,7 @@ fn Morning.change_charge(edit self, index: Size) {
   is_in_range = plan.all(run => wanted.least <= run.profile[0] <= wanted.most)
   kept = drawn_by(appliance.permitted()) + if is_in_range { drawn_by(plan) } else { 0 }
 
+  if wanted.energy > before.energy { appliance.has_news = true }
   appliance.charge = wanted
   appliance.earlier = appliance.permitted()
   appliance.forget_promise()
@@ -278,13 +301,7 @@ fn Morning.cancel_job(edit self, index: Size) {
 }
 
 fn Morning.finish_early(edit self, index: Size) {
-  appliance = @appliances[index]
-  if appliance.confirmed > 0 or appliance.unconfirmed is not none {
-    @home.complete(appliance.name)
-    _ = @appliances.remove(index)
-  } else {
-    expect @home.complete(appliance.name) fails :not_started
-  }
+  if @appliances[index].finish(edit @home) { _ = @appliances.remove(index) }
 }
 
 // Anyone may miss a start that's jumped over, but setting the clock back costs nobody a place.
@@ -335,11 +352,10 @@ fn Morning.play_minute(edit self, new_name: Name) {
   @check()
   now = @now()
   for appliance in @appliances.filter(appliance => appliance.is_done(now)) {
-    @home.complete(appliance.name)
+    if not appliance.finish(edit @home) { continue }
+    @appliances.retain(other => other.name != appliance.name)
     @finished += 1
   }
-
-  @appliances.retain(appliance => not appliance.is_done(now))
 }
 
 fn Morning.play(edit self, is_clock_steady: Bool) {

@@ -28,6 +28,7 @@ pub data Job {
   started: List<Run> = [],    // Even those that are over, since the clock may turn out to be wrong.
   has_started: Bool = false,  // Older saved jobs have this, though their ended runs are gone.
   charge: Charge? = none,     // A flexible job's unreleased energy, which it has in place of parts.
+  is_raised: Bool = false,    // Its total has gone up since it was last asked about.
 }
 
 pub fn Job.new(name: Name, deadline: Interval, work: Work) -> Job {
@@ -81,7 +82,7 @@ pub fn Job.free_from(self, earliest: Interval) -> Interval {
 pub fn Job.set_charge(edit self, wanted: NewCharge) {
   claim succeeds == (old @charge is not none)
   claim if succeeds {
-    asks_for(self, wanted) and self == Job { ..old self, charge: @charge }
+    asks_for(self, wanted) and self == Job { ..old self, charge: @charge, is_raised: @is_raised }
   } else {
     self == old self
   }
@@ -306,6 +307,7 @@ pub spec fn is_as_queued(job: Job, name: Name, deadline: Interval, work: Work) -
     and job.offer is none
     and job.started.is_empty()
     and not job.has_started
+    and not job.is_raised
 }
 
 // A job that can't be paused is one part, so it's planned and released whole. Any other has a part
@@ -381,6 +383,7 @@ pub spec fn is_confirmed(before: Job, after: Job, start: Interval) -> Bool {
 pub spec fn has_advanced(before: Job, after: Job, now: Int) -> Bool {
   after.name == before.name
     and after.deadline == before.deadline
+    and after.is_raised == before.is_raised
     and is_up_to_date(after, now)
     and (is_well_formed(after) or not is_well_formed(before))
     and (is_well_charged(after) or not is_well_charged(before))

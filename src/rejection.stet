@@ -17,3 +17,4 @@ pub type Rejection =
   | already_released  // It conflicts with a run that an appliance has been given permission for.
   | no_permission     // That start was never offered, or its offer has lapsed.
   | not_started
+  | charge_changed  // The job's total was raised, and there has been no ASK for it since.
