@@ -19,6 +19,7 @@
 13. Energy that my car has already had is never planned again because I changed its charge.
 14. Sending the same `CHARGE` twice asks for no more energy than sending it once.
 15. However many queries one appliance sends, another that asks in time gets its permission in time.
+16. A `DONE` never removes a job whose total was raised since its last `ASK`.
 
 Rule 4 has exceptions. A job can still lose its place, and is then reported, if it misses its start, its deadline is brought forward or the limit is lowered. A clock that was wrongly ahead counts as a missed start. If the clock goes back so far that a place is over a week ahead, the job is replanned within the week, or reported and kept. A flexible job's energy can lose its place in the same ways, and also if its own `CHARGE` leaves a planned run outside the new range.
 
@@ -41,6 +42,7 @@ Rule 5 is kept by a search that goes round the jobs up to 50 times at each repla
 - A pausable job that stops fitting partway through finishes its released runs, and is then kept as unfit.
 - A deadline in the past is taken, and its job is unfit. But one that's before the end of a released run is refused, even if that run is over. A job that's due after the coming week is planned within that week, and moves later as time passes. While that week has no room for it, it's unfit.
 - Callers take turns, one command and one query each, however many connections they have. A query shows the household as it stands now, and never waits for the disk.
+- The wait for an `ASK` after a higher total begins even if the released runs already cover that total. A `CHARGE` with the same total or a lower one neither begins nor ends it, and it doesn't hold up a `CANCEL`.
 - A finished job is forgotten, so a repeated `DONE` gets `ERR no_such_job`.
 - The report counts the whole of the current interval, and rounds grid energy up to a watt-hour.
 - A forecast drops what earlier ones said of the past, or of more than a week ahead. If the clock comes round to those times, they have no sun.

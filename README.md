@@ -42,7 +42,7 @@ A request is one line of words, and its reply is `OK …` or `ERR word`. A listi
 | `CANCEL name` | Removes a job that isn't running or offered. | `OK` |
 | `ASK name` | Asks for permission to run. | `OK go start end`, or `OK status` |
 | `STARTED name start` | Confirms the permission with that start. | `OK` |
-| `DONE name` | Confirms completion, even if it's early, and removes the job. | `OK` |
+| `DONE name` | Confirms completion, even if it's early, and removes the job. A job that has had no permission gets `ERR not_started`. Otherwise, once a `CHARGE` raises its total, it gets `ERR charge_changed` until there has been an `ASK` for it, whoever sends each. | `OK` |
 | `PLAN name` | Lists a job's runs that aren't over. | lines of `started`, `offered` or `planned`, then `start end` |
 
 These are for the controller alone:
@@ -71,7 +71,7 @@ src/rejection.stet lists the errors for a rejected request, which changes nothin
 1. Send `ASK` at least once a minute. The reply is `go` during the five minutes before the start.
 2. Send `STARTED`, and run from that start to that end. A permission lapses if it isn't confirmed within five minutes after its start, and its power goes to other jobs. So an appliance that can't stop should get its `OK` before it switches on.
 3. If it's pausable or flexible, each permission is for at most 15 minutes. Keep asking while it runs, and pause when there's no next one. A flexible run is drawn at the watts that came with it. If a `CHARGE` puts those out of range, `ASK` doesn't repeat that permission, though it can still be confirmed until it lapses.
-4. Send `DONE`.
+4. Send `DONE`. On `ERR charge_changed`, go back to `ASK`, since more energy is wanted. After that `ASK`, an early `DONE` is trusted like any other: it removes the job, and the energy that was left isn't reported.
 
 ### How it plans
 Waiting jobs are replanned as each interval begins, and whenever the forecast, the limit or the queue changes. The planner first fits the jobs before their deadlines. Then it tries to leave each 15 minutes to spare, which is enough to retry a lost start if the power is still free, and then to buy as little as it can from the grid. What has to be bought is held as late as it can be, in case more sun is forecast. Its search is bounded, so it can miss the best plan, and `no_room` means only that it found none.
@@ -99,6 +99,7 @@ These hold for a household (src/household.stet) that starts out empty, through a
 - Neither a forecast nor a newer job makes one any shorter. It can get shorter only by asking for more, or in the five ways that a job can lose its place, below.
 - After a `CHARGE`, the job asks for exactly that total and range. Its plan is only for what its confirmed and offered runs leave of the total, and is empty if they leave nothing.
 - A `CHARGE` with the total and range that the job already has changes nothing but plans, whatever has been released since they were set.
+- From a `CHARGE` that raises a job's total until the next `ASK` for that job, `DONE` is refused. Nothing else begins or ends that wait.
 
 **Deadlines**
 - A job's plan covers all of its remaining work, or some of it if the job is flexible. Its runs are in order, and come after the current interval and its released runs. No run ends after the deadline.

@@ -378,6 +378,7 @@ pub fn Household.complete(edit self, name: Name) {
 
   index = @index_of(name)
   if not @jobs[index].has_started and @jobs[index].offer is none { fail Rejection.not_started }
+  if @jobs[index].is_raised { fail Rejection.charge_changed }
 
   _ = @jobs.remove(index)
   schedule.replan(edit @jobs, @limit, @forecast, @now)

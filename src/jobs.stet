@@ -87,10 +87,12 @@ pub fn Job.set_charge(edit self, wanted: NewCharge) {
     self == old self
   }
 
-  if @charge is none { fail Rejection.not_flexible }
+  before = @charge else fail Rejection.not_flexible
 
   // This can be below zero, so that an offer that lapses gives back only what's still wanted.
-  @charge = Charge { ..wanted, energy: wanted.energy - runs.energy(@released()) }
+  energy = wanted.energy - runs.energy(@released())
+  if energy > before.energy { @is_raised = true }
+  @charge = Charge { ..wanted, energy }
 }
 
 // Returns the run that the appliance may start in the next interval, if there is one. Asking again
@@ -99,6 +101,7 @@ pub fn Job.ask(edit self, now: Interval) -> Run? {
   claim if is_in_time(old self) { is_in_time(self) and carries_on(old self, self, now) }
   claim every at: Int { job_draw(self, at) == job_draw(old self, at) }
 
+  @is_raised = false
   if @offer is none and @is_due(now) {
     next = @plan.remove(0)
     if edit @charge is some(charge) {

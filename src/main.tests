@@ -423,6 +423,21 @@ test "once the car has asked again, its DONE is taken, through a repeat and a cr
   })
 }
 
+test "when a charge is raised as the car finishes, only one of them succeeds" {
+  with_server(() => {
+    start_short_charge()
+    set_clock("10:15")
+    replies = simulate(only: [], () => {
+      tasks.all(
+        () => send("controller", "CHARGE car 20000 1400 7200"),
+        () => send("car", "DONE car"),
+      )
+    })
+
+    expect replies is ("OK paused 10:20", "ERR charge_changed") | ("ERR no_such_job", "OK")
+  })
+}
+
 // This runs many times, with a crash, a power cut or a bad disk at each write and sync in turn.
 test "whatever fails, the job is kept, and so is each step that was confirmed" {
   with_server(() => {
