@@ -1,7 +1,7 @@
 # Notes
 
 ## Open questions for the owner
-- **What should become of an unconfirmed permission whose power is outside a `CHARGE`'s new range?** The ticket leaves `ASK` unchanged, but repeating that permission would break rule 10. Taking it back could overload the house, since the car may be about to draw it. So the `CHARGE` is accepted, the permission holds its power until it's confirmed or lapses, and `ASK` answers with the job's status instead of repeating it. A car that doesn't confirm it misses that start.
+None.
 
 ## Rules that must always hold
 1. From the current interval on, my started, offered and planned runs together never exceed the household's power limit. If the clock goes back to before a lowered limit, the limit and the released runs both stand, and no load is added where it's exceeded.
@@ -32,6 +32,7 @@ Rule 5 is kept by a search that goes round the jobs up to 50 times at each repla
 - A flexible job that loses the place of some runs loses its whole place, and a job of another mode that lost its place at the same time goes first. A slightly short charge is better than unwashed dishes.
 - Energy that a `CHARGE` adds competes for room like energy that the job was already short of. What it had a place for, and still wants, goes before any work that had none.
 - A `CHARGE` leaves started and offered runs as they are, even at a power outside the new range, and they count in full toward the new total. If they already reach it, nothing more is planned. An offer stops counting if it lapses.
+- An unconfirmed permission outside a `CHARGE`'s new range holds its power, and can be confirmed until it lapses, but `ASK` doesn't repeat it.
 - The search is bounded, and may miss a place that exists, or room for some of a flexible job's energy.
 - A job's 15 spare minutes hold no power. Another job may take it, so one lost start can leave the first job unfit.
 - Among equally cheap places, a run that the sun covers takes the first, and any other takes the last, in case the forecast improves. If a job has both kinds, holding comes first. A replan that frees an earlier place may leave a covered run where it is.
