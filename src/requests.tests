@@ -470,6 +470,17 @@ test "when both have missed their start, the flexible job comes after the other"
     == "OK 2\ndishes 09:30 waiting 08:30\ncar 09:30 waiting 08:30 short_wh=3800"
 }
 
+test "a charger that has just got a place takes the sun that's spare" {
+  var home = Household()
+  expect home.at("08:00", "LIMIT 6000") == "OK"
+  _ = home.at("08:00", "QUEUE van 14:30 flexible 8000 4200 4200")
+  _ = home.at("08:00", "QUEUE truck 15:00 flexible 30000 4200 11000")
+  _ = home.at("08:00", "QUEUE car 11:00 flexible 2000 1400 11000")
+  expect home.at("08:00", "FORECAST 09:00 6000x390") == "OK"
+  expect home.at("08:00", "REPORT") == "OK grid_wh=4084 solar_wh=35966 unfit=0"
+  expect home.at("08:00", "ASK car") == "OK waiting 08:50"
+}
+
 // ## Changing a charge
 
 // The car has asked for this much by 18:00, and 3 kW of sun is spare from 10:00 to 14:00.
