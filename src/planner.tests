@@ -370,3 +370,72 @@ test "a flexible task makes room for a newer one exactly when it would lose no e
   expect board.shortfall(0) == alone.shortfall(0)
   expect board.is_booked(1) == (most >= charge.energy - alone.shortfall(0))
 }
+
+// ## Spare sun, however a task came by its place
+
+// The least that could be bought in all if this flexible task alone moved, and kept its energy and
+// its margin. It tries every power in every interval.
+fn least_bought_by_charging(others: Board, sun: [Watts], task: Task, energy: Int) -> Int? {
+  charge = task.charge else panic("the task is flexible")
+
+  // For each amount of energy so far, the least that it adds to what's bought.
+  var prices = Map.of_pairs([(0, 0)])
+  for at in 0..task.deadline - 3 {
+    (spare, earlier) = (max(sun[at] - others.load[at], 0), copy prices)
+    for watts in charge.least..=min(charge.most, limit - others.load[at]) {
+      for drawn, paid in earlier {
+        (total, price) = (min(drawn + watts, energy), paid + max(watts - spare, 0))
+        prices[total] = min(price, prices.get(total) else price)
+      }
+    }
+  }
+
+  bought(others, sun) + (try prices.get(energy))
+}
+
+fn expect_none_could_buy_less(board: Board, sun: [Watts]) {
+  for i, task in board.tasks {
+    if not board.is_booked(i) { continue }
+
+    var others = copy board
+    others.unbook(i)
+    cheapest = if task.charge is some(charge) {
+      least_bought_by_charging(others, sun, task, charge.energy - board.shortfall(i))
+    } else {
+      prices_of(board, sun, i).values().min().map(price => bought(others, sun) + price)
+    }
+
+    if cheapest is some(least) { expect bought(board, sun) <= least }
+  }
+}
+
+fn random_mix(edit rng: random.Rng) -> List<Task> {
+  List.filled_by(2 + rng.below(3), _ => {
+    if rng.below(3) == 0 { return random_task(edit rng) }
+    Task {
+      parts: [],
+      earliest: 0,
+      deadline: 4 + rng.below(11),
+      charge: random_charge(edit rng, 40),
+    }
+  })
+}
+
+test "whichever tasks get their places only in the last pass, none could buy less by moving" {
+  var rng = random.new(each(0..1000))
+  (tasks, sun) = (random_mix(edit rng), List.filled_by(14, _ => Watts(rng.below(11))))
+  goals = List.filled_by(tasks.size, index => Goal { index })
+  var board = Board(limit, 0, [0; 14], tasks)
+  for goal in goals {
+    if rng.below(2) == 0 { _ = book_soonest(edit board, goal) }
+  }
+
+  settle(edit board, sun, goals)
+  expect_none_could_buy_less(board, sun)
+}
+
+test "after a whole replan of tasks of any kind, none could buy less by moving" {
+  var rng = random.new(each(0..1000))
+  (tasks, sun) = (random_mix(edit rng), List.filled_by(14, _ => Watts(rng.below(11))))
+  expect_none_could_buy_less(planned(tasks, limit, sun), sun)
+}
