@@ -8,7 +8,7 @@ None.
 2. Once a job has started and can't be paused, it's never moved.
 3. A job that can't fit before its deadline is reported and kept. It's never given a run that ends after its deadline. Only finishing or canceling a job removes it.
 4. A job that has a place in the plan is released in time to finish by its deadline, sun or no sun. Neither clouds nor a newer job can leave it without a place.
-5. A job doesn't buy from the grid when moving it would let spare sun cover it in good time.
+5. A job doesn't buy from the grid when moving it would let spare sun cover it in good time, even in the replan that first gives it a place.
 6. What the server has confirmed survives a crash or a power cut.
 7. An appliance can't change another's job, the forecast or the limit, and a stranger can't do anything.
 8. A limit that covers all that released runs still have to draw is always accepted.

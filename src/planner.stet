@@ -278,8 +278,12 @@ fn improve(edit board: Board, sun: [Watts], goal: Goal) -> Bool {
 
   (index, is_flexible) = (goal.index, board.tasks[goal.index].is_flexible())
   if board.shortfall(index) > goal.shortfall {
-    if is_flexible { return sharing.top_up(edit board, goal) }
-    return book_cheapest(edit board, sun, goal)
+    if not is_flexible { return book_cheapest(edit board, sun, goal) }
+    if not sharing.top_up(edit board, goal) { return false }
+
+    // Topping up doesn't look at the sun, and this may be the task's last turn.
+    move_each_to_cheapest(edit board, sun, [index])
+    return true
   }
 
   (before, to_beat) = (copy board.plans[index], score(board, sun))
