@@ -438,6 +438,20 @@ test "a flexible job lowers its power to make room for another" {
   expect home.powers_of("car") == List.filled(24, Watts(5200))
 }
 
+test "two chargers make room for a heater, in whichever order the three are queued" {
+  var home = Household()
+  expect home.at("08:00", "LIMIT 9000") == "OK"
+
+  var lines: List<Text> = [
+    "QUEUE car 14:05 flexible 18800 1400 7200",
+    "QUEUE van 12:05 flexible 26600 1400 7200",
+    "QUEUE heater 13:35 pausable 3000x120",
+  ]
+  while not lines.is_empty() { _ = home.at("08:00", lines.remove(each(0..lines.size))) }
+
+  expect home.at("08:00", "REPORT") == "OK grid_wh=51400 solar_wh=0 unfit=0"
+}
+
 test "a flexible job gives up no energy for a newer job" {
   var home = home_with_car(10500)
   expect home.at("08:00", "QUEUE dishes 10:05 continuous 2000x120") == "OK unfit no_room"
