@@ -7,7 +7,7 @@ import ./runs { Run }
 import ./units { Interval, Watts }
 
 // The most that the task could draw in each interval of the board.
-fn rooms_of(board: Board, task: Task) -> List<Int> {
+pub fn rooms_of(board: Board, task: Task) -> List<Int> {
   List.filled_by(board.load.size, i => task.usable(board.first + i, board.limit - board.load[i]))
 }
 
@@ -62,6 +62,36 @@ pub fn aside_for(board: Board, task: Task, energy: Int, other: Task) -> List<Run
 
   backward = try draws.cheapest(slots.reversed(), charge_of(task).least, energy)
   cut_into_runs(board.first, backward.reversed())
+}
+
+// Returns a plan that uses what's `left`. If that's too little, it takes more where that costs
+// least at these prices. Both have an item for each interval on the board.
+pub fn bid(board: Board, task: Task, energy: Int, left: [Int], prices: [Int]) -> List<Run>? {
+  (rooms, least) = (rooms_of(board, task), charge_of(task).least)
+  var slots = List.filled_by(rooms.size, i => {
+    Slot { room: task.usable(board.first + i, left[i]), free: left[i].clamp(0, rooms[i]) }
+  })
+
+  // What's left under its least is no use by itself, but makes an interval cheaper to take.
+  var lacking = energy - slots.sum(slot => slot.room)
+  var by_price =
+    List.filled_by(rooms.size, i => Size(i)).filter(i => lacking > 0 and slots[i].room < rooms[i])
+  by_price.sort_by_int(i => {
+    wanted = (slots[i].room + lacking).clamp(least, rooms[i])
+    percent_over = 100 * (wanted - slots[i].free) / (wanted - slots[i].room)
+    prices[i] * percent_over
+  })
+
+  for i in by_price {
+    if lacking <= 0 { break }
+    wanted = (slots[i].room + lacking).clamp(least, rooms[i])
+    lacking -= wanted - slots[i].room
+    slots[i].room = wanted
+  }
+
+  for edit slot in slots { slot.free = min(slot.free, slot.room) }
+
+  cut_into_runs(board.first, try draws.cheapest(slots, least, energy))
 }
 
 // `powers` has an item for each interval from `first` on.

@@ -12,7 +12,7 @@ pub const margin = 3
 
 // What's wrong with a place. Costs are compared field by field, so the worst fault comes first.
 pub data Cost {
-  taken: Int = 0,  // The energy that it takes from a flexible task which it's making way for.
+  taken: Int = 0,  // What it takes from the tasks that it's making way for.
   margin_used: Int = 0,
   grid: Int = 0,   // The energy that's bought, in watt-intervals.
   haste: Int = 0,  // How early the runs that buy are. They're better held, in case more sun comes.
@@ -77,6 +77,21 @@ pub fn aside_for(board: Board, task: Task, other: Task) -> List<Run>? {
 
     late = margin_used(start + part.size, task.deadline)
     Cost { taken, margin_used: late, haste: board.end() - start }
+  })
+}
+
+// Returns the plan whose power costs least at these prices. It may draw more than is `left`, but
+// pays double for that. Both have an item for each interval on the board.
+pub fn bid(board: Board, task: Task, left: [Int], prices: [Int]) -> List<Run>? {
+  best_by(board, task, (part, start) => {
+    offset = start - board.first
+    var taken = 0
+    for i, watts in part {
+      over = max(watts - max(left[offset + i], 0), 0)
+      taken += prices[offset + i] * (watts + over)
+    }
+
+    Cost { taken }
   })
 }
 

@@ -1,4 +1,5 @@
 // Plans all of the tasks together. Finding the best plan is NP-hard, so this is a bounded search.
+import ./bidding
 import ./board {
   Board, Goal, has_room, keeps_places, left_by, planned_draw, same_problem, suits, Task, unplaced,
 }
@@ -15,6 +16,10 @@ const search_budget = 4_000
 
 // How much work one search may take to move tasks out of the way of flexible ones. It's shared too.
 const make_room_budget = 300_000_000
+
+// How much work one replan may take to have the tasks bid for room, when all else has failed. It's
+// shared too, and is too little for the largest queues to try that at all.
+const bidding_budget = 50_000_000
 
 // How many times one replan may go round the tasks at its end, and how much work that may take. The
 // largest queue gets five rounds.
@@ -126,10 +131,37 @@ fn find_places(edit board: Board, by_priority: [Size], previous: [List<Run>]) {
       sharing.make_room(edit board, goal, edit work)
     } else if not book_soonest(edit board, goal) {
       var search = Search { budget: search_budget / goals.size }
-      var trial = fit_among_fixed(board, by_priority, goal, edit search) else continue
-      if sharing.restore(edit trial, board, by_priority, edit work) { board = trial }
+      rearrange_fixed(edit board, by_priority, goal, edit search, edit work)
+    }
+
+    if board.shortfall(goal.index) > goal.shortfall {
+      rearrange_all(edit board, by_priority, goal, bidding_budget / goals.size)
     }
   }
+}
+
+fn rearrange_fixed(
+  edit board: Board,
+  by_priority: [Size],
+  goal: Goal,
+  edit search: Search,
+  edit work: Int,
+) {
+  claim keeps_places(old board, board)
+
+  var trial = fit_among_fixed(board, by_priority, goal, edit search) else return
+  if sharing.restore(edit trial, board, by_priority, edit work) { board = trial }
+}
+
+// Looks for a whole new plan that meets this goal, and keeps all the work that has a place.
+fn rearrange_all(edit board: Board, by_priority: [Size], goal: Goal, budget: Int) {
+  claim keeps_places(old board, board)
+
+  goals = by_priority
+    .filter(i => i == goal.index or board.is_booked(i))
+    .map(i => if i == goal.index { goal } else { Goal { index: i, shortfall: board.shortfall(i) } })
+  trial = bidding.fit_all(board, goals, budget) else return
+  if trial.keeps_all_of(board) { board = trial }
 }
 
 // Returns a board with a place for this task, and for the others that had one and aren't flexible.
