@@ -78,7 +78,24 @@ Waiting jobs are replanned as each interval begins, and whenever the forecast, t
 
 A flexible job takes sun as early as it can, and buys as late as it can. It changes its times and powers to make room for another job, if it loses no energy by that, and it comes after the others when they compete for room. Its runs add up to its energy, or where its least power gets in the way, to less than five minutes at that power more. Energy that a `CHARGE` adds takes no other job's place, and a narrower range can leave the job itself short.
 
-It takes up to 100 jobs of up to 48 hours, which for a flexible job is at its most power, and looks a week ahead. A replan takes a few milliseconds for ten jobs in a day, and 5 to 8 seconds and 35 MB at those limits. A full queue of flexible jobs takes up to 3 seconds.
+It takes up to 100 jobs of up to 48 hours, which for a flexible job is at its most power, and looks a week ahead. A replan takes a few milliseconds for ten jobs in a day, and 5 to 8 seconds and 35 MB at those limits. A full queue of flexible jobs takes up to 3 seconds. While work is left out of a small queue, looking for room can add a tenth of a second. However many queries one caller sends, another's `ASK` waits for no more than a few replans.
+
+### What the search can miss
+test/small_queues.stet builds queues around a known plan of two to twelve hours, in which the chargers leave little or no power unused. It counts a miss if work is left out in any of the orders in which the jobs can be queued. These are the misses in 5,000 of each shape, without and with the planner's last resort, in which all of the jobs bid for power.
+
+| Chargers | Other jobs | Without | With |
+|-|-|-|-|
+| 1 | 1 | 0 | 0 |
+| 2 | 0 | 0 | 0 |
+| 0 | 3 | 0 | 0 |
+| 1 | 2 | 16 | 1 |
+| 2 | 1 | 165 | 0 |
+| 3 | 0 | 98 | 2 |
+| 1 | 3 | 37 | 1 |
+| 2 | 2 | 415 | 2 |
+| 3 | 2 | 668 | 7 |
+
+So it can still miss with just three jobs, mostly where a charger's high least power leaves very few ways to fit. Bidding gets fewer rounds as the queue grows or more jobs are left out, and none in the largest queues. It also looks only for all of a job's work, so a charger that has to be short may be shorter than it need be. Whatever is missed is reported, kept and tried again.
 
 ## What's proved
 These hold for a household (src/household.stet) that starts out empty, through any sequence of changes. A run is *released* once it's offered or started. A job has a *place* while its remaining work is planned. Keeping a place doesn't mean keeping its times: it may move out of the sun, or right up to the deadline.
@@ -99,7 +116,7 @@ These hold for a household (src/household.stet) that starts out empty, through a
 - Neither a forecast nor a newer job makes one any shorter. It can get shorter only by asking for more, or in the five ways that a job can lose its place, below.
 - After a `CHARGE`, the job asks for exactly that total and range. Its plan is only for what its confirmed and offered runs leave of the total, and is empty if they leave nothing.
 - A `CHARGE` with the total and range that the job already has changes nothing but plans, whatever has been released since they were set.
-- From a `CHARGE` that raises a job's total until the next `ASK` for that job, `DONE` is refused. Nothing else begins or ends that wait.
+- From a `CHARGE` that raises a job's total until the next `ASK` for that job, `DONE` is refused. Nothing else begins that wait, or ends it while the job is kept.
 
 **Deadlines**
 - A job's plan covers all of its remaining work, or some of it if the job is flexible. Its runs are in order, and come after the current interval and its released runs. No run ends after the deadline.
@@ -120,7 +137,7 @@ These hold for a household (src/household.stet) that starts out empty, through a
 - Nothing that an appliance may send changes the limit or the forecast, adds or removes another's job, or takes another's place. Of another's job, it can change only the planned times, and a flexible one's planned powers. It can also take room that a later job would need. Appliances share one plan, so its own planned times can tell it something about the others.
 
 ### Where the proofs stop
-- They begin with a parsed request, and end before its reply is put together. They take it that the store gives back the household that was saved, and that the library checks tokens rightly.
+- They begin with a parsed request, and end before its reply is put together. They take it that the store gives back the household that was saved, that a replan which requests share is still the right one, and that the library checks tokens rightly.
 - They're about the runs on record, and not what an appliance really draws. A confirmed run counts in full, and a lapsed one not at all.
 - The planner's search isn't proved. Each place that it proposes is checked at run time against the limit, the deadline and a flexible job's powers and energy. So is each rearranged plan, for work that would lose its place, and the proofs rest on that check.
 - When the search lifts a job to move it, that it finds a place again is checked on every call. If it didn't, the request would end in a panic and save nothing, and in the replan that begins each interval, the server would stop.
@@ -141,5 +158,5 @@ src/household.tests plays 600 random mornings against the appliances' own record
 - **main, talk, state, catching_up** start the server, handle connections, save the household and bring it up to the clock.
 - **protocol, access, requests** parse a line, decide who may send it, and word its reply.
 - **household, jobs, charges, forecast, energy** hold the state and its rules. Nothing in them waits.
-- **schedule, planner, placement, board, runs** make the plan.
+- **schedule, planner, placement, bidding, board, runs** make the plan.
 - **sharing, charging, draws** find a flexible job's room, its runs and its powers.
