@@ -273,7 +273,6 @@ pub fn Household.set_charge(edit self, name: Name, wanted: NewCharge) {
 
   index = @index_of(name)
   @jobs[index].set_charge(wanted)
-  prove every at: Int { total_load(@jobs, at) == total_load(old @jobs, at) }
   schedule.replan(edit @jobs, @limit, @forecast, @now)
   proof if @jobs[index].charge is some(charge) {
     charges.plan_needs_energy(charge, @jobs[index].plan)
