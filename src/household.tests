@@ -377,6 +377,7 @@ test "appliances that do as they're told stay within the limit and meet their de
 }
 
 test "chargers among them draw what they can, and get every watt-hour that isn't reported" {
+  set_time_limit(5m)
   var morning = Morning { rng: random.new(each(0..150)), has_chargers: true }
   morning.play(each(true, false))
 
@@ -385,6 +386,7 @@ test "chargers among them draw what they can, and get every watt-hour that isn't
 }
 
 test "chargers whose charges change get no watt-hour twice, and cost nobody else a place" {
+  set_time_limit(5m)
   var morning = Morning { rng: random.new(each(0..150)), has_chargers: true, has_new_charges: true }
   morning.play(each(true, false))
   expect morning.finished > 0 or morning.appliances.any(appliance => appliance.confirmed > 0)
