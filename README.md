@@ -70,7 +70,7 @@ src/rejection.stet lists the errors for a rejected request, which changes nothin
 ### What an appliance does
 1. Send `ASK` at least once a minute. The reply is `go` during the five minutes before the start.
 2. Send `STARTED`, and run from that start to that end. A permission lapses if it isn't confirmed within five minutes after its start, and its power goes to other jobs. So an appliance that can't stop should get its `OK` before it switches on.
-3. If it's pausable or flexible, each permission is for at most 15 minutes. Keep asking while it runs, and pause when there's no next one. A flexible run is drawn at the watts that came with it. If a `CHARGE` puts those out of range, `ASK` doesn't repeat that permission, though it can still be confirmed until it lapses.
+3. If it's pausable or flexible, each permission is for at most 15 minutes. Keep asking while it runs, and pause when there's no next one. A flexible run is drawn at the watts that came with it. If a `CHARGE` puts those out of range, `ASK` doesn't repeat that permission, though it holds its power and can still be confirmed until it lapses.
 4. Send `DONE`. On `ERR charge_changed`, go back to `ASK`, since more energy is wanted. After that `ASK`, an early `DONE` is trusted like any other: it removes the job, and the energy that was left isn't reported.
 
 ### How it plans
