@@ -129,6 +129,19 @@ test "a line that's too long is refused" {
   })
 }
 
+test "a silent client is kept for ten minutes, and then closed without a word" {
+  with_server(() => {
+    expect send_line("car", "AUTH {token_of("car")}") == "OK"
+    expect send_line("car", "ASK car") == "ERR no_such_job"
+
+    // An empty write only listens.
+    after_nine = write_bytes("car", "", 9m)
+    expect after_nine.bytes().is_empty() and not after_nine.is_closed()
+    after_eleven = write_bytes("car", "", 2m)
+    expect after_eleven.bytes().is_empty() and after_eleven.is_closed()
+  })
+}
+
 test "a shutdown doesn't wait for an idle client" {
   with_server(() => {
     expect send_line("idle", "AUTH {token_of("car")}") == "OK"
@@ -419,6 +432,20 @@ test "once the car has asked again, its DONE is taken, through a repeat and a cr
 
     kill()
     start([])
+    expect send("car", "DONE car") == "OK"
+  })
+}
+
+test "a DONE still waits if the total is lowered again, and the controller's ASK ends the wait" {
+  with_server(() => {
+    start_short_charge()
+    set_clock("10:05")
+    expect send("controller", "CHARGE car 6000 1400 7200") == "OK running 10:15"
+    expect send("controller", "CHARGE car 750 1400 7200") == "OK running 10:15"
+    expect send("car", "PLAN car") == "OK 1\nstarted 10:00 10:15 3000"
+    expect send("car", "DONE car") == "ERR charge_changed"
+
+    expect send("controller", "ASK car") == "OK running 10:15"
     expect send("car", "DONE car") == "OK"
   })
 }

@@ -18,6 +18,13 @@ fn sunny_home() -> Household {
   home
 }
 
+// The limit is 9 kW, and nothing has been forecast.
+fn sunless_home() -> Household {
+  var home = Household()
+  expect home.at("08:00", "LIMIT 9000") == "OK"
+  home
+}
+
 // ## Planning
 
 test "jobs wait for the sun, and are replanned when clouds arrive" {
@@ -73,6 +80,15 @@ test "a job that doesn't fit is reported and kept, and gets a place once there i
   expect home.at("08:00", "CANCEL heater") == "OK"
   expect home.at("08:00", "JOBS")
     == "OK 3\ncar 18:00 waiting 14:00\ndishes 18:00 waiting 11:00\ndryer 09:30 waiting 08:15"
+}
+
+test "no job fits until the limit has been set" {
+  var home = Household()
+  expect home.at("08:00", "QUEUE dishes 18:00 continuous 2000x60") == "OK unfit too_much_power"
+  expect home.at("08:00", "REPORT") == "OK grid_wh=0 solar_wh=0 unfit=1"
+  expect home.at("08:00", "LIMIT 2000") == "OK"
+  expect home.at("08:00", "ASK dishes") == "OK waiting 16:45"
+  expect home.at("08:00", "REPORT") == "OK grid_wh=2000 solar_wh=0 unfit=0"
 }
 
 test "jobs that are in nobody's way don't cost the car its place" {
@@ -134,6 +150,15 @@ test "an appliance has one job at a time, and a household has a hundred" {
   expect home.at("08:00", "CANCEL dishes") fails :no_such_job
 }
 
+test "a name has up to 64 characters, and no dot" {
+  var home = sunless_home()
+  longest = "a".repeat(64)
+  expect home.at("08:00", "QUEUE {longest} 18:00 continuous 1x5") == "OK waiting 17:40"
+  expect home.at("08:00", "REPORT") == "OK grid_wh=1 solar_wh=0 unfit=0"
+  expect home.at("08:00", "QUEUE {longest}a 18:00 continuous 1x5") fails :bad_name
+  expect home.at("08:00", "QUEUE a.b 18:00 continuous 1x5") fails :bad_name
+}
+
 // ## Permissions
 
 // The dishwasher has permission to run from 11:00 to 12:00, and the heater is planned after it.
@@ -168,6 +193,20 @@ test "an unconfirmed start lapses, and the waiting jobs are replanned" {
   expect home.at("11:00", "ASK dishes") == "OK offered 11:00"
   expect home.at("11:05", "STARTED dishes 11:00") fails :no_permission
   expect home.at("11:05", "JOBS") == "OK 2\ndishes 18:00 waiting 12:10\nheater 19:00 waiting 11:10"
+}
+
+test "a job whose only permission lapsed can't finish, and runs again unless it's canceled" {
+  var home = sunless_home()
+  expect home.at("08:00", "FORECAST 08:00 3000x240") == "OK"
+  expect home.at("08:00", "QUEUE dishes 18:00 continuous 2000x60") == "OK waiting 08:05"
+  expect home.at("08:00", "ASK dishes") == "OK go 08:05 09:05"
+  expect home.at("09:05", "DONE dishes") fails :not_started
+  if each(true, false) {
+    expect home.at("09:05", "ASK dishes") == "OK go 09:10 10:10"
+  } else {
+    expect home.at("09:05", "CANCEL dishes") == "OK"
+    expect home.at("09:05", "ASK dishes") fails :no_such_job
+  }
 }
 
 test "a job that's held to the last can lose one start and still meet its deadline" {
@@ -269,6 +308,19 @@ test "a pausable job that stops fitting finishes its run, and is kept" {
   expect home.at("11:00", "DEADLINE car 11:25") == "OK unfit too_little_time"
   expect home.at("11:00", "PLAN car") == "OK 1\nstarted 11:00 11:15"
   expect home.at("11:00", "DEADLINE car 11:30") == "OK running 11:15"
+}
+
+test "a pausable job that falls behind is unfit, and goes on if its deadline is put back" {
+  var home = sunless_home()
+  expect home.at("08:00", "QUEUE heater 12:00 pausable 3000x120") == "OK waiting 09:45"
+  expect home.at("09:40", "ASK heater") == "OK go 09:45 10:00"
+  expect home.at("09:40", "STARTED heater 09:45") == "OK"
+  expect home.at("09:55", "ASK heater") == "OK go 10:00 10:15"
+  expect home.at("09:55", "STARTED heater 10:00") == "OK"
+
+  expect home.at("10:30", "ASK heater") == "OK unfit too_little_time"
+  expect home.at("10:30", "DEADLINE heater 12:05") == "OK paused 10:35"
+  expect home.at("10:30", "REPORT") == "OK grid_wh=4500 solar_wh=0 unfit=0"
 }
 
 test "a run that's over isn't listed or confirmed again, and doesn't stop a cancellation" {
@@ -608,6 +660,18 @@ test "added energy takes no job's place, and comes after another job that had no
   expect home.at("08:00", "ASK dishes") == "OK go 08:05 10:05"
 }
 
+test "added energy can move another job out of the sun, and into its spare minutes" {
+  var home = Household()
+  expect home.at("08:00", "LIMIT 7200") == "OK"
+  expect home.at("08:00", "FORECAST 09:00 2000x60") == "OK"
+  expect home.at("08:00", "QUEUE dishes 12:00 continuous 2000x60") == "OK waiting 09:00"
+  _ = home.at("08:00", "QUEUE car 11:00 flexible 5000 1400 7200")
+
+  expect home.at("08:00", "CHARGE car 21000 1400 7200") == "OK waiting 08:05"
+  expect home.at("08:00", "JOBS") == "OK 2\ndishes 12:00 waiting 11:00\ncar 11:00 waiting 08:05"
+  expect home.at("08:00", "REPORT") == "OK grid_wh=21000 solar_wh=2000 unfit=0"
+}
+
 test "a charge that's refused changes nothing" {
   var home = home_with_waiting_car()
   before = copy home
@@ -628,6 +692,16 @@ test "a smaller charge doesn't hold up a DONE" {
   var home = home_with_offered_car(750)
   expect home.at("09:55", "STARTED car 10:00") == "OK"
   expect home.at("10:05", "CHARGE car 500 1400 2000") == "OK running 10:15"
+  expect home.at("10:05", "DONE car") == "OK"
+}
+
+test "a higher total holds up a DONE until an ASK, though the car's run already covers it" {
+  var home = home_with_offered_car(750)
+  expect home.at("09:55", "STARTED car 10:00") == "OK"
+  expect home.at("10:05", "CHARGE car 500 1400 7200") == "OK running 10:15"
+  expect home.at("10:05", "CHARGE car 700 1400 7200") == "OK running 10:15"
+  expect home.at("10:05", "DONE car") fails :charge_changed
+  expect home.at("10:05", "ASK car") == "OK running 10:15"
   expect home.at("10:05", "DONE car") == "OK"
 }
 
