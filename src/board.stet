@@ -127,6 +127,11 @@ pub fn Board.is_booked(self, index: Size) -> Bool { not @plans[index].is_empty()
 
 pub fn Board.shortfall(self, index: Size) -> Int { @tasks[index].shortfall(@plans[index]) }
 
+// The goal of keeping as much of a task's work as has a place now.
+pub fn Board.goal_to_keep(self, index: Size) -> Goal {
+  Goal { index, shortfall: @shortfall(index) }
+}
+
 // Whether each task has a place for as much as it had one for before.
 pub fn Board.keeps_all_of(self, before: Board) -> Bool {
   claim if result and same_problem(before, self) { keeps_places(before, self) }

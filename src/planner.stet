@@ -3,6 +3,7 @@ import ./bidding
 import ./board {
   Board, Goal, has_room, keeps_places, left_by, planned_draw, same_problem, suits, Task, unplaced,
 }
+import ./booking { Aim, book }
 import ./charging
 import ./forecast
 import ./placement
@@ -60,7 +61,7 @@ pub fn plan(edit board: Board, sun: [Watts], previous: [List<Run>]) {
   follow_sun(edit board, sun, placed)
 
   // Moving tasks can open up room that the search for places missed.
-  kept = placed.map(index => Goal { index, shortfall: board.shortfall(index) })
+  kept = placed.map(index => board.goal_to_keep(index))
   settle(edit board, sun, kept + waiting_for_room(board, by_priority, previous))
 }
 
@@ -129,7 +130,7 @@ fn find_places(edit board: Board, by_priority: [Size], previous: [List<Run>]) {
     var work = make_room_budget / goals.size
     if board.tasks[goal.index].is_flexible() {
       sharing.make_room(edit board, goal, edit work)
-    } else if not book_soonest(edit board, goal) {
+    } else if not book(edit board, goal, :soonest) {
       var search = Search { budget: search_budget / goals.size }
       rearrange_fixed(edit board, by_priority, goal, edit search, edit work)
     }
@@ -159,7 +160,7 @@ fn rearrange_all(edit board: Board, by_priority: [Size], goal: Goal, budget: Int
 
   goals = by_priority
     .filter(i => i == goal.index or board.is_booked(i))
-    .map(i => if i == goal.index { goal } else { Goal { index: i, shortfall: board.shortfall(i) } })
+    .map(i => if i == goal.index { goal } else { board.goal_to_keep(i) })
   trial = bidding.fit_all(board, goals, budget) else return
   if trial.keeps_all_of(board) { board = trial }
 }
@@ -177,7 +178,7 @@ fn fit_among_fixed(board: Board, by_priority: [Size], goal: Goal, edit search: S
   if by_priority.any(i => board.tasks[i].is_flexible()) {
     for index in wanted { trial.rebook(index, board.plans[index]) }
 
-    if book_soonest(edit trial, goal) { return trial }
+    if book(edit trial, goal, :soonest) { return trial }
     trial = board.emptied()
   }
 
@@ -208,7 +209,7 @@ fn pack(edit board: Board, indexes: [Size], edit search: Search) -> Bool {
     search.budget -= 1
 
     // If it doesn't fit now, it won't once others have been booked.
-    if not book_soonest(edit board, Goal { index: next }) {
+    if not book(edit board, Goal { index: next }, :soonest) {
       search.may_jump.add(next)
       return false
     }
@@ -219,31 +220,6 @@ fn pack(edit board: Board, indexes: [Size], edit search: Search) -> Bool {
   }
 
   indexes.is_empty()
-}
-
-fn book_soonest(edit board: Board, goal: Goal) -> Bool {
-  claim keeps_places(old board, board)
-  claim if result { unplaced(board, goal.index) <= goal.shortfall }
-
-  task = board.tasks[goal.index]
-  book_for(
-    edit board,
-    goal,
-    if task.is_flexible() {
-      charging.soonest(board, task, charging.energy_for(task, goal.shortfall))
-    } else {
-      placement.soonest(board, task)
-    },
-  )
-}
-
-// Books the plan that was found, if it meets the goal.
-fn book_for(edit board: Board, goal: Goal, take found: List<Run>?) -> Bool {
-  claim keeps_places(old board, board)
-  claim if result { unplaced(board, goal.index) <= goal.shortfall }
-
-  runs = take found else return false
-  board.tasks[goal.index].shortfall(runs) <= goal.shortfall and board.book(goal.index, runs)
 }
 
 // ## Buying less from the grid
@@ -258,13 +234,13 @@ fn follow_sun(edit board: Board, sun: [Watts], by_priority: [Size]) {
   // Moving one task at a time can't make two trade places, so also try starting afresh.
   energies = board.plans.map(plan => runs.energy(plan))
   largest_first = by_priority.sorted_by(i => -energies[i])
-  try_afresh(edit board, sun, by_priority, :cheapest)
-  try_afresh(edit board, sun, largest_first, :cheapest)
+  try_afresh(edit board, sun, by_priority, :cheapest(sun))
+  try_afresh(edit board, sun, largest_first, :cheapest(sun))
   try_afresh(edit board, sun, by_priority, :soonest)
 
   // Flexible tasks went last, but one that's due early may need sun that the others can do without.
   by_deadline = by_priority.sorted_by(i => board.tasks[i].deadline)
-  if by_deadline != by_priority { try_afresh(edit board, sun, by_deadline, :cheapest) }
+  if by_deadline != by_priority { try_afresh(edit board, sun, by_deadline, :cheapest(sun)) }
 
   // One flexible task alone never spreads out for another, whether to keep margins or to share sun.
   flexible = by_priority.filter(i => board.tasks[i].is_flexible())
@@ -281,12 +257,12 @@ fn try_shares(edit board: Board, sun: [Watts], flexible: [Size], ceiling: [Watts
   to_beat = score(board, sun)
   if to_beat == (0, 0) { return }
 
-  goals = flexible.map(index => Goal { index, shortfall: board.shortfall(index) })
+  goals = flexible.map(index => board.goal_to_keep(index))
   var fresh = copy board
   sharing.share_out(edit fresh, goals, ceiling, make_room_budget)
   for goal in goals {
     fresh.unbook(goal.index)
-    if not book_cheapest(edit fresh, sun, goal) { return }
+    if not book(edit fresh, goal, :cheapest(sun)) { return }
   }
 
   if score(fresh, sun) < to_beat and fresh.keeps_all_of(board) { board = fresh }
@@ -310,7 +286,7 @@ fn improve(edit board: Board, sun: [Watts], goal: Goal) -> Bool {
 
   (index, is_flexible) = (goal.index, board.tasks[goal.index].is_flexible())
   if board.shortfall(index) > goal.shortfall {
-    if not is_flexible { return book_cheapest(edit board, sun, goal) }
+    if not is_flexible { return book(edit board, goal, :cheapest(sun)) }
     if not sharing.top_up(edit board, goal) { return false }
 
     // Topping up doesn't look at the sun, and this may be the task's last turn.
@@ -339,10 +315,8 @@ fn rounds_for(board: Board, goals: [Goal]) -> Int {
   if work * max_rounds <= settle_budget { max_rounds } else { settle_budget / work }
 }
 
-type FirstPlace = soonest | cheapest
-
 // Books the tasks again in this order, and keeps the result if they all fit and it's better.
-fn try_afresh(edit board: Board, sun: [Watts], order: [Size], first_place: FirstPlace) {
+fn try_afresh(edit board: Board, sun: [Watts], order: [Size], aim: Aim) {
   claim same_problem(board, old board)
   claim every i in order { unplaced(board, i) <= unplaced(old board, i) }
 
@@ -353,13 +327,7 @@ fn try_afresh(edit board: Board, sun: [Watts], order: [Size], first_place: First
   for done, index in order {
     invariant every i in order[..done] { unplaced(fresh, i) <= unplaced(board, i) }
 
-    goal = Goal { index, shortfall: board.shortfall(index) }
-    is_booked = match first_place {
-      :soonest => book_soonest(edit fresh, goal)
-      :cheapest => book_cheapest(edit fresh, sun, goal)
-    }
-
-    if not is_booked { return }
+    if not book(edit fresh, board.goal_to_keep(index), aim) { return }
   }
 
   move_each_to_cheapest(edit fresh, sun, order.reversed())
@@ -370,26 +338,10 @@ fn move_each_to_cheapest(edit board: Board, sun: [Watts], indexes: [Size]) {
   claim keeps_places(old board, board)
 
   for index in indexes {
-    goal = Goal { index, shortfall: board.shortfall(index) }
+    goal = board.goal_to_keep(index)
     board.unbook(index)
-    if not book_cheapest(edit board, sun, goal) { panic("a task fits where it just was") }
+    if not book(edit board, goal, :cheapest(sun)) { panic("a task fits where it just was") }
   }
-}
-
-fn book_cheapest(edit board: Board, sun: [Watts], goal: Goal) -> Bool {
-  claim keeps_places(old board, board)
-  claim if result { unplaced(board, goal.index) <= goal.shortfall }
-
-  task = board.tasks[goal.index]
-  book_for(
-    edit board,
-    goal,
-    if task.is_flexible() {
-      charging.cheapest(board, sun, task, charging.energy_for(task, goal.shortfall))
-    } else {
-      placement.cheapest(board, sun, task)
-    },
-  )
 }
 
 // How much of their margins the tasks use, and then what's bought from the grid. Lower is better.

@@ -427,7 +427,7 @@ test "whichever tasks get their places only in the last pass, none could buy les
   goals = List.filled_by(tasks.size, index => Goal { index })
   var board = Board(limit, 0, [0; 14], tasks)
   for goal in goals {
-    if rng.below(2) == 0 { _ = book_soonest(edit board, goal) }
+    if rng.below(2) == 0 { _ = book(edit board, goal, :soonest) }
   }
 
   settle(edit board, sun, goals)

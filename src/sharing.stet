@@ -49,7 +49,7 @@ pub fn restore(edit board: Board, before: Board, by_priority: [Size], edit budge
   for index in flexible { _ = board.book(index, before.plans[index]) }
 
   for index in flexible {
-    goal = Goal { index, shortfall: before.shortfall(index) }
+    goal = before.goal_to_keep(index)
     if not board.is_booked(index) { make_room(edit board, goal, edit budget) }
     if board.shortfall(index) > goal.shortfall { return false }
   }
