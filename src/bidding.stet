@@ -4,22 +4,22 @@
 // turn, and the price of power rises wherever the draft is still over. So the tasks that can go
 // elsewhere do, and push others on in their turn, until nothing is over or the rounds run out.
 import ./board { Board, Goal, same_problem }
+import ./budgets
 import ./charging
 import ./placement
 import ./runs { Run }
-import ./sharing
 import ./units { Interval }
 
 // Bids can go round in a circle, so they're begun again with another task first.
 const rounds_per_try = 100
-const max_rounds = 300
+const max_bidding_rounds = 300
 
 // Returns a board on which each of these tasks meets its goal, and no other is booked.
-pub fn fit_all(board: Board, goals: [Goal], budget: Int) -> Board? {
+pub fn fit_all(board: Board, goals: [Goal], max_work: Int) -> Board? {
   claim if result is some(fitted) { same_problem(fitted, board) }
 
   var fresh = board.emptied()
-  rounds = min(budget / goals.sum(goal => sharing.work_to_move(board, goal.index)), max_rounds)
+  rounds = budgets.rounds_within(max_work, board, goals, max_bidding_rounds)
   if rounds == 0 or is_overbooked(fresh, goals) { return none }
 
   // Tasks that aren't flexible go first, and then the chargers that are hardest to fit into a gap.

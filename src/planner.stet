@@ -4,6 +4,7 @@ import ./board {
   Board, Goal, has_room, keeps_places, left_by, planned_draw, same_problem, suits, Task, unplaced,
 }
 import ./booking { Aim, book }
+import ./budgets { Budget }
 import ./charging
 import ./forecast
 import ./placement
@@ -11,21 +12,7 @@ import ./runs { Run, total_draw }
 import ./sharing
 import ./units { Watts }
 
-// How many placements one replan may try, to make room for the tasks that don't fit. Those that
-// would fit by themselves share it equally. Trying every order of five tasks takes 325.
-const search_budget = 4_000
-
-// How much work one search may take to move tasks out of the way of flexible ones. It's shared too.
-const make_room_budget = 300_000_000
-
-// How much work one replan may take to have the tasks bid for room, when all else has failed. It's
-// shared too, and is too little for the largest queues to try that at all.
-const bidding_budget = 50_000_000
-
-// How many times one replan may go round the tasks at its end, and how much work that may take. The
-// largest queue gets five rounds.
-const max_rounds = 50
-const settle_budget = 600_000_000
+const max_settling_rounds = 50
 
 // Whether a task's last plan is still possible, beside the last plans of all the others.
 pub spec fn can_stand(board: Board, previous: [List<Run>], index: Int) -> Bool {
@@ -127,46 +114,40 @@ fn find_places(edit board: Board, by_priority: [Size], previous: [List<Run>]) {
 
   goals = waiting_for_room(board, by_priority, previous)
   for goal in goals {
-    var work = make_room_budget / goals.size
+    budget = budgets.whole.share(goals.size)
     if board.tasks[goal.index].is_flexible() {
-      sharing.make_room(edit board, goal, edit work)
+      var work_left = budget.making_room_work
+      sharing.make_room(edit board, goal, edit work_left)
     } else if not book(edit board, goal, :soonest) {
-      var search = Search { budget: search_budget / goals.size }
-      rearrange_fixed(edit board, by_priority, goal, edit search, edit work)
+      rearrange_fixed(edit board, by_priority, goal, budget)
     }
 
     if board.shortfall(goal.index) > goal.shortfall {
-      rearrange_all(edit board, by_priority, goal, bidding_budget / goals.size)
+      rearrange_all(edit board, by_priority, goal, budget)
     }
   }
 }
 
-fn rearrange_fixed(
-  edit board: Board,
-  by_priority: [Size],
-  goal: Goal,
-  edit search: Search,
-  edit work: Int,
-) {
+fn rearrange_fixed(edit board: Board, by_priority: [Size], goal: Goal, budget: Budget) {
   claim keeps_places(old board, board)
 
-  var trial = fit_among_fixed(board, by_priority, goal, edit search) else return
-  if sharing.restore(edit trial, board, by_priority, edit work) { board = trial }
+  var trial = fit_among_fixed(board, by_priority, goal, budget) else return
+  if sharing.restore(edit trial, board, by_priority, budget.making_room_work) { board = trial }
 }
 
 // Looks for a whole new plan that meets this goal, and keeps all the work that has a place.
-fn rearrange_all(edit board: Board, by_priority: [Size], goal: Goal, budget: Int) {
+fn rearrange_all(edit board: Board, by_priority: [Size], goal: Goal, budget: Budget) {
   claim keeps_places(old board, board)
 
   goals = by_priority
     .filter(i => i == goal.index or board.is_booked(i))
     .map(i => if i == goal.index { goal } else { board.goal_to_keep(i) })
-  trial = bidding.fit_all(board, goals, budget) else return
+  trial = bidding.fit_all(board, goals, budget.bidding_work) else return
   if trial.keeps_all_of(board) { board = trial }
 }
 
 // Returns a board with a place for this task, and for the others that had one and aren't flexible.
-fn fit_among_fixed(board: Board, by_priority: [Size], goal: Goal, edit search: Search) -> Board? {
+fn fit_among_fixed(board: Board, by_priority: [Size], goal: Goal, budget: Budget) -> Board? {
   claim if result is some(trial) { same_problem(trial, board) }
 
   var trial = board.emptied()
@@ -182,13 +163,14 @@ fn fit_among_fixed(board: Board, by_priority: [Size], goal: Goal, edit search: S
     trial = board.emptied()
   }
 
+  var search = Search { tries_left: budget.reordering_tries }
   if pack(edit trial, wanted, edit search) { return trial }
   search.may_jump.extend(wanted)
   if pack(edit trial, wanted, edit search) { trial } else { none }
 }
 
 type Search {
-  budget: Int,
+  tries_left: Int,
   // The tasks that may go out of turn. At first it's just those that have failed to fit, or the
   // budget would be spent on reordering tasks that are in nobody's way.
   may_jump: Set<Size> = Set(),
@@ -205,8 +187,8 @@ fn pack(edit board: Board, indexes: [Size], edit search: Search) -> Bool {
 
   for at, next in indexes {
     if at > 0 and not search.may_jump.has(next) { continue }
-    if search.budget <= 0 { return false }
-    search.budget -= 1
+    if search.tries_left <= 0 { return false }
+    search.tries_left -= 1
 
     // If it doesn't fit now, it won't once others have been booked.
     if not book(edit board, Goal { index: next }, :soonest) {
@@ -259,7 +241,7 @@ fn try_shares(edit board: Board, sun: [Watts], flexible: [Size], ceiling: [Watts
 
   goals = flexible.map(index => board.goal_to_keep(index))
   var fresh = copy board
-  sharing.share_out(edit fresh, goals, ceiling, make_room_budget)
+  sharing.share_out(edit fresh, goals, ceiling)
   for goal in goals {
     fresh.unbook(goal.index)
     if not book(edit fresh, goal, :cheapest(sun)) { return }
@@ -272,8 +254,9 @@ fn try_shares(edit board: Board, sun: [Watts], flexible: [Size], ceiling: [Watts
 fn settle(edit board: Board, sun: [Watts], goals: [Goal]) {
   claim keeps_places(old board, board)
 
+  rounds = budgets.rounds_within(budgets.settling_work, board, goals, max_settling_rounds)
   var settled = 0
-  for turn in 0..rounds_for(board, goals) * goals.size {
+  for turn in 0..rounds * goals.size {
     if settled == goals.size { return }
     settled = if improve(edit board, sun, goals[turn % goals.size]) { 1 } else { settled + 1 }
   }
@@ -309,11 +292,6 @@ fn improve(edit board: Board, sun: [Watts], goal: Goal) -> Bool {
 }
 
 fn start_times(runs: [Run]) -> List<Int> { runs.map(run => run.start) }
-
-fn rounds_for(board: Board, goals: [Goal]) -> Int {
-  work = goals.sum(goal => sharing.work_to_move(board, goal.index))
-  if work * max_rounds <= settle_budget { max_rounds } else { settle_budget / work }
-}
 
 // Books the tasks again in this order, and keeps the result if they all fit and it's better.
 fn try_afresh(edit board: Board, sun: [Watts], order: [Size], aim: Aim) {

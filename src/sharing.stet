@@ -1,5 +1,6 @@
 // Gets flexible tasks their energy. Unlike other tasks, they can get just some of it.
 import ./board { Board, Goal, keeps_places, same_problem, Task }
+import ./budgets
 import ./charging
 import ./placement
 import ./units { Watts }
@@ -24,16 +25,16 @@ type Movers =
   | harmless  // Also any that leave as much, since one of the others may need their place.
 
 // Tops up a flexible task, and moves others out of its way while it's short and the budget lasts.
-pub fn make_room(edit board: Board, goal: Goal, edit budget: Int) {
+pub fn make_room(edit board: Board, goal: Goal, edit work_left: Int) {
   claim keeps_places(old board, board)
 
   _ = top_up(edit board, goal)
   for movers in Movers.all {
-    if board.shortfall(goal.index) <= goal.shortfall or budget <= 0 { return }
+    if board.shortfall(goal.index) <= goal.shortfall or work_left <= 0 { return }
 
     var trial = copy board
     trial.unbook(goal.index)
-    clear_way(edit trial, goal, movers, edit budget)
+    clear_way(edit trial, goal, movers, edit work_left)
     _ = top_up(edit trial, goal)
     if trial.shortfall(goal.index) < board.shortfall(goal.index) { board = trial }
   }
@@ -41,16 +42,17 @@ pub fn make_room(edit board: Board, goal: Goal, edit budget: Int) {
 
 // Books the flexible tasks again, on a board where the others have been rearranged. Returns whether
 // every task then has a place for all that it had one for before.
-pub fn restore(edit board: Board, before: Board, by_priority: [Size], edit budget: Int) -> Bool {
+pub fn restore(edit board: Board, before: Board, by_priority: [Size], max_work: Int) -> Bool {
   claim same_problem(board, old board)
   claim if result and same_problem(before, old board) { keeps_places(before, board) }
 
   flexible = by_priority.filter(i => board.tasks[i].is_flexible() and before.is_booked(i))
   for index in flexible { _ = board.book(index, before.plans[index]) }
 
+  var work_left = max_work
   for index in flexible {
     goal = before.goal_to_keep(index)
-    if not board.is_booked(index) { make_room(edit board, goal, edit budget) }
+    if not board.is_booked(index) { make_room(edit board, goal, edit work_left) }
     if board.shortfall(index) > goal.shortfall { return false }
   }
 
@@ -59,7 +61,7 @@ pub fn restore(edit board: Board, before: Board, by_priority: [Size], edit budge
 
 // Replaces these flexible tasks' plans with as much as they can get together, if they keep their
 // margins and the whole load stays under the ceiling. That has an item for each interval.
-pub fn share_out(edit board: Board, goals: [Goal], ceiling: [Watts], budget: Int) {
+pub fn share_out(edit board: Board, goals: [Goal], ceiling: [Watts]) {
   claim same_problem(board, old board)
 
   for goal in goals { board.unbook(goal.index) }
@@ -68,15 +70,15 @@ pub fn share_out(edit board: Board, goals: [Goal], ceiling: [Watts], budget: Int
   early = board.tasks.map(task => Task { ..task, deadline: task.deadline - placement.margin })
   var draft = Board(board.limit, board.first, taken, early)
   for goal in goals {
-    var work = budget / goals.size
-    make_room(edit draft, goal, edit work)
+    var work_left = budgets.whole.share(goals.size).making_room_work
+    make_room(edit draft, goal, edit work_left)
   }
 
   for goal in goals { board.rebook(goal.index, draft.plans[goal.index]) }
 }
 
 // The tasks that are due last move first, since they have the most places to go.
-fn clear_way(edit board: Board, goal: Goal, movers: Movers, edit budget: Int) {
+fn clear_way(edit board: Board, goal: Goal, movers: Movers, edit work_left: Int) {
   claim keeps_places(old board, board)
 
   wanting = copy board.tasks[goal.index]
@@ -89,8 +91,8 @@ fn clear_way(edit board: Board, goal: Goal, movers: Movers, edit budget: Int) {
     if movers is :helpful and board.plans[index][0].start >= wanting.deadline { continue }
 
     room = charging.capacity(board, wanting)
-    if room >= charging.energy_for(wanting, goal.shortfall) or budget <= 0 { return }
-    budget -= work_to_move(board, index)
+    if room >= charging.energy_for(wanting, goal.shortfall) or work_left <= 0 { return }
+    work_left -= budgets.work_to_move(board, index)
     step_aside(edit board, index, wanting, if movers is :helpful { room + 1 } else { room })
   }
 }
@@ -112,14 +114,4 @@ fn step_aside(edit board: Board, index: Size, other: Task, least_room: Int) {
     and board.book(index, plan)
     and charging.capacity(board, other) >= least_room
   if not is_better { board.rebook(index, before) }
-}
-
-// Moving a flexible task takes about as long as moving one with this many intervals of work.
-const flexible_length = 25
-
-// A move tries each interval of the task's work in each interval of the board.
-pub fn work_to_move(board: Board, index: Size) -> Int {
-  task = board.tasks[index]
-  board.load.size
-    * if task.is_flexible() { flexible_length } else { task.parts.sum(part => part.size) }
 }
