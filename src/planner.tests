@@ -1,5 +1,8 @@
 import random
+import ./board { Goal, Task }
+import ./booking
 import ./charges { Charge }
+import ./placement
 import ./units { Interval, Profile }
 
 const limit = 10
@@ -152,7 +155,7 @@ test "in a full queue, a task that could buy less by moving is moved" {
   board = planned(tasks, 150, sun)
 
   var moved = copy board
-  move_each_to_cheapest(edit moved, sun, [91])
+  improving.move_each_to_cheapest(edit moved, sun, [91])
   expect bought(moved, sun) == bought(board, sun)
 }
 
@@ -427,10 +430,10 @@ test "whichever tasks get their places only in the last pass, none could buy les
   goals = List.filled_by(tasks.size, index => Goal { index })
   var board = Board(limit, 0, [0; 14], tasks)
   for goal in goals {
-    if rng.below(2) == 0 { _ = book(edit board, goal, :soonest) }
+    if rng.below(2) == 0 { _ = booking.book(edit board, goal, :soonest) }
   }
 
-  settle(edit board, sun, goals)
+  improving.settle(edit board, sun, goals)
   expect_none_could_buy_less(board, sun)
 }
 
