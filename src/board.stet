@@ -127,6 +127,8 @@ pub fn Board.is_booked(self, index: Size) -> Bool { not @plans[index].is_empty()
 
 pub fn Board.shortfall(self, index: Size) -> Int { @tasks[index].shortfall(@plans[index]) }
 
+pub fn Board.meets(self, goal: Goal) -> Bool { @shortfall(goal.index) <= goal.shortfall }
+
 // The goal of keeping as much of a task's work as has a place now.
 pub fn Board.goal_to_keep(self, index: Size) -> Goal {
   Goal { index, shortfall: @shortfall(index) }

@@ -1,12 +1,23 @@
-// Finds places for the work that has none, without looking at the sun.
+// Finds places for the work that has none, without looking at the sun. A task that isn't flexible
+// is called fixed here: it may be moved, but its powers can't change.
 import ./bidding
-import ./board { Board, Goal, keeps_places, same_problem, Task, unplaced }
+import ./board { Board, Goal, keeps_places, same_problem, Task }
 import ./booking { book }
 import ./budgets { Budget }
 import ./charging
 import ./placement
+import ./reordering
 import ./runs { Run }
 import ./sharing
+
+pub fn find_places(edit board: Board, by_priority: [Size], previous: [List<Run>]) {
+  claim keeps_places(old board, board)
+
+  goals = waiting_for_room(board, by_priority, previous)
+  for goal in goals {
+    find_place(edit board, by_priority, goal, budgets.whole.share(goals.size))
+  }
+}
 
 // The work that has no place but would fit by itself. Work that has just lost its place goes first,
 // so a flexible task can have two goals: what it had, and then the rest.
@@ -31,34 +42,54 @@ fn least_shortfall(board: Board, task: Task) -> Int {
   max(charge.energy - charging.capacity(board, task), 0)
 }
 
-pub fn find_places(edit board: Board, by_priority: [Size], previous: [List<Run>]) {
+// Tries each way in turn until the goal is met, beginning with the one that disturbs the least.
+fn find_place(edit board: Board, by_priority: [Size], goal: Goal, budget: Budget) {
   claim keeps_places(old board, board)
 
-  goals = waiting_for_room(board, by_priority, previous)
-  for goal in goals {
-    budget = budgets.whole.share(goals.size)
-    if board.tasks[goal.index].is_flexible() {
-      var work_left = budget.making_room_work
-      sharing.make_room(edit board, goal, edit work_left)
-    } else if not book(edit board, goal, :soonest) {
-      rearrange_fixed(edit board, by_priority, goal, budget)
-    }
-
-    if board.shortfall(goal.index) > goal.shortfall {
-      rearrange_all(edit board, by_priority, goal, budget)
-    }
+  if board.tasks[goal.index].is_flexible() {
+    // It takes the room that there is, and then the others step aside one by one.
+    var work_left = budget.making_room_work
+    sharing.make_room(edit board, goal, edit work_left)
+  } else {
+    // It takes a gap if there is one, or else the flexible tasks have to fit in around it.
+    if book(edit board, goal, :soonest) { return }
+    fit_before_flexible(edit board, by_priority, goal, budget)
   }
+
+  if not board.meets(goal) { fit_by_bidding(edit board, by_priority, goal, budget) }
 }
 
-fn rearrange_fixed(edit board: Board, by_priority: [Size], goal: Goal, budget: Budget) {
+// Lifts the flexible tasks, fits a fixed one, and puts them back. It changes nothing unless they
+// all get back as much energy as they had.
+fn fit_before_flexible(edit board: Board, by_priority: [Size], goal: Goal, budget: Budget) {
   claim keeps_places(old board, board)
 
-  var trial = fit_among_fixed(board, by_priority, goal, budget) else return
+  var trial = board_of_fixed_tasks(board, by_priority, goal, budget) else return
   if sharing.restore(edit trial, board, by_priority, budget.making_room_work) { board = trial }
 }
 
-// Looks for a whole new plan that meets this goal, and keeps all the work that has a place.
-fn rearrange_all(edit board: Board, by_priority: [Size], goal: Goal, budget: Budget) {
+// Returns a board with a place for this task, and for just the fixed ones that had one.
+fn board_of_fixed_tasks(board: Board, by_priority: [Size], goal: Goal, budget: Budget) -> Board? {
+  claim if result is some(trial) { same_problem(trial, board) }
+
+  fixed = by_priority.filter(i => {
+    not board.tasks[i].is_flexible() and (i == goal.index or board.is_booked(i))
+  })
+
+  // With the flexible tasks gone, there may be a gap without moving the others.
+  if by_priority.any(i => board.tasks[i].is_flexible()) {
+    var trial = board.emptied()
+    for index in fixed { trial.rebook(index, board.plans[index]) }
+
+    if book(edit trial, goal, :soonest) { return trial }
+  }
+
+  reordering.fit_all(board, fixed, budget.reordering_tries)
+}
+
+// Plans every task afresh, flexible or not. It changes nothing unless all of the work that had a
+// place still has one.
+fn fit_by_bidding(edit board: Board, by_priority: [Size], goal: Goal, budget: Budget) {
   claim keeps_places(old board, board)
 
   goals = by_priority
@@ -66,62 +97,4 @@ fn rearrange_all(edit board: Board, by_priority: [Size], goal: Goal, budget: Bud
     .map(i => if i == goal.index { goal } else { board.goal_to_keep(i) })
   trial = bidding.fit_all(board, goals, budget.bidding_work) else return
   if trial.keeps_all_of(board) { board = trial }
-}
-
-// Returns a board with a place for this task, and for the others that had one and aren't flexible.
-fn fit_among_fixed(board: Board, by_priority: [Size], goal: Goal, budget: Budget) -> Board? {
-  claim if result is some(trial) { same_problem(trial, board) }
-
-  var trial = board.emptied()
-  wanted = by_priority.filter(i => {
-    not board.tasks[i].is_flexible() and (i == goal.index or board.is_booked(i))
-  })
-
-  // With the flexible tasks gone, it may fit where the others are now.
-  if by_priority.any(i => board.tasks[i].is_flexible()) {
-    for index in wanted { trial.rebook(index, board.plans[index]) }
-
-    if book(edit trial, goal, :soonest) { return trial }
-    trial = board.emptied()
-  }
-
-  var search = Search { tries_left: budget.reordering_tries }
-  if pack(edit trial, wanted, edit search) { return trial }
-  search.may_jump.extend(wanted)
-  if pack(edit trial, wanted, edit search) { trial } else { none }
-}
-
-type Search {
-  tries_left: Int,
-  // The tasks that may go out of turn. At first it's just those that have failed to fit, or the
-  // budget would be spent on reordering tasks that are in nobody's way.
-  may_jump: Set<Size> = Set(),
-}
-
-// Books all of these tasks, each as soon as it fits, or else none of them. It tries their own order
-// first, and then others until the budget is spent.
-fn pack(edit board: Board, indexes: [Size], edit search: Search) -> Bool {
-  decreases indexes.size
-  claim keeps_places(old board, board)
-  claim if result {
-    every i in indexes { unplaced(board, i) == 0 }
-  }
-
-  for at, next in indexes {
-    if at > 0 and not search.may_jump.has(next) { continue }
-    if search.tries_left <= 0 { return false }
-    search.tries_left -= 1
-
-    // If it doesn't fit now, it won't once others have been booked.
-    if not book(edit board, Goal { index: next }, :soonest) {
-      search.may_jump.add(next)
-      return false
-    }
-
-    // allow(deep-input): There's one level for each task, and the size of the queue is limited.
-    if pack(edit board, indexes[..at] + indexes[at + 1..], edit search) { return true }
-    board.unbook(next)
-  }
-
-  indexes.is_empty()
 }

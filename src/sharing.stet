@@ -30,7 +30,7 @@ pub fn make_room(edit board: Board, goal: Goal, edit work_left: Int) {
 
   _ = top_up(edit board, goal)
   for movers in Movers.all {
-    if board.shortfall(goal.index) <= goal.shortfall or work_left <= 0 { return }
+    if board.meets(goal) or work_left <= 0 { return }
 
     var trial = copy board
     trial.unbook(goal.index)
@@ -53,7 +53,7 @@ pub fn restore(edit board: Board, before: Board, by_priority: [Size], max_work: 
   for index in flexible {
     goal = before.goal_to_keep(index)
     if not board.is_booked(index) { make_room(edit board, goal, edit work_left) }
-    if board.shortfall(index) > goal.shortfall { return false }
+    if not board.meets(goal) { return false }
   }
 
   board.keeps_all_of(before)
