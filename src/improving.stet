@@ -8,7 +8,7 @@ import ./runs { Run }
 import ./sharing
 import ./units { Watts }
 
-const max_settling_rounds = 50
+// ## Comparing whole plans
 
 pub fn follow_sun(edit board: Board, sun: [Watts], by_priority: [Size]) {
   claim same_problem(board, old board)
@@ -35,6 +35,25 @@ pub fn follow_sun(edit board: Board, sun: [Watts], by_priority: [Size]) {
   try_shares(edit board, sun, flexible, sun)
 }
 
+// Books the tasks again in this order, and keeps the result if they all fit and it's better.
+fn try_afresh(edit board: Board, sun: [Watts], order: [Size], aim: Aim) {
+  claim same_problem(board, old board)
+  claim every i in order { unplaced(board, i) <= unplaced(old board, i) }
+
+  to_beat = score(board, sun)
+  if to_beat == (0, 0) { return }
+
+  var fresh = board.emptied()
+  for done, index in order {
+    invariant every i in order[..done] { unplaced(fresh, i) <= unplaced(board, i) }
+
+    if not book(edit fresh, board.goal_to_keep(index), aim) { return }
+  }
+
+  move_each_to_cheapest(edit fresh, sun, order.reversed())
+  if score(fresh, sun) < to_beat { board = fresh }
+}
+
 // Books the flexible tasks again, each with a share of the power under the ceiling held for it.
 // Keeps the result if they all fit and it's better.
 fn try_shares(edit board: Board, sun: [Watts], flexible: [Size], ceiling: [Watts]) {
@@ -54,7 +73,12 @@ fn try_shares(edit board: Board, sun: [Watts], flexible: [Size], ceiling: [Watts
   if score(fresh, sun) < to_beat and fresh.keeps_all_of(board) { board = fresh }
 }
 
-// Goes round the tasks until none can do better.
+// ## Settling one task at a time
+
+const max_settling_rounds = 50
+
+// Goes round the goals until none can do better. One that's met may move, and any other may take
+// room that the moves have opened up.
 pub fn settle(edit board: Board, sun: [Watts], goals: [Goal]) {
   claim keeps_places(old board, board)
 
@@ -62,28 +86,39 @@ pub fn settle(edit board: Board, sun: [Watts], goals: [Goal]) {
   var settled = 0
   for turn in 0..rounds * goals.size {
     if settled == goals.size { return }
-    settled = if improve(edit board, sun, goals[turn % goals.size]) { 1 } else { settled + 1 }
+
+    goal = goals[turn % goals.size]
+    has_changed = if board.meets(goal) {
+      move_if_better(edit board, sun, goal.index)
+    } else {
+      take_free_room(edit board, sun, goal)
+    }
+
+    settled = if has_changed { 1 } else { settled + 1 }
   }
 }
 
-// Returns whether the task got more of its goal, lowered the score by moving, or is better timed at
-// no cost. Any other move is undone, since those could go round in a circle.
-fn improve(edit board: Board, sun: [Watts], goal: Goal) -> Bool {
+// Returns whether the task got more of its goal. If so, it's in its cheapest place, since this may
+// be its last turn.
+fn take_free_room(edit board: Board, sun: [Watts], goal: Goal) -> Bool {
   claim keeps_places(old board, board)
 
-  (index, is_flexible) = (goal.index, board.tasks[goal.index].is_flexible())
-  if board.shortfall(index) > goal.shortfall {
-    if not is_flexible { return book(edit board, goal, :cheapest(sun)) }
-    if not sharing.top_up(edit board, goal) { return false }
+  if not board.tasks[goal.index].is_flexible() { return book(edit board, goal, :cheapest(sun)) }
 
-    // Topping up doesn't look at the sun, and this may be the task's last turn.
-    move_each_to_cheapest(edit board, sun, [index])
-    return true
-  }
+  // A flexible task may get just some of its goal, and topping up finds out how much.
+  has_gained = sharing.top_up(edit board, goal)
+  if has_gained { move_each_to_cheapest(edit board, sun, [goal.index]) }
+  has_gained
+}
+
+// Moves a task if that lowers the score, or times it better at no cost, and returns whether it did.
+// Any other move is undone, since those could go round in a circle.
+fn move_if_better(edit board: Board, sun: [Watts], index: Size) -> Bool {
+  claim keeps_places(old board, board)
 
   (before, to_beat) = (copy board.plans[index], score(board, sun))
   move_each_to_cheapest(edit board, sun, [index])
-  is_better_timed = if is_flexible {
+  is_better_timed = if board.tasks[index].is_flexible() {
     board.plans[index] != before and score(board, sun) == to_beat
   } else {
     start_times(board.plans[index]) > start_times(before)
@@ -97,24 +132,7 @@ fn improve(edit board: Board, sun: [Watts], goal: Goal) -> Bool {
 
 fn start_times(runs: [Run]) -> List<Int> { runs.map(run => run.start) }
 
-// Books the tasks again in this order, and keeps the result if they all fit and it's better.
-fn try_afresh(edit board: Board, sun: [Watts], order: [Size], aim: Aim) {
-  claim same_problem(board, old board)
-  claim every i in order { unplaced(board, i) <= unplaced(old board, i) }
-
-  to_beat = score(board, sun)
-  if to_beat == (0, 0) { return }
-
-  var fresh = board.emptied()
-  for done, index in order {
-    invariant every i in order[..done] { unplaced(fresh, i) <= unplaced(board, i) }
-
-    if not book(edit fresh, board.goal_to_keep(index), aim) { return }
-  }
-
-  move_each_to_cheapest(edit fresh, sun, order.reversed())
-  if score(fresh, sun) < to_beat { board = fresh }
-}
+// ## Moves and scores
 
 pub fn move_each_to_cheapest(edit board: Board, sun: [Watts], indexes: [Size]) {
   claim keeps_places(old board, board)
