@@ -72,26 +72,36 @@ pub fn bid(board: Board, task: Task, energy: Int, left: [Int], prices: [Int]) ->
     Slot { room: task.usable(board.first + i, left[i]), free: left[i].clamp(0, rooms[i]) }
   })
 
-  // What's left under its least is no use by itself, but makes an interval cheaper to take.
+  // Rank the intervals as if each were the only one taken, and then take them until it has enough.
   var lacking = energy - slots.sum(slot => slot.room)
   var by_price =
     List.filled_by(rooms.size, i => Size(i)).filter(i => lacking > 0 and slots[i].room < rooms[i])
   by_price.sort_by_int(i => {
-    wanted = (slots[i].room + lacking).clamp(least, rooms[i])
-    percent_over = 100 * (wanted - slots[i].free) / (wanted - slots[i].room)
-    prices[i] * percent_over
+    price_of_gain(slots[i], room_to_gain(slots[i], lacking, least, rooms[i]), prices[i])
   })
 
   for i in by_price {
     if lacking <= 0 { break }
-    wanted = (slots[i].room + lacking).clamp(least, rooms[i])
-    lacking -= wanted - slots[i].room
-    slots[i].room = wanted
+    gain = room_to_gain(slots[i], lacking, least, rooms[i])
+    lacking -= gain
+    slots[i].room += gain
   }
 
   for edit slot in slots { slot.free = min(slot.free, slot.room) }
 
   cut_into_runs(board.first, try draws.cheapest(slots, least, energy))
+}
+
+// The room to add to a slot. It's what the task lacks, as far as its range of power allows.
+fn room_to_gain(slot: Slot, lacking: Int, least: Int, most: Int) -> Int {
+  (slot.room + lacking).clamp(least, most) - slot.room
+}
+
+// What 100 W of that gain costs. Only the power that's over what's left is paid for. So what's left
+// under the task's least, though it's no use by itself, makes an interval cheaper to take.
+fn price_of_gain(slot: Slot, gain: Int, price: Int) -> Int {
+  percent_paid_for = 100 * (slot.room + gain - slot.free) / gain
+  price * percent_paid_for
 }
 
 // `powers` has an item for each interval from `first` on.

@@ -12,7 +12,7 @@ pub const margin = 3
 
 // What's wrong with a place. Costs are compared field by field, so the worst fault comes first.
 pub data Cost {
-  taken: Int = 0,  // What it takes from the tasks that it's making way for.
+  taken: Int = 0,  // The energy that it takes from a flexible task that it's making way for.
   margin_used: Int = 0,
   grid: Int = 0,   // The energy that's bought, in watt-intervals.
   haste: Int = 0,  // How early the runs that buy are. They're better held, in case more sun comes.
@@ -62,13 +62,15 @@ pub fn soonest(board: Board, task: Task) -> List<Run>? {
 // Returns the plan with the lowest cost, or none if the task doesn't fit. `sun` has an item for
 // each interval on the board.
 pub fn cheapest(board: Board, sun: [Watts], task: Task) -> List<Run>? {
-  best_by(board, task, (part, start) => cost_of(board, sun, part, start, task.deadline))
+  best_by(board, task, Cost {}, (so_far, part, start) => {
+    so_far.plus(cost_of(board, sun, part, start, task.deadline))
+  })
 }
 
 // Returns the plan that takes the least from what a flexible task could draw. Of those, it's the
 // latest that keeps its margin, which leaves the early room to tasks that are due sooner.
 pub fn aside_for(board: Board, task: Task, other: Task) -> List<Run>? {
-  best_by(board, task, (part, start) => {
+  best_by(board, task, Cost {}, (so_far, part, start) => {
     var taken = 0
     for i, watts in part {
       left = board.limit - board.load[start + i - board.first]
@@ -76,40 +78,47 @@ pub fn aside_for(board: Board, task: Task, other: Task) -> List<Run>? {
     }
 
     late = margin_used(start + part.size, task.deadline)
-    Cost { taken, margin_used: late, haste: board.end() - start }
+    so_far.plus(Cost { taken, margin_used: late, haste: board.end() - start })
   })
 }
 
 // Returns the plan whose power costs least at these prices. It may draw more than is `left`, but
 // pays double for that. Both have an item for each interval on the board.
 pub fn bid(board: Board, task: Task, left: [Int], prices: [Int]) -> List<Run>? {
-  best_by(board, task, (part, start) => {
+  best_by(board, task, 0, (so_far, part, start) => {
     offset = start - board.first
-    var taken = 0
+    var price = so_far
     for i, watts in part {
       over = max(watts - max(left[offset + i], 0), 0)
-      taken += prices[offset + i] * (watts + over)
+      price += prices[offset + i] * (watts + over)
     }
 
-    Cost { taken }
+    price
   })
 }
 
-fn best_by(board: Board, task: Task, price: fn([Watts], Interval) -> Cost) -> List<Run>? {
+// Returns the plan with the lowest total, which begins at `zero`. `add_part` adds what a part costs
+// at a given start.
+fn best_by<T: Ordered + Plain>(
+  board: Board,
+  task: Task,
+  zero: T,
+  add_part: fn(T, [Watts], Interval) -> T,
+) -> List<Run>? {
   slack = slack_of(board, task)
   if slack < 0 { return none }
 
   // best[delay] is the lowest cost of the parts so far, if none is delayed by more than that.
-  var best = List<Cost?>.filled(slack + 1, Cost {})
+  var best = List<T?>.filled(slack + 1, zero)
 
   // For each part, the starts at which it did better than at any earlier one.
   var better_starts = List<List<Interval>>(), undelayed = task.earliest
   for part in task.parts {
-    var lowest: Cost? = none, starts = List<Interval>()
+    var lowest: T? = none, starts = List<Interval>()
     for delay in 0..=slack {
       start = undelayed + delay
       if best[delay] is some(before) and fits(board, part, start) {
-        cost = before.plus(price(part, start))
+        cost = add_part(before, part, start)
         if lowest.map(other => cost < other) else true {
           lowest = cost
           starts.push(start)
