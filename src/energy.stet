@@ -1,7 +1,8 @@
 // What the plan is expected to use, from the start of the current interval on.
 import ./forecast { sun_at }
 import ./household { Household }
-import ./jobs { Job, missing_energy }
+import ./job_terms { missing_energy }
+import ./jobs { Job }
 import ./runs { Run, total_draw }
 import ./schedule { total_load }
 import ./units { horizon, watt_hours }

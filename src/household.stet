@@ -2,11 +2,12 @@
 import server/store
 import ./charges { is_charged_by, is_steady }
 import ./forecast { Forecast, is_updated }
-import ./jobs {
+import ./job_terms {
   asked_energy, asks_for, carries_on, has_missed_start, is_as_queued, is_confirmed, is_in_time,
-  is_up_to_date, is_well_formed, Job, keeps_place, may_draw, missing_energy, NewCharge,
-  offered_energy, released_in_time, Status, was_given, Work,
+  is_up_to_date, is_well_formed, keeps_place, may_draw, missing_energy, offered_energy,
+  released_in_time, was_given,
 }
+import ./jobs { Job, NewCharge, Status, Work }
 import ./rejection { Rejection }
 import ./runs { energy_of, Run }
 import ./schedule {

@@ -3,7 +3,8 @@ import time
 import ./access
 import ./energy
 import ./household { Household, is_sound }
-import ./jobs { Job, keeps_place }
+import ./job_terms { keeps_place }
+import ./jobs { Job }
 import ./protocol { Command, Query }
 import ./runs { Run }
 import ./units { Interval }

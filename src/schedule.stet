@@ -1,10 +1,11 @@
 // Turns the jobs into tasks for the planner, and gives them their new plans.
 import ./board { Board, does_work, planned_draw, suits, Task }
 import ./forecast { Forecast }
-import ./jobs {
-  has_advanced, is_ahead, is_free_by, is_in_time, Job, job_draw, keeps_place, released_draw,
+import ./job_terms {
+  has_advanced, is_ahead, is_free_by, is_in_time, job_draw, keeps_place, released_draw,
   released_in_time,
 }
+import ./jobs { Job }
 import ./planner
 import ./runs { Run, total_draw }
 import ./units { horizon, Interval, Watts }
