@@ -1,12 +1,17 @@
 import ./board { Task }
 import ./charges { Charge }
 
+fn flexible(energy: Int, deadline: Interval) -> Task {
+  charge = Charge { unreleased_energy: energy, least: 2, most: 8 }
+  Task { parts: [], earliest: 1, deadline, charge }
+}
+
 // Under a limit of 10, there's room for just 30 of the first task's energy. That takes all of the
 // power but 2 in the last interval, where it's alone.
 fn crowded_board(energy: Int) -> Board {
   Board(10, 0, [0; 7], [
-    Task { parts: [], earliest: 1, deadline: 7, charge: Charge { energy, least: 2, most: 8 } },
-    Task { parts: [], earliest: 1, deadline: 4, charge: Charge { energy: 20, least: 2, most: 8 } },
+    flexible(energy, 7),
+    flexible(20, 4),
     Task { parts: [[4], [4]], earliest: 1, deadline: 6 },
   ])
 }

@@ -22,7 +22,7 @@ pub fn Task.usable(self, at: Interval, watts: Int) -> Int {
 // How much of the work the plan leaves out: a number of parts, or else of watt-intervals.
 pub spec fn left_out(plan: [Run], parts: [Profile], charge: Charge?) -> Int {
   if charge is some(wanted) {
-    max(wanted.energy - energy_of(plan), 0)
+    max(wanted.unreleased_energy - energy_of(plan), 0)
   } else {
     parts.size - plan.size
   }
@@ -32,7 +32,7 @@ pub fn Task.shortfall(self, plan: [Run]) -> Int {
   claim result == left_out(plan, @parts, @charge)
 
   charge = @charge else return @parts.size - plan.size
-  max(charge.energy - runs.energy(plan), 0)
+  max(charge.unreleased_energy - runs.energy(plan), 0)
 }
 
 // Whether the plan runs each of the parts, or else some or all of the charge, one run after

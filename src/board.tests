@@ -34,7 +34,7 @@ test "a plan is refused if it's early, late, out of order, overlapping or incomp
 
 // The task wants 100 watt-intervals, at 20 to 50 W, on the same board.
 fn flexible_board() -> Board {
-  charge = Charge { energy: 100, least: 20, most: 50 }
+  charge = Charge { unreleased_energy: 100, least: 20, most: 50 }
   Board(100, 10, [0, 0, 60, 0, 0, 0], [Task { parts: [], earliest: 11, deadline: 15, charge }])
 }
 

@@ -1,15 +1,29 @@
 // A flexible job asks for an amount of energy, and leaves its times and powers to the planner.
+import server/store
 import ./runs { energy_of, Run }
 import ./units { interval_minutes, Watts }
 
 // The longest that a flexible job keeps one power without asking again, in intervals.
 pub const max_run_length = 15 / interval_minutes
 
+// What a QUEUE or a CHARGE asks for, over the whole job. Energy is in watt-intervals.
+pub data ChargeRequest { total_energy: Int, least: Watts, most: Watts }
+  where total_energy > 0 and 1 <= least <= most
+
+// What's left of a request for the planner to place.
 pub data Charge {
-  energy: Int,  // In watt-intervals. It's below zero once more than was asked for is released.
+  // The total, less the started and offered runs. It's below zero if they're over the total, so
+  // that an offer that lapses gives back only what's still wanted.
+  unreleased_energy: Int,
   least: Watts,
   most: Watts,
 } where 1 <= least <= most
+
+pub Charge is store.Row { unreleased_energy as "energy" }
+
+pub fn ChargeRequest.left_after(self, released_energy: Int) -> Charge {
+  Charge { unreleased_energy: @total_energy - released_energy, least: @least, most: @most }
+}
 
 // The most that it can draw of this much power.
 pub fn Charge.usable(self, watts: Int) -> Int {
@@ -28,18 +42,19 @@ pub spec fn is_steady(run: Run, charge: Charge) -> Bool {
 
 // Whether the charger can draw each run, and any excess is less than an interval at its least.
 pub spec fn is_charged_by(charge: Charge, plan: [Run]) -> Bool {
-  (every run in plan { is_steady(run, charge) }) and energy_of(plan) < charge.energy + charge.least
+  (every run in plan { is_steady(run, charge) })
+    and energy_of(plan) < charge.unreleased_energy + charge.least
 }
 
 // Even the smallest run is too much for a charge that needs no more energy.
 pub proof fn plan_needs_energy(charge: Charge, plan: [Run]) {
-  claim if is_charged_by(charge, plan) and plan.size > 0 { charge.energy > 0 }
+  claim if is_charged_by(charge, plan) and plan.size > 0 { charge.unreleased_energy > 0 }
 }
 
 pub fn Charge.accepts(self, plan: [Run]) -> Bool {
   claim result == is_charged_by(self, plan)
 
-  plan.all(run => @can_draw(run)) and runs.energy(plan) < @energy + @least
+  plan.all(run => @can_draw(run)) and runs.energy(plan) < @unreleased_energy + @least
 }
 
 pub fn Charge.can_draw(self, run: Run) -> Bool {

@@ -17,7 +17,9 @@ pub fn capacity(board: Board, task: Task) -> Int { rooms_of(board, task).sum() }
 fn charge_of(task: Task) -> Charge { task.charge else panic("the task is flexible") }
 
 // The energy that a plan needs, if it's to leave no more than this much out.
-pub fn energy_for(task: Task, shortfall: Int) -> Int { charge_of(task).energy - shortfall }
+pub fn energy_for(task: Task, shortfall: Int) -> Int {
+  charge_of(task).unreleased_energy - shortfall
+}
 
 // Returns the plan for this much energy that ends first, or none if there's no room for it all.
 pub fn soonest(board: Board, task: Task, energy: Int) -> List<Run>? {

@@ -1,4 +1,4 @@
-const charger = Charge { energy: 1_000, least: 10, most: 50 }
+const charger = Charge { unreleased_energy: 1_000, least: 10, most: 50 }
 
 // The limit is 60 W, and the task may run from interval 1 until the end of the load.
 fn board_with(fixed_load: [Int]) -> Board {

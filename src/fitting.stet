@@ -39,7 +39,7 @@ pub fn waiting_for_room(board: Board, by_priority: [Size], previous: [List<Run>]
 
 fn least_shortfall(board: Board, task: Task) -> Int {
   charge = task.charge else return task.shortfall(placement.soonest(board, task) else [])
-  max(charge.energy - charging.capacity(board, task), 0)
+  max(charge.unreleased_energy - charging.capacity(board, task), 0)
 }
 
 // Tries each way in turn until the goal is met, beginning with the one that disturbs the least.

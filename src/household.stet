@@ -1,13 +1,13 @@
 // Everything that the server knows about the household, and each way in which that can change.
 import server/store
-import ./charges { is_charged_by, is_steady }
+import ./charges { ChargeRequest, is_charged_by, is_steady }
 import ./forecast { Forecast, is_updated }
 import ./job_terms {
   asked_energy, asks_for, carries_on, has_missed_start, is_as_queued, is_confirmed, is_in_time,
   is_up_to_date, is_well_formed, keeps_place, may_draw, missing_energy, offered_energy,
   released_in_time, was_given,
 }
-import ./jobs { Job, NewCharge, Status, Work }
+import ./jobs { Job, Status, Work }
 import ./rejection { Rejection }
 import ./runs { energy_of, Run }
 import ./schedule {
@@ -235,11 +235,11 @@ pub fn Household.set_deadline(edit self, name: Name, deadline: Interval) {
   schedule.replan(edit @jobs, @limit, @forecast, @now)
 }
 
-pub fn Household.set_charge(edit self, name: Name, wanted: NewCharge) {
+pub fn Household.set_charge(edit self, name: Name, wanted: ChargeRequest) {
   // Any flexible job takes any charge. A higher total has to be asked about, and nothing else
   // changes but plans.
   claim if position(name, old @jobs) is some(i) and (old @jobs)[i].charge is not none {
-    is_raised = (old @jobs)[i].is_raised or wanted.energy > asked_energy((old @jobs)[i])
+    is_raised = (old @jobs)[i].is_raised or wanted.total_energy > asked_energy((old @jobs)[i])
     succeeds
       and @jobs.get(i) is some(job)
       and asks_for(job, wanted)
@@ -253,7 +253,7 @@ pub fn Household.set_charge(edit self, name: Name, wanted: NewCharge) {
 
   // **What the car has had isn't planned again.** If that's enough, nothing is planned.
   claim if succeeds and is_sound(old self) and position(name, old @jobs) is some(i) {
-    left = wanted.energy - energy_of((old @jobs)[i].started) - offered_energy((old @jobs)[i])
+    left = wanted.total_energy - energy_of((old @jobs)[i].started) - offered_energy((old @jobs)[i])
     @jobs[i].plan.is_empty() or (left > 0 and energy_of(@jobs[i].plan) < left + wanted.least)
   }
 

@@ -1,7 +1,6 @@
 // Plays random mornings minute by minute. The appliances keep their own record of what they were
 // told to draw, and the rules are checked against that record, and not against the server's plan.
 import random
-import ./charges { Charge }
 import ./energy
 import ./jobs { Mode }
 import ./units { Profile }
@@ -16,15 +15,15 @@ type Appliance {
   deadline: Interval,
   mode: Mode,
   profile: Profile,
-  is_reliable: Bool,           // It calls in every minute, and confirms every start.
-  was_promised: Bool = false,  // The server has said that its job has a place.
-  confirmed: Size = 0,         // How many items of its profile it has agreed to draw so far.
-  started: List<Run> = [],     // The runs that it has confirmed. No clock can undo those.
-  unconfirmed: Run? = none,    // Its permission, until that's confirmed or lapses.
-  charge: Charge? = none,      // What a flexible job asked for. Its mode and profile aren't used.
-  earlier: List<Run> = [],     // What it had permission for when its charge last changed.
-  most_short: Int? = none,     // What the server has said that it's short of.
-  has_news: Bool = false,      // Its total was raised, and it hasn't called in since.
+  is_reliable: Bool,              // It calls in every minute, and confirms every start.
+  was_promised: Bool = false,     // The server has said that its job has a place.
+  confirmed: Size = 0,            // How many items of its profile it has agreed to draw so far.
+  started: List<Run> = [],        // The runs that it has confirmed. No clock can undo those.
+  unconfirmed: Run? = none,       // Its permission, until that's confirmed or lapses.
+  charge: ChargeRequest? = none,  // A flexible job has this, and doesn't use its mode or profile.
+  earlier: List<Run> = [],        // What it had permission for when its charge last changed.
+  most_short: Int? = none,        // What the server has said that it's short of.
+  has_news: Bool = false,         // Its total was raised, and it hasn't called in since.
 }
 
 fn random_appliance(edit rng: random.Rng, name: Name, now: Interval) -> Appliance {
@@ -38,9 +37,9 @@ fn random_appliance(edit rng: random.Rng, name: Name, now: Interval) -> Applianc
   }
 }
 
-fn random_charge(edit rng: random.Rng) -> Charge {
+fn random_charge(edit rng: random.Rng) -> ChargeRequest {
   least = 1 + rng.below(8)
-  Charge { energy: 12 * (1 + rng.below(7)), least, most: least + rng.below(6) }
+  ChargeRequest { total_energy: 12 * (1 + rng.below(7)), least, most: least + rng.below(6) }
 }
 
 fn drawn_by(some_runs: [Run]) -> Int {
@@ -61,7 +60,7 @@ fn Appliance.is_idle(self, now: Interval) -> Bool {
 
 fn Appliance.is_done(self, now: Interval) -> Bool {
   charge = @charge else return @confirmed == @profile.size and @is_idle(now)
-  drawn_by(@started) >= charge.energy and @is_idle(now)
+  drawn_by(@started) >= charge.total_energy and @is_idle(now)
 }
 
 fn Appliance.forget_promise(edit self) {
@@ -90,7 +89,7 @@ fn Appliance.call_in(edit self, edit home: Household, edit rng: random.Rng) {
   // It's given the next piece of its work, in time, and after what it's already running.
   if @charge is some(charge) {
     expect charge.least <= run.profile[0] <= charge.most
-    expect drawn_by(@started) < charge.energy or @is_from_earlier(@started + [run])
+    expect drawn_by(@started) < charge.total_energy or @is_from_earlier(@started + [run])
     expect run.profile.size <= 3 and run.profile.all(watts => watts == run.profile[0])
   } else {
     length = if @mode is :continuous { @profile.size } else { min(3, @profile.size - @confirmed) }
@@ -147,13 +146,13 @@ fn Appliance.check(edit self, home: Household) {
 }
 
 // Each watt-hour is confirmed, offered, planned or reported as short, and just once.
-fn Appliance.check_energy(edit self, home: Household, charge: Charge) {
+fn Appliance.check_energy(edit self, home: Household, charge: ChargeRequest) {
   job = home.job(@name)
   all = @permitted() + job.plan
   expect every i in 1..all.size { all[i - 1].end() <= all[i].start }
-  expect drawn_by(all) < charge.energy + charge.least or @is_from_earlier(all)
+  expect drawn_by(all) < charge.total_energy + charge.least or @is_from_earlier(all)
 
-  short = max(charge.energy - drawn_by(all), 0)
+  short = max(charge.total_energy - drawn_by(all), 0)
   expect job.short_wh() == (short + 11) / 12
   expect (home.status(job) is :unfit(_)) == (short > 0 and job.plan.is_empty())
   if @is_reliable and @most_short is some(most) { expect short <= most }
@@ -279,14 +278,14 @@ fn Morning.change_charge(edit self, index: Size) {
   is_in_range = plan.all(run => wanted.least <= run.profile[0] <= wanted.most)
   kept = drawn_by(appliance.permitted()) + if is_in_range { drawn_by(plan) } else { 0 }
 
-  if wanted.energy > before.energy { appliance.has_news = true }
+  if wanted.total_energy > before.total_energy { appliance.has_news = true }
   appliance.charge = wanted
   appliance.earlier = appliance.permitted()
   appliance.forget_promise()
   for _ in 0..1 + @rng.below(2) {
     @home.set_charge(appliance.name, wanted)
     appliance.check(@home)
-    expect appliance.most_short is some(short) and short <= max(wanted.energy - kept, 0)
+    expect appliance.most_short is some(short) and short <= max(wanted.total_energy - kept, 0)
   }
 }
 

@@ -1,7 +1,7 @@
 // The terms in which claims speak of a job. None of this runs, and it's kept apart from the code in
 // jobs.stet so that one slip can't change both.
 import ./board { does_work, left_out }
-import ./charges { Charge, is_level, is_steady }
+import ./charges { ChargeRequest, is_level, is_steady }
 import ./jobs { Job, Mode, Work }
 import ./runs { energy_of, total_draw }
 import ./units { horizon, Interval, Name, Profile }
@@ -27,14 +27,18 @@ pub spec fn was_given(job: Job, start: Interval, now: Int) -> Bool {
 
 // The watt-intervals that a flexible job has no place for.
 pub spec fn missing_energy(job: Job) -> Int {
-  if job.charge is some(charge) { max(charge.energy - energy_of(job.plan), 0) } else { 0 }
+  if job.charge is some(charge) {
+    max(charge.unreleased_energy - energy_of(job.plan), 0)
+  } else {
+    0
+  }
 }
 
 // The watt-intervals that a flexible job asked for: those it has confirmed, those on offer, and
 // those that haven't been released. Only a new charge changes this total.
 pub spec fn asked_energy(job: Job) -> Int {
   charge = job.charge else return 0
-  energy_of(job.started) + offered_energy(job) + charge.energy
+  energy_of(job.started) + offered_energy(job) + charge.unreleased_energy
 }
 
 pub spec fn offered_energy(job: Job) -> Int {
@@ -42,11 +46,11 @@ pub spec fn offered_energy(job: Job) -> Int {
 }
 
 // Whether it's a flexible job with this total and this range.
-pub spec fn asks_for(job: Job, wanted: Charge) -> Bool {
+pub spec fn asks_for(job: Job, wanted: ChargeRequest) -> Bool {
   job.charge is some(charge)
     and charge.least == wanted.least
     and charge.most == wanted.most
-    and asked_energy(job) == wanted.energy
+    and asked_energy(job) == wanted.total_energy
 }
 
 // Whether a flexible job has no parts, and its released runs are level.
@@ -62,7 +66,7 @@ pub spec fn is_well_formed(job: Job) -> Bool {
 pub spec fn is_well_charged(job: Job) -> Bool {
   charge = job.charge else return true
   job.parts.is_empty()
-    and charge.energy + charge.least > 0
+    and charge.unreleased_energy + charge.least > 0
     and (every run in job.started { is_steady(run, charge) })
     and if job.offer is some(run) { is_steady(run, charge) } else { true }
 }
@@ -116,7 +120,7 @@ pub spec fn is_as_queued(job: Job, name: Name, deadline: Interval, work: Work) -
     and job.deadline == deadline
     and match work {
       :fixed(mode, profile) => is_cut_from(job.parts, mode, profile) and job.charge is none
-      :flexible(charge) => job.parts.is_empty() and job.charge == charge
+      :flexible(wanted) => job.parts.is_empty() and asks_for(job, wanted)
     }
     and job.offer is none
     and job.started.is_empty()
@@ -171,7 +175,8 @@ spec fn keeps_work(before: Job, after: Job) -> Bool {
       after.charge is some(charge)
         and charge.least == was.least
         and charge.most == was.most
-        and charge.energy + offered_energy(after) == was.energy + offered_energy(before)
+        and charge.unreleased_energy + offered_energy(after)
+          == was.unreleased_energy + offered_energy(before)
     } else {
       after.charge is none and unstarted(after) == unstarted(before)
     }

@@ -1,6 +1,6 @@
 // One appliance's job. Each of its runs is first planned, then offered to the appliance when that
 // calls in, and then confirmed as started. An offered or started run is said to be released.
-import ./charges { Charge }
+import ./charges { Charge, ChargeRequest }
 import ./job_terms {
   asked_energy, asks_for, carries_on, has_advanced, is_as_queued, is_confirmed, is_free_by,
   is_in_time, job_draw, missing_energy, offered_energy, released_draw, was_given,
@@ -18,9 +18,7 @@ const pausable_part_length = 15 / interval_minutes
 pub type Mode = continuous | pausable
 
 // What a job is queued to do.
-pub type Work = fixed(mode: Mode, profile: Profile) | flexible(NewCharge)
-
-pub type NewCharge = Charge where it.energy > 0
+pub type Work = fixed(mode: Mode, profile: Profile) | flexible(ChargeRequest)
 
 pub data Job {
   name: Name,
@@ -30,7 +28,7 @@ pub data Job {
   offer: Run? = none,         // The appliance has permission for this, and hasn't confirmed it yet.
   started: List<Run> = [],    // Even those that are over, since the clock may turn out to be wrong.
   has_started: Bool = false,  // Older saved jobs have this, though their ended runs are gone.
-  charge: Charge? = none,     // A flexible job's unreleased energy, which it has in place of parts.
+  charge: Charge? = none,     // A flexible job has this in place of parts.
   is_raised: Bool = false,    // Its total has gone up since it was last asked about.
 }
 
@@ -40,7 +38,7 @@ pub fn Job.new(name: Name, deadline: Interval, work: Work) -> Job {
   parts: List<Profile> = match work {
     :fixed(:continuous, profile) => [profile]
     :fixed(:pausable, profile) => profile.chunks(pausable_part_length).map(chunk => copy chunk)
-    :flexible(charge) => return Job { name, deadline, parts: [], charge }
+    :flexible(wanted) => return Job { name, deadline, parts: [], charge: wanted.left_after(0) }
   }
 
   Job { name, deadline, parts }
@@ -58,7 +56,7 @@ pub fn Job.short_wh(self) -> Int {
   claim result == if @charge is none { 0 } else { max(asked_energy(self) - given, 0).ceil_div(12) }
 
   charge = @charge else return 0
-  units.watt_hours(max(charge.energy - runs.energy(@plan), 0))
+  units.watt_hours(max(charge.unreleased_energy - runs.energy(@plan), 0))
 }
 
 pub fn Job.is_due(self, now: Interval) -> Bool { @plan.first()?.start == now + 1 }
@@ -80,9 +78,9 @@ pub fn Job.free_from(self, earliest: Interval) -> Interval {
   max(@released().map(run => run.end()).max() else earliest, earliest)
 }
 
-// `wanted` has the total for the whole job. The plan may no longer suit it, so replan next. It's
-// left here so that the replan sees how much energy had a place.
-pub fn Job.set_charge(edit self, wanted: NewCharge) {
+// The plan may no longer suit the new charge, so replan next. It's left here so that the replan
+// sees how much energy had a place.
+pub fn Job.set_charge(edit self, wanted: ChargeRequest) {
   claim succeeds == (old @charge is not none)
   claim if succeeds {
     asks_for(self, wanted) and self == Job { ..old self, charge: @charge, is_raised: @is_raised }
@@ -91,11 +89,11 @@ pub fn Job.set_charge(edit self, wanted: NewCharge) {
   }
 
   before = @charge else fail Rejection.not_flexible
+  after = wanted.left_after(runs.energy(@released()))
 
-  // This can be below zero, so that an offer that lapses gives back only what's still wanted.
-  energy = wanted.energy - runs.energy(@released())
-  if energy > before.energy { @is_raised = true }
-  @charge = Charge { ..wanted, energy }
+  // The same runs are taken off both, so this compares the totals.
+  if after.unreleased_energy > before.unreleased_energy { @is_raised = true }
+  @charge = after
 }
 
 // Returns the run that the appliance may start in the next interval, if there is one. Asking again
@@ -108,7 +106,7 @@ pub fn Job.ask(edit self, now: Interval) -> Run? {
   if @offer is none and @is_due(now) {
     next = @plan.remove(0)
     if edit @charge is some(charge) {
-      charge.energy -= next.profile.sum()
+      charge.unreleased_energy -= next.profile.sum()
     } else {
       _ = @parts.remove(0)
     }
@@ -149,7 +147,7 @@ pub fn Job.advance(edit self, now: Interval) {
   if @offer is some(run) and run.start < now {
     // The run goes back in the plan, so that the next replan sees that this job had a place.
     if edit @charge is some(charge) {
-      charge.energy += run.profile.sum()
+      charge.unreleased_energy += run.profile.sum()
     } else {
       @parts.insert(0, run.profile)
     }

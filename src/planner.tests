@@ -224,7 +224,12 @@ test "no task is left out of a plan that has room for it" {
 // ## Flexible tasks
 
 fn flexible(energy: Int, least: Watts, most: Watts, deadline: Interval) -> Task {
-  Task { parts: [], earliest: 0, deadline, charge: Charge { energy, least, most } }
+  Task {
+    parts: [],
+    earliest: 0,
+    deadline,
+    charge: Charge { unreleased_energy: energy, least, most },
+  }
 }
 
 // Plans the tasks, of which the first few had these plans before.
@@ -346,7 +351,7 @@ fn random_task(edit rng: random.Rng) -> Task {
 
 fn random_charge(edit rng: random.Rng, most_energy: Int) -> Charge {
   least = 1 + rng.below(6)
-  Charge { energy: 1 + rng.below(most_energy), least, most: least + rng.below(6) }
+  Charge { unreleased_energy: 1 + rng.below(most_energy), least, most: least + rng.below(6) }
 }
 
 test "beside one other task, a flexible one gets all the energy that any plan could give it" {
@@ -357,7 +362,7 @@ test "beside one other task, a flexible one gets all the energy that any plan co
   most = most_beside(other, charge, deadline) else panic("the other task fits")
 
   board = planned([other, car], limit, List.filled_by(14, _ => Watts(rng.below(11))))
-  expect shortfalls(board) == [0, max(charge.energy - most, 0)]
+  expect shortfalls(board) == [0, max(charge.unreleased_energy - most, 0)]
 }
 
 test "a flexible task makes room for a newer one exactly when it would lose no energy" {
@@ -371,7 +376,7 @@ test "a flexible task makes room for a newer one exactly when it would lose no e
   alone = planned([car], limit, sun)
   board = replanned([car, other], alone.plans, sun: sun)
   expect board.shortfall(0) == alone.shortfall(0)
-  expect board.is_booked(1) == (most >= charge.energy - alone.shortfall(0))
+  expect board.is_booked(1) == (most >= charge.unreleased_energy - alone.shortfall(0))
 }
 
 // ## Spare sun, however a task came by its place
@@ -403,7 +408,7 @@ fn expect_none_could_buy_less(board: Board, sun: [Watts]) {
     var others = copy board
     others.unbook(i)
     cheapest = if task.charge is some(charge) {
-      least_bought_by_charging(others, sun, task, charge.energy - board.shortfall(i))
+      least_bought_by_charging(others, sun, task, charge.unreleased_energy - board.shortfall(i))
     } else {
       prices_of(board, sun, i).values().min().map(price => bought(others, sun) + price)
     }

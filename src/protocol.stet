@@ -1,7 +1,7 @@
 // Parses a line into a request. README.md lists the commands.
 import time
-import ./charges { Charge }
-import ./jobs { Mode, NewCharge, Work }
+import ./charges { ChargeRequest }
+import ./jobs { Mode, Work }
 import ./rejection { Rejection }
 import ./units { horizon, Interval, interval_minutes, intervals_per_hour, Name, Profile, Watts }
 
@@ -16,7 +16,7 @@ pub type Command =
   | forecast(start: Interval, profile: Profile)
   | queue(name: Name, deadline: Interval, work: Work)
   | set_deadline(name: Name, deadline: Interval)
-  | set_charge(name: Name, charge: NewCharge)
+  | set_charge(name: Name, charge: ChargeRequest)
   | cancel(Name)
   | ask(Name)
   | confirm_start(name: Name, start: Interval)
@@ -60,7 +60,7 @@ fn parse_work(mode: Str, values: [Str]) -> Work {
   :fixed(parse_mode(mode), parse_profile(values, jobs.max_length))
 }
 
-fn parse_charge(values: [Str]) -> Charge {
+fn parse_charge(values: [Str]) -> ChargeRequest {
   [energy_word, least_word, most_word] = values else fail Rejection.bad_arguments
   watt_hours = energy_word.parse_digits(10) else fail Rejection.bad_energy
   if not (1 <= watt_hours <= max_watt_hours) { fail Rejection.bad_energy }
@@ -68,9 +68,9 @@ fn parse_charge(values: [Str]) -> Charge {
   (least, most) = (parse_watts(least_word), parse_watts(most_word))
   if not (1 <= least <= most) { fail Rejection.bad_watts }
 
-  energy = watt_hours * intervals_per_hour
-  if energy > most * jobs.max_length { fail Rejection.too_long }
-  Charge { energy, least, most }
+  total_energy = watt_hours * intervals_per_hour
+  if total_energy > most * jobs.max_length { fail Rejection.too_long }
+  ChargeRequest { total_energy, least, most }
 }
 
 fn parse_mode(word: Str) -> Mode { Mode.from_name(word) else fail Rejection.bad_arguments }

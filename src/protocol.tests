@@ -43,8 +43,9 @@ fn parse_flexible(values: Str) -> Request {
   parse("QUEUE car 1970-01-01T01:00:00Z flexible {values}")
 }
 
-expect parse_flexible("9000 1400 7200")
-  == :command(:queue("car", 12, :flexible(Charge { energy: 108_000, least: 1400, most: 7200 })))
+const nine_kwh = ChargeRequest { total_energy: 108_000, least: 1400, most: 7200 }
+
+expect parse_flexible("9000 1400 7200") == :command(:queue("car", 12, :flexible(nine_kwh)))
 
 test "a flexible job may ask for anything up to the limits" {
   expect parse_flexible(each("1 1 1", "48000 1000 1000", "1000000 1000000 1000000")) is :command(_)
@@ -66,8 +67,7 @@ test "a flexible job is refused for the first thing that's wrong with it" {
   expect parse_flexible("48001 1000 1000") fails :too_long
 }
 
-expect parse("CHARGE car 9000 1400 7200")
-  == :command(:set_charge("car", Charge { energy: 108_000, least: 1400, most: 7200 }))
+expect parse("CHARGE car 9000 1400 7200") == :command(:set_charge("car", nine_kwh))
 
 expect parse("CHARGE") fails :bad_arguments
 

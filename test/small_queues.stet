@@ -3,7 +3,7 @@
 //
 // The argument is how many of each shape to try, which was 5000 for README.md's figures.
 import random
-import /src/charges { Charge }
+import /src/charges { ChargeRequest }
 import /src/household { Household }
 import /src/jobs { Mode, Work }
 import /src/units { Interval, Name, Profile, Watts }
@@ -71,7 +71,8 @@ fn plant_charger(edit rng: random.Rng, edit left: List<Int>, name: Name, is_last
 
   watt_hours = energy * pick(edit rng, [100, 99, 95]) / 100 / 12
   if watt_hours == 0 { return none }
-  Chore { name, deadline, work: :flexible(Charge { energy: 12 * watt_hours, least, most }) }
+  request = ChargeRequest { total_energy: 12 * watt_hours, least, most }
+  Chore { name, deadline, work: :flexible(request) }
 }
 
 // The plan lasts two to twelve hours, from interval 1.
