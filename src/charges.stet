@@ -30,19 +30,19 @@ pub fn Charge.usable(self, watts: Int) -> Int {
   if watts < @least { 0 } else { min(watts, @most) }
 }
 
-// Whether the run has one power, and lasts 5 to 15 minutes.
-pub spec fn is_level(run: Run) -> Bool {
+// Whether the run has the shape of a flexible job's: it has one power, and lasts 5 to 15 minutes.
+pub spec fn is_charging_run(run: Run) -> Bool {
   1 <= run.profile.size <= 3 and every watts in run.profile { watts == run.profile[0] }
 }
 
-// Whether the run is level, at a power that the charger can draw.
-pub spec fn is_steady(run: Run, charge: Charge) -> Bool {
-  is_level(run) and every watts in run.profile { charge.least <= watts <= charge.most }
+// Whether it also has a power that this charger can draw.
+pub spec fn is_charging_run_in_range(run: Run, charge: Charge) -> Bool {
+  is_charging_run(run) and every watts in run.profile { charge.least <= watts <= charge.most }
 }
 
 // Whether the charger can draw each run, and any excess is less than an interval at its least.
 pub spec fn is_charged_by(charge: Charge, plan: [Run]) -> Bool {
-  (every run in plan { is_steady(run, charge) })
+  (every run in plan { is_charging_run_in_range(run, charge) })
     and energy_of(plan) < charge.unreleased_energy + charge.least
 }
 
@@ -58,7 +58,7 @@ pub fn Charge.accepts(self, plan: [Run]) -> Bool {
 }
 
 pub fn Charge.can_draw(self, run: Run) -> Bool {
-  claim result == is_steady(run, self)
+  claim result == is_charging_run_in_range(run, self)
 
   first = run.profile.first() else return false
   run.profile.size <= max_run_length

@@ -10,7 +10,7 @@ import ./units { horizon, watt_hours }
 pub data Report {
   grid_wh: Int,
   solar_wh: Int,
-  unfit_jobs: Size,  // The work that they have no place for isn't in the other numbers.
+  jobs_with_unplaced_work: Size,  // They're unfit or short. That work isn't in the other numbers.
 }
 
 // What the runs draw in the current interval and the week after it, in watt-intervals.
@@ -30,7 +30,7 @@ pub fn report(home: Household) -> Report {
   // A watt-hour is twelve watt-intervals.
   claim result.grid_wh == energy_bought(home).ceil_div(12)
   claim result.grid_wh + result.solar_wh == energy_used(home).ceil_div(12)
-  claim result.unfit_jobs == home.jobs.count(job => {
+  claim result.jobs_with_unplaced_work == home.jobs.count(job => {
     (job.plan.size == 0 and job.parts.size > 0) or missing_energy(job) > 0
   })
 
@@ -47,7 +47,7 @@ pub fn report(home: Household) -> Report {
   Report {
     grid_wh,
     solar_wh: watt_hours(load.sum()) - grid_wh,
-    unfit_jobs: home.jobs.count(job => job.is_unfit()),
+    jobs_with_unplaced_work: home.jobs.count(job => job.has_unplaced_work()),
   }
 }
 

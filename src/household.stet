@@ -1,10 +1,10 @@
 // Everything that the server knows about the household, and each way in which that can change.
 import server/store
-import ./charges { ChargeRequest, is_charged_by, is_steady }
+import ./charges { ChargeRequest, is_charged_by, is_charging_run_in_range }
 import ./forecast { Forecast, is_updated }
 import ./job_terms {
-  asked_energy, asks_for, carries_on, has_missed_start, is_as_queued, is_confirmed, is_in_time,
-  is_up_to_date, is_well_formed, keeps_place, may_draw, missing_energy, offered_energy,
+  asked_energy, asks_for, carries_on, has_missed_start, has_only_charging_runs, is_as_queued,
+  is_confirmed, is_in_time, is_up_to_date, keeps_place, may_draw, missing_energy, offered_energy,
   released_in_time, was_given,
 }
 import ./jobs { Job, Status, Work }
@@ -65,7 +65,7 @@ pub type Household {
   // **Added energy isn't thrown away.** Only a charge begins the wait for an ASK, and only an ASK
   // ends it. The exceptions claim that of other jobs.
   claim every method except [set_charge, ask, cancel, complete] {
-    every i, job in old @jobs { @jobs.get(i)?.is_raised == job.is_raised }
+    every i, job in old @jobs { @jobs.get(i)?.done_needs_ask == job.done_needs_ask }
   }
 
 pub Household is store.Row
@@ -73,7 +73,7 @@ pub Household is store.Row
 // No run ends late or has the wrong shape, each plan can still be followed, and no two jobs share a
 // name.
 pub spec fn is_sound(home: Household) -> Bool {
-  (every job in home.jobs { is_in_time(job) and is_well_formed(job) })
+  (every job in home.jobs { is_in_time(job) and has_only_charging_runs(job) })
     and all_can_follow(home.jobs, home.limit, home.now.interval)
     and is_prompt(home.now)
     and has_unique_names(home.jobs)
@@ -239,12 +239,13 @@ pub fn Household.set_charge(edit self, name: Name, wanted: ChargeRequest) {
   // Any flexible job takes any charge. A higher total has to be asked about, and nothing else
   // changes but plans.
   claim if position(name, old @jobs) is some(i) and (old @jobs)[i].charge is not none {
-    is_raised = (old @jobs)[i].is_raised or wanted.total_energy > asked_energy((old @jobs)[i])
+    done_needs_ask =
+      (old @jobs)[i].done_needs_ask or wanted.total_energy > asked_energy((old @jobs)[i])
     succeeds
       and @jobs.get(i) is some(job)
       and asks_for(job, wanted)
       and same_but_for_plans(
-        (old @jobs).with_item_at(i, Job { ..(old @jobs)[i], charge: job.charge, is_raised }),
+        (old @jobs).with_item_at(i, Job { ..(old @jobs)[i], charge: job.charge, done_needs_ask }),
         @jobs,
       )
   } else {
@@ -315,7 +316,7 @@ pub fn Household.ask(edit self, name: Name) -> Run? {
   claim if position(name, old @jobs) is some(i) {
     succeeds
       and @jobs.get(i) is some(job)
-      and not job.is_raised
+      and not job.done_needs_ask
       and @jobs == (old @jobs).with_item_at(i, job)
   } else {
     fails and identical(self, old self)
@@ -327,7 +328,7 @@ pub fn Household.ask(edit self, name: Name) -> Run? {
   claim if (old self).job(name) returns job
       and job.offer is some(run)
       and run.start == @now.interval + 1
-      and (job.charge is not some(charge) or is_steady(run, charge)) {
+      and (job.charge is not some(charge) or is_charging_run_in_range(run, charge)) {
     succeeds and result == job.offer
   }
 
@@ -367,7 +368,7 @@ pub fn Household.complete(edit self, name: Name) {
   // A job is removed if it has ever started, or has permission to, unless its total has been raised
   // since it was last asked about.
   claim if position(name, old @jobs) is some(i)
-      and not (old @jobs)[i].is_raised
+      and not (old @jobs)[i].done_needs_ask
       and ((old @jobs)[i].has_started or (old @jobs)[i].offer is not none) {
     succeeds and same_but_for_plans((old @jobs).without(i), @jobs)
   } else {
@@ -378,7 +379,7 @@ pub fn Household.complete(edit self, name: Name) {
 
   index = @index_of(name)
   if not @jobs[index].has_started and @jobs[index].offer is none { fail Rejection.not_started }
-  if @jobs[index].is_raised { fail Rejection.charge_changed }
+  if @jobs[index].done_needs_ask { fail Rejection.charge_changed }
 
   _ = @jobs.remove(index)
   schedule.replan(edit @jobs, @limit, @forecast, @now)

@@ -329,7 +329,8 @@ fn Morning.check(edit self) {
   report = energy.report(@home)
   expect report.grid_wh == (@bought(load) + 11) / 12
   expect report.grid_wh + report.solar_wh == (load.sum() + 11) / 12
-  expect report.unfit_jobs == @appliances.count(appliance => not appliance.was_promised)
+  expect report.jobs_with_unplaced_work
+    == @appliances.count(appliance => not appliance.was_promised)
 }
 
 fn Morning.play_minute(edit self, new_name: Name) {

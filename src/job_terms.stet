@@ -1,7 +1,7 @@
 // The terms in which claims speak of a job. None of this runs, and it's kept apart from the code in
 // jobs.stet so that one slip can't change both.
 import ./board { does_work, left_out }
-import ./charges { ChargeRequest, is_level, is_steady }
+import ./charges { ChargeRequest, is_charging_run, is_charging_run_in_range }
 import ./jobs { Job, Mode, Work }
 import ./runs { energy_of, total_draw }
 import ./units { horizon, Interval, Name, Profile }
@@ -53,28 +53,29 @@ pub spec fn asks_for(job: Job, wanted: ChargeRequest) -> Bool {
     and asked_energy(job) == wanted.total_energy
 }
 
-// Whether a flexible job has no parts, and its released runs are level.
-pub spec fn is_well_formed(job: Job) -> Bool {
+// Whether a flexible job has no parts, and its released runs have the right shape. That stays true
+// through a new charge.
+pub spec fn has_only_charging_runs(job: Job) -> Bool {
   if job.charge is none { return true }
   job.parts.is_empty()
-    and (every run in job.started { is_level(run) })
-    and if job.offer is some(run) { is_level(run) } else { true }
+    and (every run in job.started { is_charging_run(run) })
+    and if job.offer is some(run) { is_charging_run(run) } else { true }
 }
 
-// Whether a flexible job's released runs suit its charger, and aren't needlessly over its energy.
+// Whether those runs are also in the job's range of power, and aren't needlessly over its energy.
 // Only a new charge can make this false, since it leaves those runs as they are.
-pub spec fn is_well_charged(job: Job) -> Bool {
+pub spec fn has_kept_to_charge(job: Job) -> Bool {
   charge = job.charge else return true
   job.parts.is_empty()
     and charge.unreleased_energy + charge.least > 0
-    and (every run in job.started { is_steady(run, charge) })
-    and if job.offer is some(run) { is_steady(run, charge) } else { true }
+    and (every run in job.started { is_charging_run_in_range(run, charge) })
+    and if job.offer is some(run) { is_charging_run_in_range(run, charge) } else { true }
 }
 
 // A flexible job's runs are never over its energy by as much as an interval at its least, unless a
 // new charge is that far below its released runs, and then nothing more is planned.
 pub proof fn excess_is_small(job: Job) {
-  require is_in_time(job) and (is_well_charged(job) or not job.plan.is_empty())
+  require is_in_time(job) and (has_kept_to_charge(job) or not job.plan.is_empty())
   claim if job.charge is some(charge) {
     energy_of(job.started) + offered_energy(job) + energy_of(job.plan)
       < asked_energy(job) + charge.least
@@ -125,7 +126,7 @@ pub spec fn is_as_queued(job: Job, name: Name, deadline: Interval, work: Work) -
     and job.offer is none
     and job.started.is_empty()
     and not job.has_started
-    and not job.is_raised
+    and not job.done_needs_ask
 }
 
 // A job that can't be paused is one part, so it's planned and released whole. Any other has a part
@@ -147,7 +148,7 @@ pub spec fn carries_on(before: Job, after: Job, now: Int) -> Bool {
     and keeps_offer(before, after, now)
     and (keeps_work(before, after) or confirms_offer(before, after))
     and asked_energy(after) == asked_energy(before)
-    and (is_well_charged(after) or not is_well_charged(before))
+    and (has_kept_to_charge(after) or not has_kept_to_charge(before))
 }
 
 // Whether a job that had a place still has one, and a flexible job is no shorter of energy.
@@ -202,10 +203,10 @@ pub spec fn is_confirmed(before: Job, after: Job, start: Interval) -> Bool {
 pub spec fn has_advanced(before: Job, after: Job, now: Int) -> Bool {
   after.name == before.name
     and after.deadline == before.deadline
-    and after.is_raised == before.is_raised
+    and after.done_needs_ask == before.done_needs_ask
     and is_up_to_date(after, now)
-    and (is_well_formed(after) or not is_well_formed(before))
-    and (is_well_charged(after) or not is_well_charged(before))
+    and (has_only_charging_runs(after) or not has_only_charging_runs(before))
+    and (has_kept_to_charge(after) or not has_kept_to_charge(before))
     and keeps_started(before, after)
     and keeps_work(before, after)
     and after.offer == if before.offer is some(run) and run.start >= now { run } else { none }

@@ -1,5 +1,6 @@
 // One appliance's job. Each of its runs is first planned, then offered to the appliance when that
 // calls in, and then confirmed as started. An offered or started run is said to be released.
+import server/store
 import ./charges { Charge, ChargeRequest }
 import ./job_terms {
   asked_energy, asks_for, carries_on, has_advanced, is_as_queued, is_confirmed, is_free_by,
@@ -29,8 +30,13 @@ pub data Job {
   started: List<Run> = [],    // Even those that are over, since the clock may turn out to be wrong.
   has_started: Bool = false,  // Older saved jobs have this, though their ended runs are gone.
   charge: Charge? = none,     // A flexible job has this in place of parts.
-  is_raised: Bool = false,    // Its total has gone up since it was last asked about.
+
+  // Its total has gone up since the last ASK for it. A DONE is refused until the next, since the
+  // appliance may have sent it without knowing that more energy is wanted.
+  done_needs_ask: Bool = false,
 }
+
+pub Job is store.Row { done_needs_ask as "is_raised" }
 
 pub fn Job.new(name: Name, deadline: Interval, work: Work) -> Job {
   claim is_as_queued(result, name, deadline, work) and result.plan.is_empty()
@@ -44,8 +50,8 @@ pub fn Job.new(name: Name, deadline: Interval, work: Work) -> Job {
   Job { name, deadline, parts }
 }
 
-// Whether any of its work has no place.
-pub fn Job.is_unfit(self) -> Bool {
+// This is true of a job whose status is unfit, and also of a flexible one that's only short.
+pub fn Job.has_unplaced_work(self) -> Bool {
   (@plan.is_empty() and not @parts.is_empty()) or @short_wh() > 0
 }
 
@@ -83,7 +89,8 @@ pub fn Job.free_from(self, earliest: Interval) -> Interval {
 pub fn Job.set_charge(edit self, wanted: ChargeRequest) {
   claim succeeds == (old @charge is not none)
   claim if succeeds {
-    asks_for(self, wanted) and self == Job { ..old self, charge: @charge, is_raised: @is_raised }
+    asks_for(self, wanted)
+      and self == Job { ..old self, charge: @charge, done_needs_ask: @done_needs_ask }
   } else {
     self == old self
   }
@@ -92,7 +99,7 @@ pub fn Job.set_charge(edit self, wanted: ChargeRequest) {
   after = wanted.left_after(runs.energy(@released()))
 
   // The same runs are taken off both, so this compares the totals.
-  if after.unreleased_energy > before.unreleased_energy { @is_raised = true }
+  if after.unreleased_energy > before.unreleased_energy { @done_needs_ask = true }
   @charge = after
 }
 
@@ -102,7 +109,7 @@ pub fn Job.ask(edit self, now: Interval) -> Run? {
   claim if is_in_time(old self) { is_in_time(self) and carries_on(old self, self, now) }
   claim every at: Int { job_draw(self, at) == job_draw(old self, at) }
 
-  @is_raised = false
+  @done_needs_ask = false
   if @offer is none and @is_due(now) {
     next = @plan.remove(0)
     if edit @charge is some(charge) {
@@ -176,7 +183,7 @@ pub fn Job.status(self, limit: Watts, now: Interval, earliest_start: Interval) -
   // A job that has work left and no plan is always reported.
   claim (result is :unfit(_)) == (@plan.size == 0 and (@parts.size > 0 or missing_energy(self) > 0))
 
-  if @plan.is_empty() and @is_unfit() { return :unfit(@obstacle(limit, earliest_start)) }
+  if @plan.is_empty() and @has_unplaced_work() { return :unfit(@obstacle(limit, earliest_start)) }
   if @offer is some(run) { return :offered(run.start) }
   if @under_way(now).last() is some(run) { return :running(run.end()) }
 

@@ -101,10 +101,7 @@ pub fn answer(home: Household, query: Query) -> Text {
     :limit => "OK {home.limit}"
     :jobs => listing(home.jobs.map(job => job_text(home, job)))
     :plan(name) => listing(plan_lines(home.job(name), home.now.interval))
-    :report => {
-      report = energy.report(home)
-      "OK grid_wh={report.grid_wh} solar_wh={report.solar_wh} unfit={report.unfit_jobs}"
-    }
+    :report => report_text(energy.report(home))
   }
 }
 
@@ -113,6 +110,10 @@ fn listing(lines: [Text]) -> Text {
   for line in lines { reply.add("\n{line}") }
 
   reply
+}
+
+fn report_text(report: energy.Report) -> Text {
+  "OK grid_wh={report.grid_wh} solar_wh={report.solar_wh} unfit={report.jobs_with_unplaced_work}"
 }
 
 fn job_text(home: Household, job: Job) -> Text {

@@ -32,7 +32,7 @@ pub fn change<T: Copy + Owned>(
   database.change(rules.no_caller(), (state, tx) => {
     var home = caught_up.advanced(state.household, tx.now)
     value = apply(edit home)
-    log_newly_unfit(state.household, home, edit tx)
+    log_newly_unplaced(state.household, home, edit tx)
 
     // Most calls are from appliances that are told to wait, and those needn't wear out the disk.
     if home == state.household { tx.rollback() } else { state.household = home }
@@ -40,9 +40,10 @@ pub fn change<T: Copy + Owned>(
   })
 }
 
-fn log_newly_unfit(before: Household, after: Household, edit tx: saved_state.Tx) {
+fn log_newly_unplaced(before: Household, after: Household, edit tx: saved_state.Tx) {
   for job in after.jobs {
-    if job.is_unfit() and not before.jobs.any(was => was.name == job.name and was.is_unfit()) {
+    if job.has_unplaced_work()
+        and not before.jobs.any(was => was.name == job.name and was.has_unplaced_work()) {
       tx.log_after_commit("the job {job.name} doesn't fit before its deadline, and is being kept")
     }
   }

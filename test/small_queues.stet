@@ -94,7 +94,7 @@ fn plant_queue(edit rng: random.Rng, shape: Shape) -> Queue? {
 
 // Whether everything has a place, once the chores have been added to this household in any order.
 fn fits_in_every_order(home: Household, chores: [Chore]) -> Bool {
-  if home.jobs.any(job => job.is_unfit()) { return false }
+  if home.jobs.any(job => job.has_unplaced_work()) { return false }
 
   for i, chore in chores {
     var next = copy home
