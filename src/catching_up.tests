@@ -17,7 +17,7 @@ test "what's remembered is always what advancing the saved household would give"
 
     var plain = copy saved
     plain.advance(moment)
-    expect Latest.get().advanced(saved, moment) == plain
-    expect catch_up(saved, moment).home == plain
+    expect LastCatchUp.get().reuse_or_redo(saved, moment) == plain
+    expect CatchUp.remembered(saved, moment).home.value == plain
   }
 }

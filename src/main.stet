@@ -31,7 +31,7 @@ claim never uses Household.confirm_start except [requests.run]
 claim never uses Household.complete except [requests.run]
 
 // No request replans for the clock by itself.
-claim never uses Household.advance except [catching_up.CatchUp.advanced]
+claim never uses Household.advance except [catching_up.CatchUp.reuse_or_redo]
 
 data Options is cli.Cli {
   listen: net.Address,  // where the controller and the appliances connect

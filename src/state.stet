@@ -3,7 +3,7 @@ import tasks
 import server/rules
 import server/saved_state
 import server/store
-import ./catching_up { catch_up, CatchUp }
+import ./catching_up { CatchUp }
 import ./household { Household }
 import ./rejection { Rejection }
 import ./units
@@ -21,16 +21,20 @@ pub State is saved_state.Stored {
 pub const database = saved_state.Database<State>.new()
 
 // Returns the household as it stands now. This saves nothing, so it works when the disk is full.
-pub fn current() -> Frozen<CatchUp> { catch_up(database.state().household, Clock.now()) }
+pub fn current() -> Frozen<Household> {
+  CatchUp.remembered(database.state().household, Clock.now()).home
+}
 
 // Returns once the edits are on disk. If `apply` fails, they're discarded.
 pub fn change<T: Copy + Owned>(
   apply: pure fn(edit Household) -> T fails Rejection uses nothing,
 ) -> T {
-  // A change that's refused or can't be saved would otherwise throw its replan away.
-  caught_up = current()
+  // Catch up before the change, since nothing can be remembered from inside it. A change that's
+  // refused or can't be saved would otherwise throw its replan away.
+  caught_up = CatchUp.remembered(database.state().household, Clock.now())
   database.change(rules.no_caller(), (state, tx) => {
-    var home = caught_up.advanced(state.household, tx.now)
+    // That's stale if another change was saved, or the clock moved on, while this one waited.
+    var home = caught_up.reuse_or_redo(state.household, tx.now)
     value = apply(edit home)
     log_newly_unplaced(state.household, home, edit tx)
 

@@ -37,15 +37,18 @@ pub fn handle_connection(edit connection: listener.Connection, tokens: config.To
         // The client may be speaking another protocol, so its later lines mustn't run as commands.
         Rejection(:unknown_command) => return connection.send("ERR unknown_command\n")
         Rejection(reason) => "ERR {reason.name}"
-        error.Error(failure) => {
-          Log.line("can't save a change: {failure}")
-          "ERR down"
-        }
+        error.Error(failure) => report_down("{failure}")
+        TurnCanceled(_) => report_down("canceled")
       }
     }
 
     connection.send("{reply}\n")
   }
+}
+
+fn report_down(cause: LogLine) -> Text {
+  Log.line("can't save a change: {cause}")
+  "ERR down"
 }
 
 // Reads the first line, and returns the name that its token has.
@@ -79,21 +82,27 @@ fn respond(caller: Str, line: [u8]) -> Text {
 
   match request {
     // Queries have turns of their own, so that they never wait for the disk.
-    :query(query) => in_turn("query {caller}", () => requests.answer(state.current().home, query))
+    :query(query) => in_turn("query {caller}", () => requests.answer(state.current(), query))
     :command(command) =>
       in_turn("command {caller}", () => state.change(home => requests.run(edit home, command)))
   }
 }
 
+// The connection's task was canceled, as it is in a shutdown, before its request had a turn.
+type TurnCanceled {}
+
 // Requests are carried out one after another. So just one with each key is in line at a time, or a
 // caller's many requests could keep another appliance from asking in time.
+fn slots_per_key() -> Int? { 1 }
+
+// Does the work once no other request with this key is in line, however long that takes.
 fn in_turn(key: Str, work: fn() -> Text fails Rejection | error.Error) -> Text {
-  reply = slots.run_when_free(key, () => 1, forever, () => {
+  reply = slots.run_when_free(key, slots_per_key, forever, () => {
     _ = tasks.sleep(0s)  // Work that never waits would give nobody else a turn.
     work()
   })
 
-  reply else fail error.new(503, code: "canceled")
+  reply else fail TurnCanceled {}
 }
 
 pub fn send_goodbye(socket: net.Conn, reason: listener.EndReason) {
