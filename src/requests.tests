@@ -11,7 +11,7 @@ fn Household.at(edit self, time_of_day: Str, request: Str) -> Text {
 }
 
 // The limit is 5 kW, and 3 kW of sun is spare from 11:00 to 15:00.
-fn sunny_home() -> Household {
+fn home_with_sun_from_eleven() -> Household {
   var home = Household()
   expect home.at("08:00", "LIMIT 5000") == "OK"
   expect home.at("08:00", "FORECAST 11:00 3000x240") == "OK"
@@ -19,16 +19,23 @@ fn sunny_home() -> Household {
 }
 
 // The limit is 9 kW, and nothing has been forecast.
-fn sunless_home() -> Household {
+fn home_without_forecast() -> Household {
   var home = Household()
   expect home.at("08:00", "LIMIT 9000") == "OK"
+  home
+}
+
+// It's 08:00, the limit is 9 kW, and this much sun is spare from 10:00 to 14:00.
+fn home_with_sun_from_ten(watts: Int) -> Household {
+  var home = home_without_forecast()
+  expect home.at("08:00", "FORECAST 10:00 {watts}x240") == "OK"
   home
 }
 
 // ## Planning
 
 test "jobs wait for the sun, and are replanned when clouds arrive" {
-  var home = sunny_home()
+  var home = home_with_sun_from_eleven()
   expect home.at("08:00", "QUEUE dishes 18:00 continuous 2000x60") == "OK waiting 11:00"
   expect home.at("08:00", "QUEUE heater 19:04 continuous 3000x60") == "OK waiting 12:00"
   expect home.at("10:00", "FORECAST 11:00 200x90") == "OK"
@@ -36,7 +43,7 @@ test "jobs wait for the sun, and are replanned when clouds arrive" {
 }
 
 test "a job that's due before the sun is up is planned in time regardless" {
-  var home = sunny_home()
+  var home = home_with_sun_from_eleven()
   expect home.at("08:00", "QUEUE dishes 10:30 continuous 2000x60") == "OK waiting 09:15"
 }
 
@@ -53,14 +60,14 @@ test "jobs that take turns are all held, so the first can still use sun that's f
 }
 
 test "a job is held for more sun, though there's already enough for its later steps" {
-  var home = sunny_home()
+  var home = home_with_sun_from_eleven()
   expect home.at("08:00", "FORECAST 08:00 200x600") == "OK"
   mode = each("continuous", "pausable")
   expect home.at("08:00", "QUEUE washer 16:00 {mode} 2000x30 200x60") == "OK waiting 14:15"
 }
 
 test "a pausable job is planned around a cloud" {
-  var home = sunny_home()
+  var home = home_with_sun_from_eleven()
   expect home.at("08:00", "FORECAST 11:15 0x60") == "OK"
   expect home.at("08:00", "QUEUE car 18:00 pausable 3000x35") == "OK waiting 11:00"
   expect home.at("08:00", "PLAN car")
@@ -68,7 +75,7 @@ test "a pausable job is planned around a cloud" {
 }
 
 test "a job that doesn't fit is reported and kept, and gets a place once there is one" {
-  var home = sunny_home()
+  var home = home_with_sun_from_eleven()
   expect home.at("08:00", "QUEUE car 18:00 pausable 7000x60") == "OK unfit too_much_power"
   expect home.at("08:00", "QUEUE dishes 09:00 continuous 100x60") == "OK unfit too_little_time"
   expect home.at("08:00", "QUEUE heater 09:30 continuous 4000x60") == "OK waiting 08:15"
@@ -114,27 +121,27 @@ test "a job gets the room that's left once the others have been held back" {
 }
 
 test "a job that draws exactly the limit isn't said to draw too much" {
-  var home = sunny_home()
+  var home = home_with_sun_from_eleven()
   expect home.at("08:00", "QUEUE heater 09:05 continuous 5000x60") == "OK waiting 08:05"
   expect home.at("08:00", "QUEUE dryer 09:05 continuous 5000x60") == "OK unfit no_room"
 }
 
 test "a job whose appliance never calls is kept after its deadline" {
-  var home = sunny_home()
+  var home = home_with_sun_from_eleven()
   expect home.at("08:00", "QUEUE dishes 18:00 continuous 2000x60") == "OK waiting 11:00"
   expect home.at("11:00", "JOBS") == "OK 1\ndishes 18:00 waiting 11:05"
   expect home.at("23:00", "JOBS") == "OK 1\ndishes 18:00 unfit too_little_time"
 }
 
 test "a new start needs two minutes' notice, but one that's already planned stands" {
-  var home = sunny_home()
+  var home = home_with_sun_from_eleven()
   expect home.at("11:02:59", "QUEUE dishes 12:05 continuous 100x60") == "OK waiting 11:05"
   expect home.at("11:03", "QUEUE heater 18:00 continuous 100x60") == "OK waiting 11:10"
   expect home.at("11:03", "PLAN dishes") == "OK 1\nplanned 11:05 12:05"
 }
 
 test "a deadline may be far in the past or the future" {
-  var home = sunny_home()
+  var home = home_with_sun_from_eleven()
   expect home.at("08:00", "QUEUE a 0000-01-01T00:00:00Z pausable 1x5") == "OK unfit too_little_time"
   expect home.at("08:00", "QUEUE b 9999-12-31T23:59:59Z pausable 1x5") == "OK waiting 11:00"
   expect home.at("20:00", "JOBS")
@@ -142,7 +149,7 @@ test "a deadline may be far in the past or the future" {
 }
 
 test "an appliance has one job at a time, and a household has a hundred" {
-  var home = sunny_home()
+  var home = home_with_sun_from_eleven()
   for n in 0..100 { _ = home.at("08:00", "QUEUE lamp-{n} 08:30 continuous 1x5") }
 
   expect home.at("08:00", "QUEUE lamp-0 18:00 continuous 1x5") fails :already_queued
@@ -151,7 +158,7 @@ test "an appliance has one job at a time, and a household has a hundred" {
 }
 
 test "a name has up to 64 characters, and no dot" {
-  var home = sunless_home()
+  var home = home_without_forecast()
   longest = "a".repeat(64)
   expect home.at("08:00", "QUEUE {longest} 18:00 continuous 1x5") == "OK waiting 17:40"
   expect home.at("08:00", "REPORT") == "OK grid_wh=1 solar_wh=0 unfit=0"
@@ -162,8 +169,8 @@ test "a name has up to 64 characters, and no dot" {
 // ## Permissions
 
 // The dishwasher has permission to run from 11:00 to 12:00, and the heater is planned after it.
-fn home_with_offer() -> Household {
-  var home = sunny_home()
+fn home_with_dishes_offered() -> Household {
+  var home = home_with_sun_from_eleven()
   expect home.at("08:00", "QUEUE dishes 18:00 continuous 3000x60") == "OK waiting 11:00"
   expect home.at("08:00", "QUEUE heater 19:00 continuous 3000x60") == "OK waiting 12:00"
   expect home.at("10:54:59", "ASK dishes") == "OK waiting 11:00"
@@ -172,7 +179,7 @@ fn home_with_offer() -> Household {
 }
 
 test "an appliance asks, starts and finishes, and may repeat a call whose reply was lost" {
-  var home = home_with_offer()
+  var home = home_with_dishes_offered()
   expect home.at("10:59:59", "ASK dishes") == "OK go 11:00 12:00"
   expect home.at("11:04:59", "STARTED dishes 11:00") == "OK"
   expect home.at("11:06", "STARTED dishes 11:00") == "OK"
@@ -183,20 +190,20 @@ test "an appliance asks, starts and finishes, and may repeat a call whose reply 
 }
 
 test "a job can't start or finish without permission" {
-  var home = home_with_offer()
+  var home = home_with_dishes_offered()
   expect home.at("10:56", "STARTED heater 12:00") fails :no_permission
   expect home.at("10:56", "DONE heater") fails :not_started
 }
 
 test "an unconfirmed start lapses, and the waiting jobs are replanned" {
-  var home = home_with_offer()
+  var home = home_with_dishes_offered()
   expect home.at("11:00", "ASK dishes") == "OK offered 11:00"
   expect home.at("11:05", "STARTED dishes 11:00") fails :no_permission
   expect home.at("11:05", "JOBS") == "OK 2\ndishes 18:00 waiting 12:10\nheater 19:00 waiting 11:10"
 }
 
 test "a job whose only permission lapsed can't finish, and runs again unless it's canceled" {
-  var home = sunless_home()
+  var home = home_without_forecast()
   expect home.at("08:00", "FORECAST 08:00 3000x240") == "OK"
   expect home.at("08:00", "QUEUE dishes 18:00 continuous 2000x60") == "OK waiting 08:05"
   expect home.at("08:00", "ASK dishes") == "OK go 08:05 09:05"
@@ -210,7 +217,7 @@ test "a job whose only permission lapsed can't finish, and runs again unless it'
 }
 
 test "a job that's held to the last can lose one start and still meet its deadline" {
-  var home = sunny_home()
+  var home = home_with_sun_from_eleven()
   expect home.at("08:00", "QUEUE dishes 10:30 continuous 2000x60") == "OK waiting 09:15"
   expect home.at("09:10", "ASK dishes") == "OK go 09:15 10:15"
   expect home.at("09:20", "ASK dishes") == "OK go 09:25 10:25"
@@ -219,7 +226,7 @@ test "a job that's held to the last can lose one start and still meet its deadli
 }
 
 test "a job that loses its start is reported if another has taken the power in its spare time" {
-  var home = sunny_home()
+  var home = home_with_sun_from_eleven()
   expect home.at("08:00", "QUEUE dishes 10:30 continuous 3000x60") == "OK waiting 09:15"
   expect home.at("08:00", "QUEUE washer 11:00 continuous 1000x60 3000x30") == "OK waiting 09:15"
   expect home.at("09:10", "ASK dishes") == "OK go 09:15 10:15"
@@ -229,7 +236,7 @@ test "a job that loses its start is reported if another has taken the power in i
 }
 
 test "a job whose permission has lapsed goes before one that never had a place" {
-  var home = sunny_home()
+  var home = home_with_sun_from_eleven()
   expect home.at("10:55", "QUEUE dishes 12:20 continuous 3000x60") == "OK waiting 11:00"
   expect home.at("10:55", "ASK dishes") == "OK go 11:00 12:00"
   expect home.at("10:55", "QUEUE heater 12:10 continuous 3000x60") == "OK unfit no_room"
@@ -237,7 +244,7 @@ test "a job whose permission has lapsed goes before one that never had a place" 
 }
 
 test "a released job stays put through clouds, an urgent job and the controller's changes" {
-  var home = home_with_offer()
+  var home = home_with_dishes_offered()
   stage = each("offered", "started")
   if stage == "started" { expect home.at("11:00", "STARTED dishes 11:00") == "OK" }
 
@@ -279,14 +286,14 @@ test "a clock that's set back to before a lowered limit costs no job its place" 
 }
 
 test "finishing early frees the power for the next job" {
-  var home = home_with_offer()
+  var home = home_with_dishes_offered()
   expect home.at("11:00", "STARTED dishes 11:00") == "OK"
   expect home.at("11:30", "DONE dishes") == "OK"
   expect home.at("11:30", "ASK heater") == "OK go 11:35 12:35"
 }
 
 test "a pausable job runs on without a gap, and pauses when clouds arrive" {
-  var home = sunny_home()
+  var home = home_with_sun_from_eleven()
   expect home.at("10:55", "QUEUE car 18:00 pausable 3000x40") == "OK waiting 11:00"
   expect home.at("10:55", "ASK car") == "OK go 11:00 11:15"
   expect home.at("10:55", "STARTED car 11:00") == "OK"
@@ -301,7 +308,7 @@ test "a pausable job runs on without a gap, and pauses when clouds arrive" {
 }
 
 test "a pausable job that stops fitting finishes its run, and is kept" {
-  var home = sunny_home()
+  var home = home_with_sun_from_eleven()
   expect home.at("10:55", "QUEUE car 18:00 pausable 3000x30") == "OK waiting 11:00"
   expect home.at("10:55", "ASK car") == "OK go 11:00 11:15"
   expect home.at("10:55", "STARTED car 11:00") == "OK"
@@ -311,7 +318,7 @@ test "a pausable job that stops fitting finishes its run, and is kept" {
 }
 
 test "a pausable job that falls behind is unfit, and goes on if its deadline is put back" {
-  var home = sunless_home()
+  var home = home_without_forecast()
   expect home.at("08:00", "QUEUE heater 12:00 pausable 3000x120") == "OK waiting 09:45"
   expect home.at("09:40", "ASK heater") == "OK go 09:45 10:00"
   expect home.at("09:40", "STARTED heater 09:45") == "OK"
@@ -324,7 +331,7 @@ test "a pausable job that falls behind is unfit, and goes on if its deadline is 
 }
 
 test "a run that's over isn't listed or confirmed again, and doesn't stop a cancellation" {
-  var home = sunny_home()
+  var home = home_with_sun_from_eleven()
   expect home.at("10:55", "QUEUE car 18:00 pausable 3000x30") == "OK waiting 11:00"
   expect home.at("10:55", "ASK car") == "OK go 11:00 11:15"
   expect home.at("10:55", "STARTED car 11:00") == "OK"
@@ -339,7 +346,7 @@ test "a run that's over isn't listed or confirmed again, and doesn't stop a canc
 }
 
 test "a clock that's wrongly set far back loses nothing and releases nothing" {
-  var home = home_with_offer()
+  var home = home_with_dishes_offered()
   expect home.at("11:00", "STARTED dishes 11:00") == "OK"
   home.advance(Moment.epoch())
   expect home.ask("heater") is none
@@ -347,7 +354,7 @@ test "a clock that's wrongly set far back loses nothing and releases nothing" {
 }
 
 test "a job whose place is over a week ahead of a wrong clock is reported until that's put right" {
-  var home = sunny_home()
+  var home = home_with_sun_from_eleven()
   expect home.at("10:55", "QUEUE car 18:00 pausable 3000x30") == "OK waiting 11:00"
   expect home.at("10:55", "ASK car") == "OK go 11:00 11:15"
   expect home.at("10:55", "STARTED car 11:00") == "OK"
@@ -357,7 +364,7 @@ test "a job whose place is over a week ahead of a wrong clock is reported until 
 }
 
 test "after a clock that was wrongly past both deadlines, the earlier one gets the only place" {
-  var home = sunny_home()
+  var home = home_with_sun_from_eleven()
   expect home.at("08:00", "QUEUE dishes 09:45 continuous 3000x60") == "OK waiting 08:30"
   expect home.at("08:00", "QUEUE heater 09:30 continuous 3000x60") == "OK unfit no_room"
   expect home.at("20:00", "ASK dishes") == "OK unfit too_little_time"
@@ -367,7 +374,7 @@ test "after a clock that was wrongly past both deadlines, the earlier one gets t
 // ## Energy
 
 test "the report follows the forecast, counts what's left to run, and leaves out unfit jobs" {
-  var home = home_with_offer()
+  var home = home_with_dishes_offered()
   expect home.at("10:55", "REPORT") == "OK grid_wh=0 solar_wh=6000 unfit=0"
   expect home.at("11:00", "STARTED dishes 11:00") == "OK"
   expect home.at("11:00", "FORECAST 11:00 1000x240") == "OK"
@@ -377,21 +384,13 @@ test "the report follows the forecast, counts what's left to run, and leaves out
 }
 
 test "jobs that run together don't count the same sun twice" {
-  var home = sunny_home()
+  var home = home_with_sun_from_eleven()
   expect home.at("10:55", "QUEUE dishes 12:00 continuous 2000x60") == "OK waiting 11:00"
   expect home.at("10:55", "QUEUE heater 12:00 continuous 2000x60") == "OK waiting 11:00"
   expect home.at("10:55", "REPORT") == "OK grid_wh=1000 solar_wh=3000 unfit=0"
 }
 
 // ## Flexible jobs
-
-// It's 08:00, the limit is 9 kW, and this much sun is spare from 10:00 to 14:00.
-fn home_with_sun(watts: Int) -> Household {
-  var home = Household()
-  expect home.at("08:00", "LIMIT 9000") == "OK"
-  expect home.at("08:00", "FORECAST 10:00 {watts}x240") == "OK"
-  home
-}
 
 // The lines for this many runs of 15 minutes, from that hour on.
 fn quarters(hour: Int, count: Size, watts: Int) -> Text {
@@ -400,14 +399,14 @@ fn quarters(hour: Int, count: Size, watts: Int) -> Text {
 }
 
 test "a flexible job takes the first sun, at the sun's power" {
-  var home = home_with_sun(3000)
+  var home = home_with_sun_from_ten(3000)
   expect home.at("08:00", "QUEUE car 18:00 flexible 9000 1400 7200") == "OK waiting 10:00"
   expect home.at("08:00", "PLAN car") == "OK 12\n{quarters(10, 12, 3000)}"
   expect home.at("08:00", "REPORT") == "OK grid_wh=0 solar_wh=9000 unfit=0"
 }
 
 test "a flexible job buys the rest as late as it can" {
-  var home = home_with_sun(3000)
+  var home = home_with_sun_from_ten(3000)
   expect home.at("08:00", "QUEUE car 18:00 flexible 15000 1400 7200") == "OK waiting 10:00"
   expect home.at("08:00", "PLAN car")
     == "OK 18\n{quarters(10, 16, 3000)}\nplanned 17:20 17:35 7200\nplanned 17:35 17:45 7200"
@@ -415,14 +414,14 @@ test "a flexible job buys the rest as late as it can" {
 }
 
 test "a flexible job draws its least in sun that's weaker than that" {
-  var home = home_with_sun(1000)
+  var home = home_with_sun_from_ten(1000)
   expect home.at("08:00", "QUEUE car 18:00 flexible 2800 1400 7200") == "OK waiting 12:00"
   expect home.at("08:00", "PLAN car") == "OK 8\n{quarters(12, 8, 1400)}"
   expect home.at("08:00", "REPORT") == "OK grid_wh=800 solar_wh=2000 unfit=0"
 }
 
 test "a flexible job that needs very little gets one run at its least, and then finishes" {
-  var home = home_with_sun(0)
+  var home = home_with_sun_from_ten(0)
   expect home.at("08:00", "QUEUE car 18:00 flexible 100 1400 7200") == "OK waiting 17:40"
   expect home.at("08:00", "PLAN car") == "OK 1\nplanned 17:40 17:45 1400"
   expect home.at("17:35", "ASK car") == "OK go 17:40 17:45 1400"
@@ -432,7 +431,7 @@ test "a flexible job that needs very little gets one run at its least, and then 
 }
 
 test "a flexible job that's short of time gets what there is, and is reported" {
-  var home = home_with_sun(0)
+  var home = home_with_sun_from_ten(0)
   expect home.at("23:00", "QUEUE car 2027-06-02T07:00:00Z flexible 57600 1400 7200")
     == "OK waiting 23:05 short_wh=600"
   expect home.at("23:00", "REPORT") == "OK grid_wh=57000 solar_wh=0 unfit=1"
@@ -443,7 +442,7 @@ test "a flexible job that's short of time gets what there is, and is reported" {
 }
 
 test "a flexible job with no planned run says why, and rounds up what it's short of" {
-  var home = home_with_sun(0)
+  var home = home_with_sun_from_ten(0)
   expect home.at("08:00", "QUEUE a 08:05 flexible 5 9001 9001")
     == "OK unfit too_much_power short_wh=5"
   expect home.at("08:00", "QUEUE b 08:05 flexible 5 9000 9001")
@@ -456,7 +455,7 @@ test "a flexible job with no planned run says why, and rounds up what it's short
 }
 
 test "a released run keeps its power through clouds, and counts only if it's confirmed" {
-  var home = home_with_sun(3000)
+  var home = home_with_sun_from_ten(3000)
   _ = home.at("08:00", "QUEUE car 18:00 flexible 9000 1400 7200")
   expect home.at("09:55", "ASK car") == "OK go 10:00 10:15 3000"
   is_confirmed = each(true, false)
@@ -471,8 +470,8 @@ test "a released run keeps its power through clouds, and counts only if it's con
   expect runs.energy(home.job("car").plan) == 12 * if is_confirmed { 8250 } else { 9000 }
 }
 
-// The limit is 7,200 W, and the car has asked for this much by 10:05.
-fn home_with_car(watt_hours: Int) -> Household {
+// The limit is 7,200 W, there's no sun, and the car has asked for this much by 10:05.
+fn home_with_urgent_car(watt_hours: Int) -> Household {
   var home = Household()
   expect home.at("08:00", "LIMIT 7200") == "OK"
   expect home.at("08:00", "QUEUE car 10:05 flexible {watt_hours} 1400 7200") == "OK waiting 08:20"
@@ -484,16 +483,14 @@ fn Household.powers_of(self, name: Name) -> List<Watts> {
 }
 
 test "a flexible job lowers its power to make room for another" {
-  var home = home_with_car(10400)
+  var home = home_with_urgent_car(10400)
   expect home.at("08:00", "QUEUE dishes 10:05 continuous 2000x120") == "OK waiting 08:05"
   expect home.at("08:00", "JOBS") == "OK 2\ncar 10:05 waiting 08:05\ndishes 10:05 waiting 08:05"
   expect home.powers_of("car") == List.filled(24, Watts(5200))
 }
 
 test "two chargers make room for a heater, in whichever order the three are queued" {
-  var home = Household()
-  expect home.at("08:00", "LIMIT 9000") == "OK"
-
+  var home = home_without_forecast()
   var lines: List<Text> = [
     "QUEUE car 14:05 flexible 18800 1400 7200",
     "QUEUE van 12:05 flexible 26600 1400 7200",
@@ -505,13 +502,13 @@ test "two chargers make room for a heater, in whichever order the three are queu
 }
 
 test "a flexible job gives up no energy for a newer job" {
-  var home = home_with_car(10500)
+  var home = home_with_urgent_car(10500)
   expect home.at("08:00", "QUEUE dishes 10:05 continuous 2000x120") == "OK unfit no_room"
   expect home.at("08:00", "ASK car") == "OK waiting 08:20"
 }
 
 test "a lower limit costs the flexible job its energy first, and a higher one gives it back" {
-  var home = home_with_car(10400)
+  var home = home_with_urgent_car(10400)
   dishes = "dishes 10:05 waiting 08:05"
   _ = home.at("08:00", "QUEUE dishes 10:05 continuous 2000x120")
 
@@ -550,21 +547,21 @@ test "a charger that has just got a place takes the sun that's spare" {
 // ## Changing a charge
 
 // The car has asked for this much by 18:00, and 3 kW of sun is spare from 10:00 to 14:00.
-fn home_with_waiting_car(watt_hours: Int = 9000) -> Household {
-  var home = home_with_sun(3000)
+fn home_with_car_awaiting_sun(watt_hours: Int = 9000) -> Household {
+  var home = home_with_sun_from_ten(3000)
   expect home.at("08:00", "QUEUE car 18:00 flexible {watt_hours} 1400 7200") == "OK waiting 10:00"
   home
 }
 
 // The same, once the car has permission for its first 750 Wh.
-fn home_with_offered_car(watt_hours: Int = 9000) -> Household {
-  var home = home_with_waiting_car(watt_hours)
+fn home_with_car_offered(watt_hours: Int = 9000) -> Household {
+  var home = home_with_car_awaiting_sun(watt_hours)
   expect home.at("09:55", "ASK car") == "OK go 10:00 10:15 3000"
   home
 }
 
 test "a charge can be raised and lowered, and its job keeps its deadline and its position" {
-  var home = home_with_waiting_car()
+  var home = home_with_car_awaiting_sun()
   expect home.at("08:00", "CHARGE car 15000 1400 7200") == "OK waiting 10:00"
   expect home.at("08:00", "REPORT") == "OK grid_wh=3000 solar_wh=12000 unfit=0"
   expect home.at("08:00", "CHARGE car 6000 1400 7200") == "OK waiting 10:00"
@@ -577,7 +574,7 @@ test "a charge can be raised and lowered, and its job keeps its deadline and its
 }
 
 test "a charger that's turned down buys what it can no longer take from the sun" {
-  var home = home_with_waiting_car()
+  var home = home_with_car_awaiting_sun()
   expect home.at("08:00", "CHARGE car 9000 1400 2000") == "OK waiting 10:00"
   expect home.at("08:00", "PLAN car")
     == "OK 18\n{quarters(10, 16, 2000)}\nplanned 17:15 17:30 2000\nplanned 17:30 17:45 2000"
@@ -585,7 +582,7 @@ test "a charger that's turned down buys what it can no longer take from the sun"
 }
 
 test "a job that's finishing goes on if it's given more energy" {
-  var home = home_with_offered_car(750)
+  var home = home_with_car_offered(750)
   expect home.at("09:55", "STARTED car 10:00") == "OK"
   expect home.at("10:20", "ASK car") == "OK finishing"
   expect home.at("10:20", "CHARGE car 1750 1400 2000") == "OK paused 10:25"
@@ -593,7 +590,7 @@ test "a job that's finishing goes on if it's given more energy" {
 }
 
 test "a total that the car has already had ends its charge, and all that it had still counts" {
-  var home = home_with_offered_car()
+  var home = home_with_car_offered()
   expect home.at("09:55", "STARTED car 10:00") == "OK"
   expect home.at("10:05", "CHARGE car {each(1, 750)} 1400 2000") == "OK running 10:15"
   expect home.at("10:05", "PLAN car") == "OK 1\nstarted 10:00 10:15 3000"
@@ -603,7 +600,7 @@ test "a total that the car has already had ends its charge, and all that it had 
 }
 
 test "an offer counts toward a new total until it lapses" {
-  var home = home_with_offered_car()
+  var home = home_with_car_offered()
   (total, beside_offer) = each((12000, 11250), (500, 0))
   expect home.at("09:56", "CHARGE car {total} 1400 7200") == "OK offered 10:00"
   expect runs.energy(home.job("car").plan) == 12 * beside_offer
@@ -612,7 +609,7 @@ test "an offer counts toward a new total until it lapses" {
 }
 
 test "an offer is repeated only while its power is in the charger's range" {
-  var home = home_with_offered_car()
+  var home = home_with_car_offered()
   expect home.at("09:56", "CHARGE car 9000 {each("1400 2999", "3001 7200")}") == "OK offered 10:00"
   expect home.at("09:56", "ASK car") == "OK offered 10:00"
   expect home.at("09:57", "CHARGE car 9000 3000 3000") == "OK offered 10:00"
@@ -620,7 +617,7 @@ test "an offer is repeated only while its power is in the charger's range" {
 }
 
 test "an offer that's outside the new range holds its power until it's confirmed or lapses" {
-  var home = home_with_offered_car()
+  var home = home_with_car_offered()
   expect home.at("09:56", "CHARGE car 9000 1400 2000") == "OK offered 10:00"
   expect home.at("09:56", "LIMIT 2999") fails :already_released
   if each(true, false) {
@@ -632,7 +629,7 @@ test "an offer that's outside the new range holds its power until it's confirmed
 }
 
 test "a narrower range can leave a job short" {
-  var home = home_with_sun(0)
+  var home = home_with_sun_from_ten(0)
   _ = home.at("08:00", "QUEUE car 10:05 flexible 7200 1400 7200")
   expect home.at("08:00", "CHARGE car 7200 1400 3000") == "OK waiting 08:05 short_wh=1200"
   expect home.at("08:00", "REPORT") == "OK grid_wh=6000 solar_wh=0 unfit=1"
@@ -642,7 +639,7 @@ test "a narrower range can leave a job short" {
 }
 
 test "a job that had no place gets only the room that a smaller charge doesn't need" {
-  var home = home_with_car(10500)
+  var home = home_with_urgent_car(10500)
   expect home.at("08:00", "QUEUE dishes 10:05 continuous 2000x120") == "OK unfit no_room"
   expect home.at("08:00", "CHARGE car 10401 1000 7200") == "OK waiting 08:20"
   expect home.at("08:00", "ASK dishes") == "OK unfit no_room"
@@ -651,7 +648,7 @@ test "a job that had no place gets only the room that a smaller charge doesn't n
 }
 
 test "added energy takes no job's place, and comes after another job that had none" {
-  var home = home_with_sun(0)
+  var home = home_with_sun_from_ten(0)
   (least, status) = each((1400, "waiting 08:05"), (7200, "unfit no_room"))
   _ = home.at("08:00", "QUEUE car 10:05 flexible 7200 {least} 7200")
   expect home.at("08:00", "QUEUE dishes 10:05 continuous 2000x120") == "OK {status}"
@@ -673,7 +670,7 @@ test "added energy can move another job out of the sun, and into its spare minut
 }
 
 test "a charge that's refused changes nothing" {
-  var home = home_with_waiting_car()
+  var home = home_with_car_awaiting_sun()
   before = copy home
   expect home.at("08:00", "CHARGE car 9000") fails :bad_arguments
   expect home.at("08:00", "CHARGE car 0 1400 7200") fails :bad_energy
@@ -689,14 +686,14 @@ test "a charge that's refused changes nothing" {
 }
 
 test "a smaller charge doesn't hold up a DONE" {
-  var home = home_with_offered_car(750)
+  var home = home_with_car_offered(750)
   expect home.at("09:55", "STARTED car 10:00") == "OK"
   expect home.at("10:05", "CHARGE car 500 1400 2000") == "OK running 10:15"
   expect home.at("10:05", "DONE car") == "OK"
 }
 
 test "a higher total holds up a DONE until an ASK, though the car's run already covers it" {
-  var home = home_with_offered_car(750)
+  var home = home_with_car_offered(750)
   expect home.at("09:55", "STARTED car 10:00") == "OK"
   expect home.at("10:05", "CHARGE car 500 1400 7200") == "OK running 10:15"
   expect home.at("10:05", "CHARGE car 700 1400 7200") == "OK running 10:15"
@@ -706,7 +703,7 @@ test "a higher total holds up a DONE until an ASK, though the car's run already 
 }
 
 test "a car that hasn't started is told so, though its charge was raised" {
-  var home = home_with_waiting_car(750)
+  var home = home_with_car_awaiting_sun(750)
   expect home.at("08:00", "CHARGE car 6000 1400 7200") == "OK waiting 10:00"
   expect home.at("08:00", "DONE car") fails :not_started
 }
