@@ -3,10 +3,10 @@
 //     PROGRAM=$PWD/tmp/main PORT=7071 stet run slow/new_interval.stet -- "$(mktemp -d)"
 import exec
 import tasks
-import /test/crowds { Crowd }
+import /test/crowds { few_replans }
 import /test/driver
 
-const crowd = Crowd { caller: "j0", lines: ["PLAN j0"], connections: 150, repeats: 1 }
+const crowd = crowds.plans_on_many_connections
 
 fn main() {
   [folder] = Env.args() else panic("the argument is an empty folder")
@@ -15,7 +15,7 @@ fn main() {
 
   server = driver.start_server(Str(folder))
   controller = driver.connect("controller")
-  for line in crowds.full_queue(start) { _ = driver.request(controller, line) }
+  for line in crowds.queue_with_dishes(start) { _ = driver.request(controller, line) }
 
   began = Clock.monotonic()
   _ = driver.request(controller, "LIMIT 1000000")
@@ -23,7 +23,7 @@ fn main() {
 
   (clients, dishes) = (crowd.connect(), driver.connect("dishes"))
   _ = tasks.sleep(boundary + 300ms - Clock.now())
-  reply = crowd.ask_behind(clients, dishes, replan * 4)
+  reply = crowd.ask_behind(clients, dishes, replan * few_replans)
   Console.print("A replan took {replan}, and the ASK ended {Clock.now() - boundary} in.")
   if reply != crowds.permission_for(start) { panic("an appliance was kept from asking in time") }
 

@@ -2,7 +2,11 @@
 import net
 import tasks
 import time
-import ./driver { steps }
+import ./driver
+import ./full_queue
+
+// The ASK may wait for as long as this many replans take.
+pub const few_replans = 4
 
 // One caller sends the same lines this many times at once, on each of its connections.
 pub data Crowd { caller: Text, lines: List<Text>, connections: Size, repeats: Size }
@@ -13,20 +17,16 @@ pub Crowd is Shown {
   }
 }
 
-// These lines fill the queue with the longest jobs, and with dishes that have to run for the hour
-// from `start`. The limit comes last, so there's just one slow replan.
-pub fn full_queue(start: Moment) -> List<Text> {
-  (today, next_week) = (time.format(start - 10m), time.format(start - 10m + 168h))
-  jobs = List.filled_by(99, n => {
-    mode = if n % 2 == 0 { "pausable" } else { "continuous" }
-    "QUEUE j{n} {next_week} {mode} {steps(576, 5000 + n)}"
-  })
+pub const plans_on_many_connections = Crowd {
+  caller: "j0",
+  lines: ["PLAN j0"],
+  connections: 150,
+  repeats: 1,
+}
 
-  jobs + [
-    "QUEUE dishes {time.format(start + 1h)} continuous 2000x60",
-    "FORECAST {today} {steps(2016, 1_000_000)}",
-    "LIMIT 1000000",
-  ]
+// The lines for a full queue, in which the dishes have to run for the hour from `start`.
+pub fn queue_with_dishes(start: Moment) -> List<Text> {
+  full_queue.lines(start - 10m, ["QUEUE dishes {time.format(start + 1h)} continuous 2000x60"])
 }
 
 pub fn permission_for(start: Moment) -> Text {

@@ -48,8 +48,3 @@ pub fn read_lines(client: net.Conn, count: Int) -> Text {
 
   reply
 }
-
-// Steps of five minutes, whose power jumps about.
-pub fn steps(count: Size, most_watts: Int) -> Text {
-  List.filled_by(count, i => "{i * 7919 % most_watts}x5").join(" ")
-}

@@ -4,9 +4,8 @@
 import exec
 import net
 import time
-import ./driver { request, steps }
-
-const job_count = 100
+import ./driver { request }
+import ./full_queue { job_count }
 
 fn with_server<E>(folder: Str, work: fn(net.Conn) fails E) {
   server = driver.start_server(folder)
@@ -15,17 +14,7 @@ fn with_server<E>(folder: Str, work: fn(net.Conn) fails E) {
 }
 
 fn fill(client: net.Conn) {
-  now = Clock.now().round_down(5m)
-  deadline = time.format(now + 168h)
-
-  // The limit is still 0, so the jobs are only planned once it's raised.
-  for n in 0..job_count {
-    mode = if n % 2 == 0 { "pausable" } else { "continuous" }
-    _ = request(client, "QUEUE job-{n} {deadline} {mode} {steps(576, 5000 + n)}")
-  }
-
-  _ = request(client, "FORECAST {time.format(now)} {steps(2016, 1_000_000)}")
-  _ = request(client, "LIMIT 1000000")
+  for line in full_queue.lines(Clock.now().round_down(5m)) { _ = request(client, line) }
 }
 
 // The week has room for about half of this energy, so the rest is looked for at each replan.
@@ -35,7 +24,7 @@ fn fill_with_flexible(client: net.Conn) {
     _ = request(client, "QUEUE car-{n} {deadline} flexible 1000000 {1 + n * 60} {21_000 + n}")
   }
 
-  _ = request(client, "FORECAST {time.format(Clock.now().round_down(5m))} {steps(2016, 300_000)}")
+  _ = request(client, full_queue.forecast_for_week(Clock.now().round_down(5m), 300_000))
   _ = request(client, "LIMIT 300000")
 }
 
@@ -60,10 +49,10 @@ fn main() {
       panic("a job was lost, or has no place")
     }
 
-    if request(client, "PLAN job-0", 193).count("planned") != 192 { panic("a plan is incomplete") }
+    if request(client, "PLAN j0", 193).count("planned") != 192 { panic("a plan is incomplete") }
     if not request(client, "REPORT").ends_with(" unfit=0\n") { panic("the report is wrong") }
-    _ = request(client, "ASK job-0")
-    _ = request(client, "CANCEL job-1")
+    _ = request(client, "ASK j0")
+    _ = request(client, "CANCEL j1")
   })
 
   with_server("flexible", client => fill_with_flexible(client))

@@ -6,13 +6,11 @@ import /src/household { Household }
 import /src/protocol
 import /src/requests
 import /src/state { database }
-import ./crowds { Crowd }
+import ./crowds { Crowd, few_replans }
 import ./driver
 
-const few_replans = 4
-
 const plans: List<Crowd> = [
-  Crowd { caller: "j0", lines: ["PLAN j0"], connections: 150, repeats: 1 },
+  crowds.plans_on_many_connections,
   Crowd { caller: "j0", lines: ["PLAN j0"], connections: 1, repeats: 30 },
 ]
 
@@ -35,7 +33,7 @@ fn next_start() -> Moment { Clock.now().round_down(5m) + 5m }
 fn earlier_household(start: Moment) -> Household {
   var home = Household()
   home.advance(start - 6m)
-  for line in crowds.full_queue(start) {
+  for line in crowds.queue_with_dishes(start) {
     :command(command) = protocol.parse(line) else panic("each line is a command")
     _ = requests.run(edit home, command)
   }
