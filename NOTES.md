@@ -29,11 +29,10 @@ Rule 5 is kept by a search that goes round the jobs up to 50 times at each repla
 - A flexible job's plan is over its energy only where no exact plan was found that leaves as much time to spare and buys as little.
 - A job isn't given a new start that's less than two minutes away.
 - A pausable job that stops fitting partway through finishes its released runs, and is then kept as unfit.
-- A deadline in the past is taken, and its job is unfit. But one that's before the end of a released run is refused, even if that run is over.
+- A deadline in the past is taken, and its job is unfit.
 - A job that's due after the coming week is planned within that week, and moves later as time passes. While that week has no room for it, it's unfit.
 - Callers take turns, one command and one query each, however many connections they have. A query shows the household as it stands now, and never waits for the disk.
 - A `DONE` waits for an `ASK` after a higher total even if the released runs already cover that total. A `CANCEL` doesn't wait.
-- A finished job is forgotten, so a repeated `DONE` gets `ERR no_such_job`.
 - The report counts the whole of the current interval, and rounds grid energy up to a watt-hour.
 - A forecast drops what earlier ones said of the past, or of more than a week ahead. If the clock comes round to those times, they have no sun.
 - The server follows the machine's clock, backward as well as forward. If the clock goes back to before the end of a started run, that run holds its power again.

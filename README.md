@@ -1,33 +1,58 @@
 # Sunshine Chore Queue
 
-A TCP server that holds household appliance jobs until forecast solar power can cover them, and releases each in time for its deadline regardless.
+This server helps a household to run its dishwasher, water heater and car charger on spare solar power. It holds each appliance's job until the forecast sun can cover it, and releases it in time for its deadline even if the sun doesn't come. A home controller sends it the forecasts and the household's power limit, and each appliance asks it for permission to run. They all talk to it over TCP, a line at a time.
+
+It's proved that the plan stays within the power limit, that a started run never moves, that no run is planned past its deadline, and that a job which doesn't fit is kept. That the planner finds room and follows the sun is only tested, and so is surviving a crash. [What's proved](#whats-proved) has the details.
 
 ## Running it
+This example washes the dishes. Run all of it in one bash shell, from the top of the project. It needs `stet`, `openssl` and GNU `date`.
+
+Build the server and start it, with a token for the controller and another for the dishwasher. It keeps its queue in the folder `data`.
+
     stet build
-    export TOKEN=$(openssl rand -hex 16)
-    TOKENS=controller:$TOKEN tmp/main --listen 127.0.0.1:7070 --data data
+    CONTROLLER_TOKEN=$(openssl rand -hex 16)
+    DISHES_TOKEN=$(openssl rand -hex 16)
+    TOKENS=controller:$CONTROLLER_TOKEN,dishes:$DISHES_TOKEN \
+      tmp/main --listen 127.0.0.1:7070 --data data &
+    sleep 1
 
-`TOKENS` is a list of `name:token` pairs, separated by commas. The name `controller` may do anything. Any other name is an appliance, which may act only on its own job. Connections aren't encrypted, so keep the server on a home network that you trust.
-
-With the same `TOKEN` set, this bash script forecasts four hours of sun that begin in about three hours, and queues the dishwasher:
+The controller sets a limit of 7,000 W, and forecasts 3,000 W of spare sun for four hours. Then it queues the dishes, which draw 2,000 W for 30 minutes and 200 W for 60 more. Each comment shows a reply.
 
     hours_ahead() { date -u -d "+$1 hours" +%Y-%m-%dT%H:00:00Z; }
+    send() { echo "$2" >&"$1"; read -r reply <&"$1"; echo "$reply"; }
+
     exec 3<>/dev/tcp/127.0.0.1/7070
-    printf '%s\n' "AUTH $TOKEN" "LIMIT 7000" "FORECAST $(hours_ahead 3) 1500x240" \
-      "QUEUE dishes $(hours_ahead 12) continuous 2000x30 200x60" REPORT >&3
-    head -n 5 <&3
+    send 3 "AUTH $CONTROLLER_TOKEN"                                     # OK
+    send 3 "LIMIT 7000"                                                 # OK
+    send 3 "FORECAST $(hours_ahead 0) 3000x240"                         # OK
+    send 3 "QUEUE dishes $(hours_ahead 12) continuous 2000x30 200x60"   # OK waiting START
+    send 3 "REPORT"                                # OK grid_wh=0 solar_wh=1200 unfit=0
 
-The last two replies are `OK waiting` with the planned start, and `OK grid_wh=250 solar_wh=950 unfit=0`.
+The dishwasher signs in with its own token, and asks until it's told to go. The sun is already out, so that takes about two minutes at most. Then it confirms its start. A real one would run from that start to that end before it sent `DONE`, but this one finishes early.
 
-A car charger can vary its power, so it's queued as a *flexible* job. This asks for 4,000 Wh, at anything from 1,200 W to 7,200 W:
+    exec 4<>/dev/tcp/127.0.0.1/7070
+    send 4 "AUTH $DISHES_TOKEN"                                         # OK
+    while send 4 "ASK dishes"; [[ $reply == "OK waiting"* ]]; do
+      sleep 10
+    done                                                                # OK go START END
+    read -r _ _ start end <<<"$reply"
+    send 4 "STARTED dishes $start"                                      # OK
+    send 4 "DONE dishes"                                                # OK
 
-    printf '%s\n' "CANCEL dishes" "QUEUE car $(hours_ahead 12) flexible 4000 1200 7200" \
-      "PLAN car" REPORT >&3
-    head -n 15 <&3
+A car charger can vary its power, so it's queued as a *flexible* job. This one asks for 4,000 Wh, at anything from 1,200 W to 7,200 W, and then for 6,000 Wh in all. The last line stops the server.
 
-It's planned at the sun's own 1,500 W, in eleven lines such as `planned start end 1500`, and the report is `OK grid_wh=0 solar_wh=4000 unfit=0`.
+    send 3 "QUEUE car $(hours_ahead 12) flexible 4000 1200 7200"        # OK waiting START
+    send 3 "CHARGE car 6000 1200 7200"                                  # OK waiting START
+    send 3 "REPORT"                                # OK grid_wh=0 solar_wh=6000 unfit=0
+    send 3 "CANCEL car"                                                 # OK
+    kill $!
 
-If a longer trip comes up, `CHARGE car 6000 1200 7200` makes that 6,000 Wh in all, counting whatever the car has had by then.
+### Names and tokens
+`TOKENS` is a list of `name:token` pairs, separated by commas. The name `controller` may do anything. Any other name is an appliance, which may act only on the job that has its name.
+
+A job's name has 1 to 64 characters, which may be `a` to `z`, digits, `-` and `_`. An appliance with any other name can sign in, but can't have a job.
+
+A token has 1 to 1,019 bytes, with no whitespace, commas or quotes, and no two may be the same. Make each one from 16 random bytes, as above. One that's shorter than 16 bytes works, but the server logs a warning. Connections aren't encrypted, so keep the server on a home network that you trust.
 
 ## The protocol
 A request is one line of words, and its reply is `OK …` or `ERR word`. A listing is `OK n` and then n lines. Times are RFC 3339, and are planned in five-minute intervals. A *step* such as `2000x30` is 2,000 W for 30 minutes, and its minutes are a multiple of five. A job goes by its appliance's name, so an appliance has one job at a time.
@@ -42,10 +67,10 @@ A request is one line of words, and its reply is `OK …` or `ERR word`. A listi
 | `CANCEL name` | Removes a job that isn't running or offered. | `OK` |
 | `ASK name` | Asks for permission to run. | `OK go start end`, or `OK status` |
 | `STARTED name start` | Confirms the permission with that start. | `OK` |
-| `DONE name` | Confirms completion, even if it's early, and removes the job. A job that has had no permission gets `ERR not_started`. Otherwise, once a `CHARGE` raises its total, it gets `ERR charge_changed` until there has been an `ASK` for it, whoever sends each. | `OK` |
+| `DONE name` | Confirms completion, even if it's early, and removes the job. A job that has never confirmed a start, and has no permission now, gets `ERR not_started`. That includes one whose only permission lapsed. Otherwise, once a `CHARGE` raises its total, it gets `ERR charge_changed` until there has been an `ASK` for it, whoever sends each. | `OK` |
 | `PLAN name` | Lists a job's runs that aren't over. | lines of `started`, `offered` or `planned`, then `start end` |
 
-These are for the controller alone:
+These requests are for the controller alone:
 
 | Request | What it does | Reply |
 |-|-|-|
@@ -54,6 +79,8 @@ These are for the controller alone:
 | `FORECAST start step…` | Sets the spare solar power from the start of an interval on. Other times keep their forecast, which is no sun at first. | `OK` |
 | `JOBS` | Lists the jobs. | lines of `name deadline status` |
 | `REPORT` | Shows the energy that the plan has yet to use, and how many jobs it leaves out, wholly or in part. | `OK grid_wh=n solar_wh=n unfit=n` |
+
+A job's status is one of these:
 
 | Status | Meaning |
 |-|-|
@@ -65,15 +92,48 @@ These are for the controller alone:
 
 A flexible job's run has one power and lasts up to 15 minutes. Its watts come last, in `OK go start end watts` and in each line of `PLAN`. If there's no room for all of its energy, it gets what there is, and its status ends with ` short_wh=n` for the rest, rounded up. Its status is `unfit` only while it has energy left and no planned run.
 
-src/rejection.stet lists the errors for a rejected request, which changes nothing. After `ERR down` or no reply, a change may or may not have been saved, and it's safe to send it again. The connection is closed after `denied`, `busy`, `unknown_command` and `line_too_long`, and after ten idle minutes.
-
 ### What an appliance does
 1. Send `ASK` at least once a minute. The reply is `go` during the five minutes before the start.
 2. Send `STARTED`, and run from that start to that end. A permission lapses if it isn't confirmed within five minutes after its start, and its power goes to other jobs. So an appliance that can't stop should get its `OK` before it switches on.
 3. If it's pausable or flexible, each permission is for at most 15 minutes. Keep asking while it runs, and pause when there's no next one. A flexible run is drawn at the watts that came with it. If a `CHARGE` puts those out of range, `ASK` doesn't repeat that permission, though it holds its power and can still be confirmed until it lapses.
 4. Send `DONE`. On `ERR charge_changed`, go back to `ASK`, since more energy is wanted. After that `ASK`, an early `DONE` is trusted like any other: it removes the job, and the energy that was left isn't reported.
+5. If it ran without an `OK` for its `STARTED`, and its `DONE` then gets `ERR not_started`, send `CANCEL` before any more `ASK`s. The server has no record of that run, and would tell it to run again.
 
-### How it plans
+### Errors
+A request that gets one of these errors has changed nothing.
+
+| `ERR` | Meaning |
+|-|-|
+| `forbidden` | An appliance named another's job, or made a request that's for the controller. |
+| `bad_arguments` | There are too many words or too few, or the mode is unknown. |
+| `bad_name` | The name isn't 1 to 64 of `a` to `z`, digits, `-` and `_`. |
+| `bad_time` | The time isn't RFC 3339, or it's a start that falls partway through a five-minute interval. |
+| `bad_step` | The step has no `x`, or its minutes aren't a positive multiple of five. |
+| `bad_watts` | A power isn't a whole number from 0 to 1,000,000, or `least` is 0 or more than `most`. |
+| `bad_energy` | The energy isn't a whole number from 1 to 1,000,000. |
+| `too_long` | The job would take over 48 hours, even at its most power if it's flexible, or the forecast lasts over a week. |
+| `too_far` | The forecast ends more than a week after the current interval does. |
+| `no_such_job` | No job has that name. A finished job is forgotten, so a repeated `DONE` gets this too. |
+| `already_queued` | That appliance already has a job. |
+| `queue_full` | There are 100 jobs already. |
+| `not_flexible` | `CHARGE` named a job of another mode. |
+| `already_released` | The `LIMIT` is too low for the started and offered runs, the `DEADLINE` is before one of them ends or ended, or the job to `CANCEL` is offered or running. |
+| `no_permission` | The start in `STARTED` was never offered, its permission has lapsed, or its run is over. |
+| `not_started` | The job in `DONE` has never confirmed a start, and has no permission now. |
+| `charge_changed` | The job in `DONE` has had its total raised, and there has been no `ASK` for it since. |
+
+The server closes the connection after each of the errors below. It also closes one that has been idle for ten minutes, without sending anything.
+
+| `ERR` | Meaning |
+|-|-|
+| `denied` | The first line wasn't `AUTH` with a known token. |
+| `busy` | The server has too many connections, or that address has tried too many wrong tokens. Try again later. |
+| `unknown_command` | The line doesn't begin with a request's word, in capitals, or it's a second `AUTH`. |
+| `line_too_long` | The line is over 32,768 bytes, or over 1,024 if it's the first. |
+
+`ERR down` means that the server had trouble saving. After that, or after no reply, a change may or may not have been saved, and it's safe to send it again.
+
+## How it plans
 Waiting jobs are replanned as each interval begins, and whenever the forecast, the limit or the queue changes. The planner first fits the jobs before their deadlines. Then it tries to leave each 15 minutes to spare, which is enough to retry a lost start if the power is still free, and then to buy as little as it can from the grid. What has to be bought is held as late as it can be, in case more sun is forecast. Its search is bounded, so it can miss the best plan, and `no_room` means only that it found none.
 
 A flexible job takes sun as early as it can, and buys as late as it can. It changes its times and powers to make room for another job, if it loses no energy by that, and it comes after the others when they compete for room. Its runs add up to its energy, or where its least power gets in the way, to less than five minutes at that power more. Energy that a `CHARGE` adds takes no other job's place, and a narrower range can leave the job itself short.
@@ -144,19 +204,35 @@ These hold for a household (src/household.stet) that starts out empty, through a
 - Nothing is proved about a call that panics or runs out of time.
 
 ### What's only tested
-- That the planner finds a place for a job that has none, which job goes first, that the plan follows the sun, and that what has to be bought is held back.
-- That a flexible job gets as much energy as there's room for, makes room for others, and is over its energy only where its least power gets in the way. Also that its runs are cut only where they have to be, and that its released runs don't overlap each other.
-- That a `CHARGE` for less energy leaves the job no shorter, if the new range still covers its planned powers.
-- That an appliance which calls every minute hears of its start in time, and that another's many connections or queries keep it waiting for no more than a few replans.
-- Parsing, which includes reading watt-hours and times, and refusing values that are out of bounds.
-- That replies show the right jobs, runs and numbers, and which status or reason a job has, beyond whether it's unfit.
-- That the household is brought up to the clock before each request, even when requests share one replan, and that confirmed changes survive a crash.
+Tests check these things, and no proof covers them:
+- The planner finds a place for a job that has none, and the right job goes first. The plan follows the sun, and what has to be bought is held back.
+- A flexible job gets as much energy as there's room for, makes room for others, and is over its energy only where its least power gets in the way. Its runs are cut only where they have to be, and its released runs don't overlap each other.
+- A `CHARGE` for less energy leaves the job no shorter, if the new range still covers its planned powers.
+- An appliance that calls every minute hears of its start in time, and another's many connections or queries keep it waiting for no more than a few replans.
+- Requests are parsed rightly, including their watt-hours and times, and values that are out of bounds are refused.
+- Replies show the right jobs, runs and numbers. They give the right status and reason, of which only whether a job is unfit is proved.
+- The household is brought up to the clock before each request, even when requests share one replan. Confirmed changes survive a crash.
 
 src/household.tests plays 600 random mornings against the appliances' own records, with clouds, lost starts, new limits and deadlines, canceled jobs, early finishes and a clock that jumps both ways. It plays 300 more in which half of the jobs are flexible, and another 300 in which their charges change too.
 
 ## The code
-- **main, talk, state, catching_up** start the server, handle connections, save the household and bring it up to the clock.
-- **protocol, access, requests** parse a line, decide who may send it, and word its reply.
-- **household, jobs, charges, forecast, energy** hold the state and its rules. Nothing in them waits.
-- **schedule, planner, placement, bidding, board, runs** make the plan.
-- **sharing, charging, draws** find a flexible job's room, its runs and its powers.
+A request passes through these modules in src/, from the top down.
+
+| Modules | What they do |
+|-|-|
+| main, talk | They start the server and handle its connections. |
+| protocol, access, rejection | They parse a line, decide who may send it, and name the errors. |
+| state, catching_up | They save the household, and bring it up to the clock. |
+| requests, energy | They carry out a request, and work out its reply. |
+| household, jobs, charges, forecast | They hold the state and its rules. Nothing in them waits. |
+| job_terms | It defines the terms in which claims speak of a job. |
+| schedule | It turns the jobs into tasks for the planner. |
+| planner | It books the old plans, and then calls fitting and improving. |
+| fitting | It finds places for the work that has none. `find_place` shows the order in which it looks. |
+| improving | It moves tasks to keep their spare minutes and follow the sun. |
+| sharing, reordering, bidding | They move several tasks, to make room for a flexible one, to try another order, or as a last resort. |
+| booking, placement, charging, draws | They find one task's runs. The last two are for a flexible task. |
+| board, budgets | They check each plan that the search proposes, and bound the search. |
+| runs, units | They define runs, times and powers. |
+
+A module's tests are in its own file, or beside it in a .tests file. `stet test --scripts` runs them and the scripts in test/, and `stet prove` proves the claims.

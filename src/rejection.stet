@@ -1,4 +1,4 @@
-// Why a request was rejected. The client gets "ERR" and the case's name.
+// Why a request was rejected. The client gets "ERR" and the case's name. README.md lists each one.
 pub type Rejection =
   | unknown_command
   | forbidden      // An appliance may act only on its own job.
